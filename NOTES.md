@@ -1,0 +1,34 @@
+# Notes
+
+## Open questions
+SPEC.md leaves these open. Each says what the server does until the owner decides otherwise.
+
+- **Who is the "second" inspector?** One who signed none of the card's steps, so that every
+  signature is checked by somebody else. If all the qualified inspectors have worked on a card or
+  signed its steps, it can't close until the roster has another. `BLOCKED` reports that.
+- **What if no step needs a stamp?** The card still takes two inspectors. One signs any step that's
+  done, and another closes the card.
+- **Who "performed the work"?** Everyone who ever claimed a step, even if they released it, since
+  they may have done part of it.
+- **Does a step's signer need the card's authority level?** No. SPEC.md asks that only of the second
+  inspector.
+- **Can an inspector reject work, or a supervisor withdraw a card?** No, as SPEC.md has neither. An
+  inspector withholds the signature, and a card that was opened by mistake stays open.
+
+## Rules that must always hold
+1. No card closes until every step is done, and every step that needs a stamp has one.
+2. No card closes with one inspector: the one who closes it isn't one who signed its steps, and holds
+   the authority level that the card requires.
+3. Nobody signs for their own work, on a step or on the card.
+4. Nobody takes a step that I hold, until it's released.
+5. A step that isn't recorded as done can't be signed, and the inspector is told why.
+6. A closed card never reopens or changes. A correction is a new card that's linked to it.
+7. What the server has confirmed is never lost, even if the power fails.
+
+## Other rules
+- Anyone on the roster may claim a step, including inspectors and supervisors.
+- A claim outlasts its tablet's connection and a restart, and never expires.
+- A step has one signature at most. Any step that's done may be signed, even if it needs no stamp.
+- Steps may be done in any order, and one person may hold several.
+- A signature stands if its inspector later loses their authority or leaves the roster.
+- A correction has its own steps and authority level, and may itself be corrected once it's closed.
