@@ -1,0 +1,67 @@
+// Parses a line into a request. README.md lists the commands.
+must not panic
+
+import ./cards { Plan, PlannedStep }
+import ./refusal { Refusal }
+import ./values { CardId, Description, Level }
+
+// This has room for a card with the most steps and the longest descriptions.
+pub const max_line_size = 128 << 10
+
+pub type Command = open(id: CardId, plan: Plan)
+
+pub fn parse(line: [u8]) -> Command {
+  text = line.utf8() else fail Refusal.malformed("UTF-8 text")
+  (verb, arguments) = first_word(text)
+  match verb {
+    "OPEN" => {
+      (id, plan) = first_word(arguments)
+      :open(parse_card_id(id), parse_plan(plan))
+    }
+    else => fail Refusal.unknown_command
+  }
+}
+
+// Returns the first word, and all that follows it.
+fn first_word(text: Str) -> (Str, Str) {
+  (word, rest) = text.trim().cut(' ')
+  (word, rest else "")
+}
+
+// Reads "LEVEL TITLE | STEP | *STEP", where a star marks a step that needs a stamp.
+fn parse_plan(text: Str) -> Plan {
+  (heading, rest) = text.cut('|')
+  (level, title) = first_word(heading)
+  steps = if rest is some(listed) { listed.split('|').list() } else { [] }
+  if steps.size < 1 or steps.size > values.max_steps {
+    fail Refusal.malformed("1 to {values.max_steps} steps, each after a |")
+  }
+
+  Plan {
+    level: parse_level(level),
+    title: parse_description(title),
+    steps: steps.map(step => parse_planned_step(step.trim())),
+  }
+}
+
+fn parse_planned_step(text: Str) -> PlannedStep {
+  PlannedStep {
+    description: parse_description(text.trim_prefix("*")),
+    needs_stamp: text.starts_with("*"),
+  }
+}
+
+fn parse_card_id(word: Str) -> CardId {
+  CardId.of(word) else fail Refusal.malformed("a card id of 1 to 64 letters, digits or -._/")
+}
+
+fn parse_level(word: Str) -> Level {
+  if word.parse_digits(10) is some(number) and Level.of(number) is some(level) { return level }
+  fail Refusal.malformed("a level from 1 to {values.max_level}")
+}
+
+fn parse_description(text: Str) -> Description {
+  Description.of(text.trim()) else fail Refusal.malformed(
+    "a description of 1 to {values.max_description_size} printable bytes"
+  )
+}

@@ -1,0 +1,21 @@
+// The stored cards.
+import server/saved_state
+import server/store
+import ./cards { Card, Plan }
+import ./refusal { Refusal }
+import ./values { CardId }
+
+pub type State { cards: store.Table<CardId, Card> = store.Table() }
+
+pub State is store.Tables
+
+pub const database = saved_state.Database<State>.new()
+
+pub State is saved_state.Stored {
+  fn rules(_before: State, _after: State, edit _tx: saved_state.Tx) {}
+}
+
+pub fn State.open_card(edit self, id: CardId, plan: Plan) {
+  if @cards.has(id) { fail Refusal.card_exists }
+  @cards.insert(id, Card(plan))
+}
