@@ -2,7 +2,11 @@
 must not panic
 
 import server/store
-import ./values { Description, Level }
+import ./roster { Person }
+import ./values { Description, Level, Name }
+
+// Who did something, and when.
+pub data Mark { by: Name, at: Moment }
 
 pub data PlannedStep { description: Description, needs_stamp: Bool }
 
@@ -15,15 +19,17 @@ pub data Step { description: Description, needs_stamp: Bool }
 pub type Card {
   pub readonly title: Description,
   pub readonly level: Level,
+  pub readonly opened: Mark,
   pub readonly steps: List<Step>,
 }
 
 pub Card is store.Row
 
-pub fn Card.new(plan: Plan) -> Card {
+pub fn Card.new(plan: Plan, supervisor: Person, now: Moment) -> Card {
   Card {
     title: plan.title,
     level: plan.level,
+    opened: Mark { by: supervisor.name, at: now },
     steps: plan.steps.map(step => Step {
       description: step.description,
       needs_stamp: step.needs_stamp,

@@ -1,21 +1,29 @@
-// signoff --listen HOST:PORT [--data DIR]
+// signoff --listen HOST:PORT --roster FILE [--data DIR]
 //
 // A server where hangar tablets claim and sign the steps of task cards. README.md has the protocol.
 import cli
 import net
+import settings
 import system
 import tasks
 import server/listener
 import server/saved_state
+import ./roster { LiveRoster }
 import ./state { database }
 import ./talk
 
 data Options is cli.Cli {
   listen: net.Address,  // where tablets connect
+  roster: cli.File,     // who may sign in, and with what authority
   data: cli.File?,      // the folder that holds the cards (data by default)
 }
 
-fn serve_tablets(address: net.Address) {
+// Takes up changes to the roster, at SIGHUP or within a few seconds.
+fn follow_roster(file: Path) {
+  settings.on_reload([file], 2s, _ => roster.load(file), loaded => LiveRoster.replace(loaded))
+}
+
+fn serve_tablets(address: net.Address, roster_file: Path) {
   has_listened = listener.serve(
     address.host,
     address.port,
@@ -23,6 +31,7 @@ fn serve_tablets(address: net.Address) {
     port => Console.line("listening on {address.line_with_port(port)}"),
     connection => talk.handle_connection(edit connection),
     talk.send_goodbye,
+    background: () => follow_roster(roster_file),
   )
   if not has_listened { tasks.quit(1) }
 }
@@ -33,7 +42,9 @@ fn main() {
   system.private_file_modes()  // so that this machine's other users can't read what it saves
   options = cli.read<Options>("signoff")
   data: Path = options.data?.path() else "data"
-  with saved_state.Store = database.open_in(data) {
-    database.upkeep().run(() => serve_tablets(options.listen))
+  roster_file = options.roster.path()
+  with LiveRoster = roster.Latest(roster.load(roster_file)),
+      saved_state.Store = database.open_in(data) {
+    database.upkeep().run(() => serve_tablets(options.listen, roster_file))
   }
 }

@@ -1,10 +1,54 @@
 // These tests run the real main on a simulated network, disk and clock.
-import server/scenarios { checkpoint, power_loss, send_sigterm, set_disk_fault, start, write_bytes }
+import server/scenarios {
+  checkpoint, power_loss, reload_config, run_command, send_sigterm, set_disk_fault, start,
+  write_bytes,
+}
 
 with scenarios
 
+// Ann and Bob are mechanics, Lee, Ida and Joe are inspectors, and Sue is a supervisor.
+const hangar: List<(Text, Int)> = [
+  ("ann", 0),
+  ("bob", 0),
+  ("lee", 1),
+  ("ida", 2),
+  ("joe", 3),
+  ("sue", 10),
+]
+
+fn token_of(name: Str) -> Text { "the-secret-token-of-{name}" }
+
+fn roster_of(people: [(Text, Int)]) -> Text {
+  people.map(((name, role)) => "{name} {role} {token_of(name)}\n").join("")
+}
+
+// Starts the server, with a tablet signed in for each person.
 fn with_server(scenario: fn()) {
-  scenarios.run(main, settings: ["--listen", "127.0.0.1:8090"], scenario)
+  scenarios.run(
+    main,
+    settings: ["--listen", "127.0.0.1:8090", "--roster", "roster"],
+    files: [("roster", roster_of(hangar).bytes)],
+    () => {
+      sign_in_everyone()
+      scenario()
+    },
+  )
+}
+
+// Each person's connection has their name.
+fn sign_in_everyone() {
+  for (name, _) in hangar { expect send(name, "LOGIN {token_of(name)}") == "OK {name}" }
+}
+
+fn reconnect_everyone() {
+  for (name, _) in hangar { scenarios.close(name) }
+  sign_in_everyone()
+}
+
+fn cut_power() {
+  power_loss()
+  start([])
+  reconnect_everyone()
 }
 
 // Sends a request on the named connection, which stays open. Returns the reply, which is empty if
@@ -13,14 +57,62 @@ fn send(connection: Str, request: Str) -> Text {
   write_bytes(connection, "{request}\n", 10s).bytes().utf8_lossy().trim_end()
 }
 
+// Returns the server's last words, and expects it to close the connection.
+fn send_last(connection: Str, request: Str) -> Text {
+  reply = write_bytes(connection, "{request}\n", 10s)
+  expect reply.is_closed()
+  reply.bytes().utf8_lossy().trim_end()
+}
+
 const open_spar = "OPEN AD-1 2 Wing spar | Remove panel | *Inspect spar"
+
+// ## Signing in
+
+const bad_token = "ERR bad-token that token isn't on the roster"
+const not_supervisor = "ERR not-supervisor only a supervisor may do that"
+
+test "nothing runs without a token from the roster" {
+  with_server(() => {
+    expect send_last("stranger", open_spar).starts_with("ERR login-first ")
+    expect send_last("guesser", "LOGIN sue\n{open_spar}") == bad_token
+    expect send_last("flooder", "LOGIN {"x".repeat(2_000)}") == "ERR too-long the line is too long"
+    expect send("ann", open_spar) == not_supervisor
+    expect send("sue", open_spar) == "OK"
+  })
+}
+
+test "a change to the roster applies to tablets that are already signed in" {
+  with_server(() => {
+    changed = roster_of([("ann", 12), ("sue", 0)]) + "eve 10 {token_of("ida")}\n"
+    reload_config([("roster", changed.bytes)])
+    expect send("sue", open_spar) == not_supervisor
+    expect send_last("bob", open_spar) == bad_token
+    expect send_last("ida", open_spar) == bad_token
+    expect send("ann", open_spar) == "OK"
+  })
+}
+
+test "a roster that's unclear about who is who is never used" {
+  unclear = roster_of(hangar) + each(
+    "Ida 2 a-token-of-16-bytes\n",
+    "ida 3 a-token-of-16-bytes\n",
+    "eve 20 a-token-of-16-bytes\n",
+  )
+  with_server(() => {
+    reload_config([("roster", unclear.bytes)])
+    expect send_last("eve", "LOGIN a-token-of-16-bytes") == bad_token
+    expect send("sue", open_spar) == "OK"
+    expect run_command("--listen 127.0.0.1:8091 --roster roster --data other").exit_code == 2
+  })
+}
+
+// ## Saving and stopping
 
 test "a card's id is used once, even after a power failure" {
   with_server(() => {
-    expect send("before", open_spar) == "OK"
-    power_loss()
-    start([])
-    expect send("after", open_spar) == "ERR card-exists a card already has that id"
+    expect send("sue", open_spar) == "OK"
+    cut_power()
+    expect send("sue", open_spar) == "ERR card-exists a card already has that id"
   })
 }
 
@@ -35,9 +127,8 @@ test "a change that can't be saved isn't confirmed" {
 
 test "a line that isn't a command closes the connection, and the lines after it aren't run" {
   with_server(() => {
-    reply = write_bytes("stranger", "HELLO\n{open_spar}\n", 1s)
-    expect reply.bytes() == "ERR unknown-command there is no such command\n"
-    expect reply.is_closed()
+    expect send_last("sue", "HELLO\n{open_spar}") == "ERR unknown-command there is no such command"
+    reconnect_everyone()
     expect send("sue", open_spar) == "OK"
   })
 }

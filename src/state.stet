@@ -3,6 +3,7 @@ import server/saved_state
 import server/store
 import ./cards { Card, Plan }
 import ./refusal { Refusal }
+import ./roster { Person }
 import ./values { CardId }
 
 pub type State { cards: store.Table<CardId, Card> = store.Table() }
@@ -15,7 +16,8 @@ pub State is saved_state.Stored {
   fn rules(_before: State, _after: State, edit _tx: saved_state.Tx) {}
 }
 
-pub fn State.open_card(edit self, id: CardId, plan: Plan) {
+pub fn State.open_card(edit self, id: CardId, plan: Plan, person: Person, now: Moment) {
+  if not person.is_supervisor { fail Refusal.not_supervisor }
   if @cards.has(id) { fail Refusal.card_exists }
-  @cards.insert(id, Card(plan))
+  @cards.insert(id, Card(plan, person, now))
 }

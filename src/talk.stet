@@ -2,10 +2,12 @@
 import error
 import net
 import tasks
+import server/auth_throttle
 import server/listener
 import server/rules
 import ./protocol
 import ./refusal { Refusal }
+import ./roster { LiveRoster, Person }
 import ./state { database }
 
 pub const options: listener.Options = listener.Options {
@@ -15,11 +17,25 @@ pub const options: listener.Options = listener.Options {
   limits: tasks.Limits { cpu: :per_slice(10s), memory: 16 << 20 },
 }
 
+const bad_token = "ERR bad-token that token isn't on the roster\n"
+const busy = "ERR busy try again later\n"
+
 pub fn handle_connection(edit connection: listener.Connection) {
+  connection.mark_idle()
+  token = protocol.parse_login(connection.read_line(protocol.max_login_size))
+    else return connection.send("ERR login-first the first line must be LOGIN and a token\n")
+  name = (identify(edit connection, token) else return).name
+  connection.send("OK {name}\n")
+
   loop {
     connection.mark_idle()  // A shutdown doesn't wait for a connection that is between requests.
     line = connection.read_line(protocol.max_line_size)
-    reply = respond(line) catch e {
+
+    // The roster may have changed since the last request.
+    person = identify(edit connection, token) else return
+    if person.name != name { return connection.send(bad_token) }
+
+    reply = respond(line, person) catch e {
       match e {
         // The client may be speaking another protocol, so its later lines mustn't run as commands.
         Refusal(:unknown_command) => return connection.send(refused(:unknown_command))
@@ -35,9 +51,21 @@ pub fn handle_connection(edit connection: listener.Connection) {
   }
 }
 
-fn respond(line: [u8]) -> Text {
+// Returns the token's owner, or else tells the tablet why it can't.
+fn identify(edit connection: listener.Connection, token: Str) -> Person? {
+  roster = LiveRoster.current()
+  match auth_throttle.verify_token_text(connection.socket, token, roster.tokens) {
+    :valid(name) => return roster.people.get(name) else panic("every token has an owner")
+    :invalid => connection.send(bad_token)
+    :try_later => connection.send(busy)
+  }
+
+  none
+}
+
+fn respond(line: [u8], person: Person) -> Text {
   :open(id, plan) = protocol.parse(line)
-  database.change(rules.no_caller(), (state, _) => state.open_card(id, plan))
+  database.change(rules.no_caller(), (state, tx) => state.open_card(id, plan, person, tx.now))
   "OK\n"
 }
 
@@ -53,7 +81,7 @@ fn unsaved(failure: error.Error) -> Text {
 
 pub fn send_goodbye(socket: net.Conn, reason: listener.EndReason) {
   match reason {
-    :full => _ = Net.write(socket, "ERR busy the server is full, so try again later\n")
+    :full => _ = Net.write(socket, busy)
     :too_long => _ = Net.write(socket, "ERR too-long the line is too long\n")
     :draining | :idle | :stopped(_) | :closed | :aborted => {}
   }

@@ -1,0 +1,44 @@
+// Who may sign in, and with what authority. README.md describes the file.
+import error
+import server/config
+import ./values { Level, Name }
+
+// A role in the file is the person's authority level, or 0 for none, plus this for a supervisor.
+const supervisor_role = 10
+
+// An inspector is anyone who has an authority.
+pub data Person { name: Name, authority: Level? = none, is_supervisor: Bool = false }
+
+pub type Roster { pub readonly tokens: config.Tokens, pub readonly people: Map<Text, Person> }
+
+pub shared port LiveRoster = Latest { current, replace }
+
+pub type Latest { roster: Frozen<Roster> }
+
+pub fn Latest.new(take roster: Roster) -> Latest { Latest { roster: Frozen.of(roster) } }
+pub fn Latest.current(self) -> Frozen<Roster> { @roster }
+pub fn Latest.replace(edit self, take roster: Roster) { @roster = Frozen.of(roster) }
+
+pub fn load(file: Path) -> Roster {
+  tokens = config.tokens_from_file(file)
+  var people = Map<Text, Person>()
+  for role in 0..=supervisor_role + values.max_level {
+    for listed in Set.of(tokens.names_with(role)) {
+      name = Name.of(listed) else fail invalid("{listed} isn't 1 to 32 of a-z, 0-9 and -._")
+      if people.has(name) { fail invalid("{name} has two roles") }
+      people[name] = Person {
+        name,
+        authority: Level.of(role % supervisor_role),
+        is_supervisor: role >= supervisor_role,
+      }
+    }
+  }
+
+  for name in tokens.names() {
+    if not people.has(name) { fail invalid("{name} has an unknown role") }
+  }
+
+  Roster { tokens, people }
+}
+
+fn invalid(take problem: LogLine) -> error.Error { config.invalid("--roster", problem) }
