@@ -2,19 +2,16 @@
 must not panic
 
 import server/store
+import ./refusal { Refusal }
 import ./roster { Person }
-import ./values { Description, Level, Name }
-
-// Who did something, and when.
-pub data Mark { by: Name, at: Moment }
+import ./steps { Action, Mark, Step }
+import ./values { Description, Level }
 
 pub data PlannedStep { description: Description, needs_stamp: Bool }
 
 // What a card asks for. `level` is the authority that it takes to close the card.
 pub data Plan { title: Description, level: Level, steps: List<PlannedStep> }
   where 1 <= steps.size <= values.max_steps
-
-pub data Step { description: Description, needs_stamp: Bool }
 
 pub type Card {
   pub readonly title: Description,
@@ -30,9 +27,12 @@ pub fn Card.new(plan: Plan, supervisor: Person, now: Moment) -> Card {
     title: plan.title,
     level: plan.level,
     opened: Mark { by: supervisor.name, at: now },
-    steps: plan.steps.map(step => Step {
-      description: step.description,
-      needs_stamp: step.needs_stamp,
-    }),
+    steps: plan.steps.map(step => Step(step.description, step.needs_stamp)),
   }
+}
+
+// Steps are numbered from 1.
+pub fn Card.apply_to_step(edit self, number: Int, action: Action, person: Person, now: Moment) {
+  if number < 1 or number > @steps.size { fail Refusal.no_step }
+  @steps[number - 1].apply(action, person, now)
 }

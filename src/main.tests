@@ -116,6 +116,17 @@ test "a card's id is used once, even after a power failure" {
   })
 }
 
+test "a claim outlasts its connection and a power failure" {
+  with_server(() => {
+    expect send("sue", open_spar) == "OK"
+    expect send("ann", "CLAIM AD-1 1") == "OK"
+    reconnect_everyone()
+    cut_power()
+    expect send("bob", "CLAIM AD-1 1") == "ERR held ann holds the step"
+    expect send("ann", "DONE AD-1 1") == "OK"
+  })
+}
+
 test "a change that can't be saved isn't confirmed" {
   with_server(() => {
     set_disk_fault(:full)

@@ -3,6 +3,7 @@ must not panic
 
 import ./cards { Plan, PlannedStep }
 import ./refusal { Refusal }
+import ./steps { Action }
 import ./values { CardId, Description, Level }
 
 // This has room for a card with the most steps and the longest descriptions.
@@ -10,7 +11,11 @@ pub const max_line_size = 128 << 10
 
 pub const max_login_size = 1_024
 
-pub type Command = open(id: CardId, plan: Plan)
+pub type Request = command(Command) | query(Query)
+
+pub type Command = open(id: CardId, plan: Plan) | on_step(id: CardId, number: Int, action: Action)
+
+pub type Query = steps(id: CardId)
 
 // Returns the token in a connection's first line.
 pub fn parse_login(line: [u8]) -> Text? {
@@ -18,14 +23,18 @@ pub fn parse_login(line: [u8]) -> Text? {
   token
 }
 
-pub fn parse(line: [u8]) -> Command {
+pub fn parse(line: [u8]) -> Request {
   text = line.utf8() else fail Refusal.malformed("UTF-8 text")
   (verb, arguments) = first_word(text)
   match verb {
     "OPEN" => {
       (id, plan) = first_word(arguments)
-      :open(parse_card_id(id), parse_plan(plan))
+      :command(:open(parse_card_id(id), parse_plan(plan)))
     }
+    "CLAIM" => :command(parse_step_command(arguments, :hold))
+    "RELEASE" => :command(parse_step_command(arguments, :release))
+    "DONE" => :command(parse_step_command(arguments, :record_done))
+    "STEPS" => :query(:steps(parse_card_id(arguments)))
     else => fail Refusal.unknown_command
   }
 }
@@ -33,7 +42,13 @@ pub fn parse(line: [u8]) -> Command {
 // Returns the first word, and all that follows it.
 fn first_word(text: Str) -> (Str, Str) {
   (word, rest) = text.trim().cut(' ')
-  (word, rest else "")
+  (word, (rest else "").trim())
+}
+
+fn parse_step_command(arguments: Str, action: Action) -> Command {
+  (id, digits) = first_word(arguments)
+  number = digits.parse_digits(10) else fail Refusal.malformed("a card id and a step number")
+  :on_step(parse_card_id(id), number, action)
 }
 
 // Reads "LEVEL TITLE | STEP | *STEP", where a star marks a step that needs a stamp.

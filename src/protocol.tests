@@ -1,12 +1,13 @@
 test "a plan has a level, a title and steps, and a star marks those that need a stamp" {
-  expect parse("OPEN AD-1  2 Wing spar|Remove panel | * Prüfen, 2*3 mm ") == :open("AD-1", Plan {
-    title: "Wing spar",
-    level: 2,
-    steps: [
-      PlannedStep { description: "Remove panel", needs_stamp: false },
-      PlannedStep { description: "Prüfen, 2*3 mm", needs_stamp: true },
-    ],
-  })
+  expect parse("OPEN AD-1  2 Wing spar|Remove panel | * Prüfen, 2*3 mm ")
+    == :command(:open("AD-1", Plan {
+      title: "Wing spar",
+      level: 2,
+      steps: [
+        PlannedStep { description: "Remove panel", needs_stamp: false },
+        PlannedStep { description: "Prüfen, 2*3 mm", needs_stamp: true },
+      ],
+    }))
 }
 
 test "a malformed plan is refused" {
@@ -29,7 +30,7 @@ test "the largest card fits in a line, and anything larger is refused" {
   longest = "x".repeat(250)
   line = "OPEN {"c".repeat(64)} 9 {longest}{" | *{longest}".repeat(500)}"
   expect line.size <= max_line_size
-  expect parse(line) is :open(_, plan) and plan.steps.size == 500
+  expect parse(line) is :command(:open(_, plan)) and plan.steps.size == 500
   expect parse("{line}x") fails Refusal.malformed(_)
   expect parse("{line} | x") fails Refusal.malformed(_)
   expect parse("OPEN {"c".repeat(65)} 1 Title | Step") fails Refusal.malformed(_)

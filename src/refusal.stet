@@ -1,6 +1,16 @@
 // Why a request was refused. A refused request changes nothing.
+import ./values { Name }
 
-pub type Refusal = unknown_command | malformed(expected: Text) | not_supervisor | card_exists
+pub type Refusal =
+  | unknown_command
+  | malformed(expected: Text)
+  | not_supervisor
+  | card_exists
+  | no_card
+  | no_step
+  | held(by: Name)
+  | not_claimed
+  | already_done(by: Name)
 
 // Returns a code for the tablet, and then a reason for the person who holds it.
 pub fn Refusal.explain(self) -> Text {
@@ -9,5 +19,10 @@ pub fn Refusal.explain(self) -> Text {
     :malformed(expected) => "malformed expected {expected}"
     :not_supervisor => "not-supervisor only a supervisor may do that"
     :card_exists => "card-exists a card already has that id"
+    :no_card => "no-card no card has that id"
+    :no_step => "no-step the card has no step with that number"
+    :held(holder) => "held {holder} holds the step"
+    :not_claimed => "not-claimed nobody holds the step"
+    :already_done(worker) => "already-done {worker} has done the step"
   }
 }

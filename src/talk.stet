@@ -5,7 +5,9 @@ import tasks
 import server/auth_throttle
 import server/listener
 import server/rules
+import ./commands
 import ./protocol
+import ./queries
 import ./refusal { Refusal }
 import ./roster { LiveRoster, Person }
 import ./state { database }
@@ -64,9 +66,16 @@ fn identify(edit connection: listener.Connection, token: Str) -> Person? {
 }
 
 fn respond(line: [u8], person: Person) -> Text {
-  :open(id, plan) = protocol.parse(line)
-  database.change(rules.no_caller(), (state, tx) => state.open_card(id, plan, person, tx.now))
-  "OK\n"
+  match protocol.parse(line) {
+    :query(query) => queries.run(database.state(), query)
+    :command(command) => {
+      database.change(
+        rules.no_caller(),
+        (state, tx) => commands.run(edit state, command, person, tx.now),
+      )
+      "OK\n"
+    }
+  }
 }
 
 fn refused(refusal: Refusal) -> Text { "ERR {refusal.explain()}\n" }

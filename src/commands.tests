@@ -1,0 +1,40 @@
+import ./hangar { ann, bob, sue, with_spar_card }
+
+// ## Claims
+
+test "a held step can't be claimed, released or recorded done by someone else" {
+  var hangar = with_spar_card()
+  hangar.run(ann, ["CLAIM AD-1 1", "CLAIM AD-1 1"])
+  for line in ["CLAIM AD-1 1", "RELEASE AD-1 1", "DONE AD-1 1"] {
+    expect hangar.send(bob, line) == "ERR held ann holds the step"
+  }
+
+  hangar.run(ann, ["RELEASE AD-1 1"])
+  hangar.run(bob, ["CLAIM AD-1 1"])
+  expect hangar.send(ann, "DONE AD-1 1") == "ERR held bob holds the step"
+}
+
+test "a supervisor can release someone's step, but can't take it or finish it" {
+  var hangar = with_spar_card()
+  hangar.run(ann, ["CLAIM AD-1 1"])
+  expect hangar.send(sue, "CLAIM AD-1 1") == "ERR held ann holds the step"
+  expect hangar.send(sue, "DONE AD-1 1") == "ERR held ann holds the step"
+  hangar.run(sue, ["RELEASE AD-1 1"])
+  expect hangar.send(ann, "DONE AD-1 1") == "ERR not-claimed nobody holds the step"
+}
+
+test "a step is done once" {
+  var hangar = with_spar_card()
+  hangar.run(ann, ["CLAIM AD-1 1", "DONE AD-1 1"])
+  expect hangar.send(each(ann, bob, sue), each("CLAIM AD-1 1", "RELEASE AD-1 1", "DONE AD-1 1"))
+    == "ERR already-done ann has done the step"
+}
+
+test "a request has to name a card and a step that exist" {
+  var hangar = with_spar_card()
+  expect hangar.send(ann, each("CLAIM AD-2 1", "STEPS AD-2")) == "ERR no-card no card has that id"
+  expect hangar.send(ann, each("CLAIM AD-1 0", "CLAIM AD-1 3"))
+    == "ERR no-step the card has no step with that number"
+  expect hangar.send(ann, each("CLAIM AD-1", "CLAIM AD-1 -1", "CLAIM AD-1 1 2", "STEPS"))
+    .starts_with("ERR malformed expected ")
+}

@@ -1,0 +1,42 @@
+// A hangar for tests, which handles a request as talk.stet does, but with no network or disk.
+import ./commands
+import ./protocol
+import ./queries
+import ./roster { Person }
+import ./state { State }
+
+pub const ann = Person { name: "ann" }
+pub const bob = Person { name: "bob" }
+pub const lee = Person { name: "lee", authority: 1 }
+pub const ida = Person { name: "ida", authority: 2 }
+pub const joe = Person { name: "joe", authority: 3 }
+pub const sue = Person { name: "sue", is_supervisor: true }
+
+pub type Hangar { pub state: State = state.new() }
+
+// Returns a hangar with the card AD-1, which has level 2, and whose second step needs a stamp.
+pub fn with_spar_card() -> Hangar {
+  var hangar = Hangar {}
+  hangar.run(sue, ["OPEN AD-1 2 Wing spar | Remove panel | *Inspect spar"])
+  hangar
+}
+
+pub fn Hangar.send(edit self, person: Person, line: Str) -> Text {
+  reply = @respond(person, line) catch refusal { "ERR {refusal.explain()}" }
+  reply.trim_end()
+}
+
+// Sends requests that all have to succeed.
+pub fn Hangar.run(edit self, person: Person, lines: [Str]) {
+  for line in lines { expect @send(person, line) == "OK" }
+}
+
+fn Hangar.respond(edit self, person: Person, line: Str) -> Text {
+  match protocol.parse(line) {
+    :query(query) => queries.run(@state, query)
+    :command(command) => {
+      commands.run(edit @state, command, person, Moment.epoch())
+      "OK"
+    }
+  }
+}

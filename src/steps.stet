@@ -1,0 +1,90 @@
+// One step of a card, and the rules for changing it. Other modules can't write its fields.
+must not panic
+
+import server/store
+import ./refusal { Refusal }
+import ./roster { Person }
+import ./values { Description, Name }
+
+// Who did something, and when.
+pub data Mark { by: Name, at: Moment }
+
+pub type Progress = free | held(by: Name) | done(work: Mark)
+
+pub type Action = hold | release | record_done
+
+pub type Step {
+  pub readonly description: Description,
+  pub readonly needs_stamp: Bool,
+  pub readonly progress: Progress = :free,
+
+  // Everyone who has ever held the step. One who released it may still have done some of the work.
+  pub readonly workers: List<Name> = [],
+}
+  claim match @progress {
+    :free => true
+    :held(holder) => @workers.has(holder)
+    :done(work) => @workers.has(work.by)
+  }
+
+pub Step is store.Row
+
+pub fn Step.new(description: Description, needs_stamp: Bool) -> Step {
+  Step { description, needs_stamp }
+}
+
+// Returns true if the step needs nothing more.
+pub fn Step.is_complete(self) -> Bool { @progress is :done(_) and not @needs_stamp }
+
+pub fn Step.apply(edit self, action: Action, person: Person, now: Moment) {
+  claim if fails { self == old self }
+
+  match action {
+    :hold => @hold(person)
+    :release => @release(person)
+    :record_done => @record_done(person, now)
+  }
+}
+
+// Its holder may claim a step again, so a tablet that missed the reply can repeat the request.
+fn Step.hold(edit self, person: Person) {
+  claim succeeds == (old @progress is :free or old @progress == :held(person.name))
+  claim if succeeds { @progress == :held(person.name) }
+
+  match @progress {
+    :free => {}
+    :held(holder) => if holder != person.name { fail Refusal.held(holder) }
+    :done(work) => fail Refusal.already_done(work.by)
+  }
+
+  @workers.push_unique(person.name)
+  @progress = :held(person.name)
+}
+
+// A supervisor may release anyone's step, or one whose holder had gone home would be stuck.
+fn Step.release(edit self, person: Person) {
+  claim succeeds
+    == (old @progress is :held(holder) and (holder == person.name or person.is_supervisor))
+  claim if succeeds { @progress is :free }
+
+  holder = @holder()
+  if holder != person.name and not person.is_supervisor { fail Refusal.held(holder) }
+  @progress = :free
+}
+
+fn Step.record_done(edit self, person: Person, now: Moment) {
+  claim succeeds == (old @progress == :held(person.name))
+  claim if succeeds { @progress == :done(Mark { by: person.name, at: now }) }
+
+  holder = @holder()
+  if holder != person.name { fail Refusal.held(holder) }
+  @progress = :done(Mark { by: holder, at: now })
+}
+
+fn Step.holder(self) -> Name {
+  match @progress {
+    :free => fail Refusal.not_claimed
+    :held(holder) => holder
+    :done(work) => fail Refusal.already_done(work.by)
+  }
+}
