@@ -7,7 +7,9 @@ import settings
 import system
 import tasks
 import server/listener
+import server/mailbox
 import server/saved_state
+import ./desk { Desk }
 import ./roster { LiveRoster }
 import ./state { database }
 import ./talk
@@ -44,7 +46,10 @@ fn main() {
   data: Path = options.data?.path() else "data"
   roster_file = options.roster.path()
   with LiveRoster = roster.Latest(roster.load(roster_file)),
-      saved_state.Store = database.open_in(data) {
-    database.upkeep().run(() => serve_tablets(options.listen, roster_file))
+      saved_state.Store = database.open_in(data),
+      Desk = mailbox.new() {
+    database.upkeep().run(() => {
+      tasks.cancel_when(() => serve_tablets(options.listen, roster_file), desk.serve)
+    })
   }
 }

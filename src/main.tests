@@ -1,6 +1,7 @@
 // These tests run the real main on a simulated network, disk and clock.
+import tasks
 import server/scenarios {
-  checkpoint, power_loss, reload_config, run_command, send_sigterm, set_disk_fault, start,
+  checkpoint, power_loss, reload_config, run_command, send_sigterm, set_disk_fault, start, wait,
   write_bytes,
 }
 
@@ -106,6 +107,36 @@ test "a roster that's unclear about who is who is never used" {
   })
 }
 
+// ## Several tablets at once
+
+test "when everyone claims a step at once, one gets it and the rest are told who" {
+  with_server(() => {
+    expect send("sue", open_spar) == "OK"
+    replies = simulate(only: [], () => tasks.map(hangar, ((name, _)) => send(name, "CLAIM AD-1 1")))
+    (winner, _) = hangar[replies.find("OK") else panic("nobody got the step")]
+    expect replies.count(reply => reply == "ERR held {winner} holds the step") == hangar.size - 1
+  })
+}
+
+test "commands that wait for a slow disk are taken in the order that they arrived" {
+  with_server(() => {
+    expect send("sue", open_spar) == "OK"
+    set_disk_fault(:slow(1s))
+    requests = [
+      ("ann", "CLAIM AD-1 1"),
+      ("sue", "RELEASE AD-1 1"),
+      ("bob", "CLAIM AD-1 1"),
+      ("lee", "CLAIM AD-1 1"),
+    ]
+    replies = tasks.map_index(requests.size, turn => {
+      wait(100ms * turn)
+      send(requests[turn].0, requests[turn].1)
+    })
+
+    expect replies == ["OK", "OK", "OK", "ERR held bob holds the step"]
+  })
+}
+
 // ## Saving and stopping
 
 test "a card's id is used once, even after a power failure" {
@@ -151,5 +182,19 @@ test "a shutdown doesn't wait for an idle tablet" {
     send_sigterm()
     expect since.exit_codes() == [0]
     expect checkpoint().at - since.at < 1000
+  })
+}
+
+test "a shutdown waits for a change that has begun" {
+  with_server(() => {
+    set_disk_fault(:slow(1s))
+    (reply, _) = tasks.all(
+      () => send("sue", open_spar),
+      () => {
+        wait(100ms)
+        send_sigterm()
+      },
+    )
+    expect reply == "OK"
   })
 }

@@ -1,11 +1,9 @@
 // Handles one tablet's connection. A command gets its reply only once it's safely on disk.
-import error
 import net
 import tasks
 import server/auth_throttle
 import server/listener
-import server/rules
-import ./commands
+import ./desk
 import ./protocol
 import ./queries
 import ./refusal { Refusal }
@@ -37,16 +35,10 @@ pub fn handle_connection(edit connection: listener.Connection) {
     person = identify(edit connection, token) else return
     if person.name != name { return connection.send(bad_token) }
 
-    reply = respond(line, person) catch e {
-      match e {
-        // The client may be speaking another protocol, so its later lines mustn't run as commands.
-        Refusal(:unknown_command) => return connection.send(refused(:unknown_command))
-        Refusal(refusal) => refused(refusal)
-        error.Error(failure) => {
-          Log.line("can't save a change: {failure}")
-          unsaved(failure)
-        }
-      }
+    reply = respond(line, person) catch refusal {
+      // The client may be speaking another protocol, so its later lines mustn't run as commands.
+      if refusal is :unknown_command { return connection.send(refused(refusal)) }
+      refused(refusal)
     }
 
     connection.send(reply)
@@ -68,25 +60,16 @@ fn identify(edit connection: listener.Connection, token: Str) -> Person? {
 fn respond(line: [u8], person: Person) -> Text {
   match protocol.parse(line) {
     :query(query) => queries.run(database.state(), query)
-    :command(command) => {
-      database.change(
-        rules.no_caller(),
-        (state, tx) => commands.run(edit state, command, person, tx.now),
-      )
-      "OK\n"
+    :command(command) => match desk.submit(command, person) {
+      :saved => "OK\n"
+      :refused(refusal) => refused(refusal)
+      :not_saved => "ERR not-saved nothing was changed, so try again later\n"
+      :unconfirmed => "ERR unconfirmed the change may have been saved, so check the card\n"
     }
   }
 }
 
 fn refused(refusal: Refusal) -> Text { "ERR {refusal.explain()}\n" }
-
-fn unsaved(failure: error.Error) -> Text {
-  if failure.had_no_effect() {
-    return "ERR not-saved nothing was changed, so try again later\n"
-  }
-
-  "ERR unconfirmed the change may have been saved, so check the card\n"
-}
 
 pub fn send_goodbye(socket: net.Conn, reason: listener.EndReason) {
   match reason {
