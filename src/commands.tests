@@ -1,4 +1,4 @@
-import ./hangar { ann, bob, sue, with_spar_card }
+import ./hangar { ann, bob, ida, joe, lee, sue, with_spar_card }
 
 // ## Claims
 
@@ -37,4 +37,31 @@ test "a request has to name a card and a step that exist" {
     == "ERR no-step the card has no step with that number"
   expect hangar.send(ann, each("CLAIM AD-1", "CLAIM AD-1 -1", "CLAIM AD-1 1 2", "STEPS"))
     .starts_with("ERR malformed expected ")
+}
+
+// ## Signing a step
+
+const own_work = "ERR own-work you can't sign for work that you took part in"
+
+test "a step is signed only once it's done, by one inspector of any level" {
+  var hangar = with_spar_card()
+  not_done = "ERR not-done the step isn't recorded as done"
+  expect hangar.send(lee, "SIGN AD-1 2") == not_done
+  hangar.run(ann, ["CLAIM AD-1 2"])
+  expect hangar.send(lee, "SIGN AD-1 2") == not_done
+  hangar.run(ann, ["DONE AD-1 2"])
+  expect hangar.send(each(bob, sue), "SIGN AD-1 2")
+    == "ERR not-inspector only an inspector may sign"
+  hangar.run(lee, ["SIGN AD-1 2"])
+  expect hangar.send(ida, "SIGN AD-1 2") == "ERR already-signed lee has signed the step"
+  expect hangar.send(bob, "CLAIM AD-1 2") == "ERR already-done ann has done the step"
+  expect hangar.send(bob, "STEPS AD-1") == "OK 1\n1 free - Remove panel"
+}
+
+test "an inspector can't sign a step that they did, or began and then released" {
+  var hangar = with_spar_card()
+  hangar.run(ida, ["CLAIM AD-1 2", "RELEASE AD-1 2", "CLAIM AD-1 1", "DONE AD-1 1"])
+  hangar.run(joe, ["CLAIM AD-1 2", "DONE AD-1 2"])
+  expect hangar.send(each(ida, joe), "SIGN AD-1 2") == own_work
+  hangar.run(joe, ["SIGN AD-1 1"])
 }

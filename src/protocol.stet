@@ -34,6 +34,7 @@ pub fn parse(line: [u8]) -> Request {
     "CLAIM" => :command(parse_step_command(arguments, :hold))
     "RELEASE" => :command(parse_step_command(arguments, :release))
     "DONE" => :command(parse_step_command(arguments, :record_done))
+    "SIGN" => :command(parse_step_command(arguments, :sign))
     "STEPS" => :query(:steps(parse_card_id(arguments)))
     else => fail Refusal.unknown_command
   }

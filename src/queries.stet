@@ -30,6 +30,7 @@ fn status(step: Step) -> Text {
     :free => "free -"
     :held(holder) => "held {holder}"
     :done(work) => "done {work.by}"
+    :signed(_, stamp) => "signed {stamp.by}"
   }
 }
 

@@ -11,6 +11,10 @@ pub type Refusal =
   | held(by: Name)
   | not_claimed
   | already_done(by: Name)
+  | not_inspector
+  | not_done
+  | already_signed(by: Name)
+  | own_work
 
 // Returns a code for the tablet, and then a reason for the person who holds it.
 pub fn Refusal.explain(self) -> Text {
@@ -24,5 +28,9 @@ pub fn Refusal.explain(self) -> Text {
     :held(holder) => "held {holder} holds the step"
     :not_claimed => "not-claimed nobody holds the step"
     :already_done(worker) => "already-done {worker} has done the step"
+    :not_inspector => "not-inspector only an inspector may sign"
+    :not_done => "not-done the step isn't recorded as done"
+    :already_signed(inspector) => "already-signed {inspector} has signed the step"
+    :own_work => "own-work you can't sign for work that you took part in"
   }
 }

@@ -9,9 +9,9 @@ import ./values { Description, Name }
 // Who did something, and when.
 pub data Mark { by: Name, at: Moment }
 
-pub type Progress = free | held(by: Name) | done(work: Mark)
+pub type Progress = free | held(by: Name) | done(work: Mark) | signed(work: Mark, stamp: Mark)
 
-pub type Action = hold | release | record_done
+pub type Action = hold | release | record_done | sign
 
 pub type Step {
   pub readonly description: Description,
@@ -25,6 +25,8 @@ pub type Step {
     :free => true
     :held(holder) => @workers.has(holder)
     :done(work) => @workers.has(work.by)
+    // Nobody signs a step that they worked on.
+    :signed(work, stamp) => @workers.has(work.by) and not @workers.has(stamp.by)
   }
 
 pub Step is store.Row
@@ -34,7 +36,13 @@ pub fn Step.new(description: Description, needs_stamp: Bool) -> Step {
 }
 
 // Returns true if the step needs nothing more.
-pub fn Step.is_complete(self) -> Bool { @progress is :done(_) and not @needs_stamp }
+pub fn Step.is_complete(self) -> Bool {
+  match @progress {
+    :free | :held(_) => false
+    :done(_) => not @needs_stamp
+    :signed(_, _) => true
+  }
+}
 
 pub fn Step.apply(edit self, action: Action, person: Person, now: Moment) {
   claim if fails { self == old self }
@@ -43,6 +51,7 @@ pub fn Step.apply(edit self, action: Action, person: Person, now: Moment) {
     :hold => @hold(person)
     :release => @release(person)
     :record_done => @record_done(person, now)
+    :sign => @sign(person, now)
   }
 }
 
@@ -54,7 +63,7 @@ fn Step.hold(edit self, person: Person) {
   match @progress {
     :free => {}
     :held(holder) => if holder != person.name { fail Refusal.held(holder) }
-    :done(work) => fail Refusal.already_done(work.by)
+    :done(work) | :signed(work, _) => fail Refusal.already_done(work.by)
   }
 
   @workers.push_unique(person.name)
@@ -81,10 +90,35 @@ fn Step.record_done(edit self, person: Person, now: Moment) {
   @progress = :done(Mark { by: holder, at: now })
 }
 
+fn Step.sign(edit self, person: Person, now: Moment) {
+  claim succeeds
+    == (old @progress is :done(_)
+      and person.authority is not none
+      and not (old @workers).has(person.name))
+  claim if succeeds {
+    old @progress is :done(work) and @progress == :signed(work, Mark { by: person.name, at: now })
+  }
+
+  // An inspector who is too early is told so.
+  claim if person.authority is not none and old @progress is :free | :held(_) {
+    fails Refusal.not_done
+  }
+
+  if person.authority is none { fail Refusal.not_inspector }
+  work = match @progress {
+    :free | :held(_) => fail Refusal.not_done
+    :done(recorded) => recorded
+    :signed(_, stamp) => fail Refusal.already_signed(stamp.by)
+  }
+
+  if @workers.has(person.name) { fail Refusal.own_work }
+  @progress = :signed(work, Mark { by: person.name, at: now })
+}
+
 fn Step.holder(self) -> Name {
   match @progress {
     :free => fail Refusal.not_claimed
     :held(holder) => holder
-    :done(work) => fail Refusal.already_done(work.by)
+    :done(work) | :signed(work, _) => fail Refusal.already_done(work.by)
   }
 }
