@@ -13,12 +13,35 @@ pub data PlannedStep { description: Description, needs_stamp: Bool }
 pub data Plan { title: Description, level: Level, steps: List<PlannedStep> }
   where 1 <= steps.size <= values.max_steps
 
+// The second inspector's signature, with the authority that they held when they gave it.
+pub data Closing { stamp: Mark, authority: Level }
+
 pub type Card {
   pub readonly title: Description,
   pub readonly level: Level,
   pub readonly opened: Mark,
   pub readonly steps: List<Step>,
+  pub readonly closing: Closing? = none,
 }
+  // Every step of a closed card is done, and has a stamp if it needs one.
+  claim if @closing is not none {
+    @steps.all(
+      step => step.progress is :signed(_, _) or (step.progress is :done(_) and not step.needs_stamp)
+    )
+  }
+
+  // The inspector who closed it had the authority, and took no part in the work.
+  claim if @closing is some(closing) {
+    closing.authority >= @level and @steps.all(step => not step.workers.has(closing.stamp.by))
+  }
+
+  // It took two inspectors: at least one step is signed, and none by the one who closed it.
+  claim if @closing is some(closing) {
+    @steps.any(step => step.progress is :signed(_, _))
+      and @steps.all(
+        step => not (step.progress is :signed(_, stamp) and stamp.by == closing.stamp.by)
+      )
+  }
 
 pub Card is store.Row
 
@@ -33,6 +56,53 @@ pub fn Card.new(plan: Plan, supervisor: Person, now: Moment) -> Card {
 
 // Steps are numbered from 1.
 pub fn Card.apply_to_step(edit self, number: Int, action: Action, person: Person, now: Moment) {
+  claim if fails { self == old self }
+  claim if old @closing is not none { fails }
+
+  @check_open()
   if number < 1 or number > @steps.size { fail Refusal.no_step }
   @steps[number - 1].apply(action, person, now)
+}
+
+// Adds the second inspector's signature.
+pub fn Card.close(edit self, person: Person, now: Moment) {
+  claim if fails { self == old self }
+  claim if succeeds {
+    @closing is some(closing)
+      and closing.stamp.by == person.name
+      and person.authority == closing.authority
+  }
+
+  // A finished card can always be closed by a qualified inspector who had no part in it.
+  spec is_finished = (old @steps).all(step => step.is_complete())
+    and (old @steps).any(step => step.signer() is not none)
+  spec is_independent =
+    (old @steps).all(step => not step.workers.has(person.name) and step.signer() != person.name)
+  spec is_qualified = person.authority is some(level) and level >= old @level
+
+  claim succeeds == (old @closing is none and is_finished and is_independent and is_qualified)
+
+  @check_open()
+  authority = @check_second_inspector(person)
+  if @steps.find_where(step => not step.is_complete()) is some(index) {
+    fail Refusal.incomplete(index + 1)
+  }
+
+  if not @has_first_inspector() { fail Refusal.no_first_inspector }
+  @closing = Closing { stamp: Mark { by: person.name, at: now }, authority }
+}
+
+fn Card.check_open(self) {
+  if @closing is some(closing) { fail Refusal.closed(closing.stamp.by) }
+}
+
+fn Card.has_first_inspector(self) -> Bool { @steps.any(step => step.signer() is not none) }
+
+// Returns the person's authority, if they may be this card's second inspector.
+fn Card.check_second_inspector(self, person: Person) -> Level {
+  authority = person.authority else fail Refusal.not_inspector
+  if authority < @level { fail Refusal.low_authority(@level) }
+  if @steps.any(step => step.workers.has(person.name)) { fail Refusal.own_work }
+  if @steps.any(step => step.signer() == person.name) { fail Refusal.same_inspector }
+  authority
 }

@@ -8,5 +8,6 @@ pub fn run(edit state: State, command: Command, person: Person, now: Moment) {
     :open(id, plan) => state.open_card(id, plan, person, now)
     :on_step(id, number, action) =>
       state.edit_card(id, card => card.apply_to_step(number, action, person, now))
+    :close(id) => state.edit_card(id, card => card.close(person, now))
   }
 }

@@ -1,4 +1,4 @@
-import ./hangar { ann, bob, ida, joe, lee, sue, with_spar_card }
+import ./hangar { ann, bob, ida, joe, lee, sue, with_finished_card, with_spar_card }
 
 // ## Claims
 
@@ -64,4 +64,58 @@ test "an inspector can't sign a step that they did, or began and then released" 
   hangar.run(joe, ["CLAIM AD-1 2", "DONE AD-1 2"])
   expect hangar.send(each(ida, joe), "SIGN AD-1 2") == own_work
   hangar.run(joe, ["SIGN AD-1 1"])
+}
+
+// ## Closing a card
+
+test "a card closes only when every step is done and has the stamp that it needs" {
+  var hangar = with_spar_card()
+  hangar.run(ann, ["CLAIM AD-1 1", "CLAIM AD-1 2", "DONE AD-1 2"])
+  expect hangar.send(ida, "CLOSE AD-1").starts_with("ERR incomplete step 1 ")
+  hangar.run(ann, ["DONE AD-1 1"])
+  hangar.run(lee, ["SIGN AD-1 1"])
+  expect hangar.send(ida, "CLOSE AD-1").starts_with("ERR incomplete step 2 ")
+  hangar.run(lee, ["SIGN AD-1 2"])
+  hangar.run(ida, ["CLOSE AD-1"])
+}
+
+test "closing takes the card's authority level, or a higher one" {
+  var hangar = with_finished_card()
+  expect hangar.send(each(bob, sue), "CLOSE AD-1").starts_with("ERR not-inspector ")
+  expect hangar.send(Person { name: "kim", authority: 1 }, "CLOSE AD-1")
+    == "ERR low-authority the card requires level 2"
+  hangar.run(each(ida, joe), ["CLOSE AD-1"])
+}
+
+test "an inspector who signed any step can't close the card" {
+  var hangar = with_finished_card()
+  hangar.run(ida, ["SIGN AD-1 1"])
+  expect hangar.send(ida, "CLOSE AD-1").starts_with("ERR same-inspector ")
+  hangar.run(joe, ["CLOSE AD-1"])
+}
+
+test "an inspector who did a step, or began one and released it, can't close the card" {
+  var hangar = with_spar_card()
+  hangar.run(ida, ["CLAIM AD-1 1", "RELEASE AD-1 1"])
+  hangar.run(joe, ["CLAIM AD-1 2", "DONE AD-1 2"])
+  hangar.run(ann, ["CLAIM AD-1 1", "DONE AD-1 1"])
+  hangar.run(lee, ["SIGN AD-1 2"])
+  expect hangar.send(each(ida, joe), "CLOSE AD-1") == own_work
+}
+
+test "a card whose steps need no stamp still takes two inspectors" {
+  var hangar = with_spar_card()
+  hangar.run(sue, ["OPEN AD-2 1 Placard | Fit placard"])
+  hangar.run(ann, ["CLAIM AD-2 1", "DONE AD-2 1"])
+  expect hangar.send(ida, "CLOSE AD-2").starts_with("ERR no-first-inspector ")
+  hangar.run(ida, ["SIGN AD-2 1"])
+  hangar.run(lee, ["CLOSE AD-2"])
+}
+
+test "a closed card refuses every command" {
+  var hangar = with_finished_card()
+  hangar.run(ida, ["CLOSE AD-1"])
+  line = each("CLAIM AD-1 1", "RELEASE AD-1 1", "DONE AD-1 1", "SIGN AD-1 1", "CLOSE AD-1")
+  expect hangar.send(joe, line) == "ERR closed ida has closed the card"
+  expect hangar.send(sue, "OPEN AD-1 1 Again | Step").starts_with("ERR card-exists ")
 }

@@ -21,6 +21,14 @@ pub fn with_spar_card() -> Hangar {
   hangar
 }
 
+// Returns a hangar in which Ann has done both steps of AD-1, and Lee has signed the second.
+pub fn with_finished_card() -> Hangar {
+  var hangar = with_spar_card()
+  hangar.run(ann, ["CLAIM AD-1 1", "DONE AD-1 1", "CLAIM AD-1 2", "DONE AD-1 2"])
+  hangar.run(lee, ["SIGN AD-1 2"])
+  hangar
+}
+
 pub fn Hangar.send(edit self, person: Person, line: Str) -> Text {
   reply = @respond(person, line) catch refusal { "ERR {refusal.explain()}" }
   reply.trim_end()

@@ -13,7 +13,10 @@ pub const max_login_size = 1_024
 
 pub type Request = command(Command) | query(Query)
 
-pub type Command = open(id: CardId, plan: Plan) | on_step(id: CardId, number: Int, action: Action)
+pub type Command =
+  | open(id: CardId, plan: Plan)
+  | on_step(id: CardId, number: Int, action: Action)
+  | close(id: CardId)
 
 pub type Query = steps(id: CardId)
 
@@ -35,6 +38,7 @@ pub fn parse(line: [u8]) -> Request {
     "RELEASE" => :command(parse_step_command(arguments, :release))
     "DONE" => :command(parse_step_command(arguments, :record_done))
     "SIGN" => :command(parse_step_command(arguments, :sign))
+    "CLOSE" => :command(:close(parse_card_id(arguments)))
     "STEPS" => :query(:steps(parse_card_id(arguments)))
     else => fail Refusal.unknown_command
   }

@@ -1,5 +1,5 @@
 // Why a request was refused. A refused request changes nothing.
-import ./values { Name }
+import ./values { Level, Name }
 
 pub type Refusal =
   | unknown_command
@@ -15,6 +15,11 @@ pub type Refusal =
   | not_done
   | already_signed(by: Name)
   | own_work
+  | low_authority(required: Level)
+  | same_inspector
+  | incomplete(step_number: Int)
+  | no_first_inspector
+  | closed(by: Name)
 
 // Returns a code for the tablet, and then a reason for the person who holds it.
 pub fn Refusal.explain(self) -> Text {
@@ -32,5 +37,10 @@ pub fn Refusal.explain(self) -> Text {
     :not_done => "not-done the step isn't recorded as done"
     :already_signed(inspector) => "already-signed {inspector} has signed the step"
     :own_work => "own-work you can't sign for work that you took part in"
+    :low_authority(level) => "low-authority the card requires level {level}"
+    :same_inspector => "same-inspector you signed a step, so another inspector must close the card"
+    :incomplete(number) => "incomplete step {number} isn't done, or still needs its stamp"
+    :no_first_inspector => "no-first-inspector another inspector must sign a step first"
+    :closed(inspector) => "closed {inspector} has closed the card"
   }
 }

@@ -44,6 +44,10 @@ pub fn Step.is_complete(self) -> Bool {
   }
 }
 
+pub fn Step.signer(self) -> Name? {
+  if @progress is :signed(_, stamp) { stamp.by } else { none }
+}
+
 pub fn Step.apply(edit self, action: Action, person: Person, now: Moment) {
   claim if fails { self == old self }
 
