@@ -5,7 +5,7 @@ import server/store
 import ./refusal { Refusal }
 import ./roster { Person }
 import ./steps { Action, Mark, Step }
-import ./values { Description, Level }
+import ./values { CardId, Description, Level }
 
 pub data PlannedStep { description: Description, needs_stamp: Bool }
 
@@ -20,6 +20,7 @@ pub type Card {
   pub readonly title: Description,
   pub readonly level: Level,
   pub readonly opened: Mark,
+  pub readonly corrects: CardId?,
   pub readonly steps: List<Step>,
   pub readonly closing: Closing? = none,
 }
@@ -45,11 +46,12 @@ pub type Card {
 
 pub Card is store.Row
 
-pub fn Card.new(plan: Plan, supervisor: Person, now: Moment) -> Card {
+pub fn Card.new(plan: Plan, corrects: CardId?, supervisor: Person, now: Moment) -> Card {
   Card {
     title: plan.title,
     level: plan.level,
     opened: Mark { by: supervisor.name, at: now },
+    corrects,
     steps: plan.steps.map(step => Step(step.description, step.needs_stamp)),
   }
 }

@@ -119,3 +119,27 @@ test "a closed card refuses every command" {
   expect hangar.send(joe, line) == "ERR closed ida has closed the card"
   expect hangar.send(sue, "OPEN AD-1 1 Again | Step").starts_with("ERR card-exists ")
 }
+
+// ## Corrections
+
+test "a supervisor corrects a closed card by opening a new one, and the old one stays as it was" {
+  var hangar = with_finished_card()
+  correct = "CORRECT AD-1 AD-1a 3 Wrong rivets | *Replace rivets"
+  expect hangar.send(sue, correct) == "ERR still-open only a closed card can be corrected"
+  hangar.run(ida, ["CLOSE AD-1"])
+  original = hangar.state.card("AD-1")
+
+  expect hangar.send(joe, correct).starts_with("ERR not-supervisor ")
+  expect hangar.send(sue, "CORRECT AD-9 AD-9 1 Title | Step").starts_with("ERR no-card ")
+  expect hangar.send(sue, "CORRECT AD-1 AD-1 1 Title | Step").starts_with("ERR card-exists ")
+  hangar.run(sue, [correct])
+  expect hangar.send(ann, "STEPS AD-1a") == "OK 1\n1 free - *Replace rivets"
+  expect hangar.state.card("AD-1") == original
+}
+
+test "a card has 1,000 corrections at most" {
+  var hangar = with_finished_card()
+  hangar.run(ida, ["CLOSE AD-1"])
+  for number in 0..1_000 { hangar.run(sue, ["CORRECT AD-1 C-{number} 1 Title | Step"]) }
+  expect hangar.send(sue, "CORRECT AD-1 C 1 Title | Step").starts_with("ERR too-many-corrections ")
+}

@@ -12,7 +12,8 @@ pub const ida = Person { name: "ida", authority: 2 }
 pub const joe = Person { name: "joe", authority: 3 }
 pub const sue = Person { name: "sue", is_supervisor: true }
 
-pub type Hangar { pub state: State = state.new() }
+// Its clock moves on by a minute at each command.
+pub type Hangar { pub state: State = state.new(), now: Moment = Moment.epoch() }
 
 // Returns a hangar with the card AD-1, which has level 2, and whose second step needs a stamp.
 pub fn with_spar_card() -> Hangar {
@@ -43,7 +44,8 @@ fn Hangar.respond(edit self, person: Person, line: Str) -> Text {
   match protocol.parse(line) {
     :query(query) => queries.run(@state, query)
     :command(command) => {
-      commands.run(edit @state, command, person, Moment.epoch())
+      @now += 1m
+      commands.run(edit @state, command, person, @now)
       "OK"
     }
   }

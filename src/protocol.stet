@@ -14,11 +14,11 @@ pub const max_login_size = 1_024
 pub type Request = command(Command) | query(Query)
 
 pub type Command =
-  | open(id: CardId, plan: Plan)
+  | open(id: CardId, plan: Plan, corrects: CardId?)
   | on_step(id: CardId, number: Int, action: Action)
   | close(id: CardId)
 
-pub type Query = steps(id: CardId)
+pub type Query = steps(id: CardId) | card(id: CardId)
 
 // Returns the token in a connection's first line.
 pub fn parse_login(line: [u8]) -> Text? {
@@ -30,9 +30,10 @@ pub fn parse(line: [u8]) -> Request {
   text = line.utf8() else fail Refusal.malformed("UTF-8 text")
   (verb, arguments) = first_word(text)
   match verb {
-    "OPEN" => {
-      (id, plan) = first_word(arguments)
-      :command(:open(parse_card_id(id), parse_plan(plan)))
+    "OPEN" => :command(parse_open(arguments, corrects: none))
+    "CORRECT" => {
+      (original, rest) = first_word(arguments)
+      :command(parse_open(rest, corrects: parse_card_id(original)))
     }
     "CLAIM" => :command(parse_step_command(arguments, :hold))
     "RELEASE" => :command(parse_step_command(arguments, :release))
@@ -40,6 +41,7 @@ pub fn parse(line: [u8]) -> Request {
     "SIGN" => :command(parse_step_command(arguments, :sign))
     "CLOSE" => :command(:close(parse_card_id(arguments)))
     "STEPS" => :query(:steps(parse_card_id(arguments)))
+    "CARD" => :query(:card(parse_card_id(arguments)))
     else => fail Refusal.unknown_command
   }
 }
@@ -48,6 +50,11 @@ pub fn parse(line: [u8]) -> Request {
 fn first_word(text: Str) -> (Str, Str) {
   (word, rest) = text.trim().cut(' ')
   (word, (rest else "").trim())
+}
+
+fn parse_open(arguments: Str, corrects: CardId?) -> Command {
+  (id, plan) = first_word(arguments)
+  :open(parse_card_id(id), parse_plan(plan), corrects)
 }
 
 fn parse_step_command(arguments: Str, action: Action) -> Command {

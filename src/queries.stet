@@ -2,11 +2,13 @@
 import ./cards { Card }
 import ./protocol { Query }
 import ./state { State }
-import ./steps { Step }
+import ./steps { Mark, Step }
+import ./values { CardId }
 
 pub fn run(state: State, query: Query) -> Text {
   match query {
     :steps(id) => listing(remaining_steps(state.card(id)))
+    :card(id) => listing(record(state.card(id), state.corrections_of(id)))
   }
 }
 
@@ -33,6 +35,42 @@ fn status(step: Step) -> Text {
     :signed(_, stamp) => "signed {stamp.by}"
   }
 }
+
+// All that's known about a card, with one fact on each line.
+fn record(card: Card, corrections: [CardId]) -> List<Text> {
+  var lines: List<Text> = [
+    "title {card.title}",
+    "level {card.level}",
+    "opened {who_and_when(card.opened)}",
+  ]
+  if card.corrects is some(original) { lines.push("corrects {original}") }
+  for index, step in card.steps { lines.append(step_record(index + 1, step)) }
+
+  if card.closing is some(closing) {
+    lines.push("closed {who_and_when(closing.stamp)} {closing.authority}")
+  }
+
+  for id in corrections { lines.push("corrected-by {id}") }
+  lines
+}
+
+fn step_record(number: Int, step: Step) -> List<Text> {
+  var lines: List<Text> = ["step {number} {label(step)}"]
+  if not step.workers.is_empty() { lines.push("workers {number} {step.workers.join(" ")}") }
+  match step.progress {
+    :free => {}
+    :held(holder) => lines.push("held {number} {holder}")
+    :done(work) => lines.push("done {number} {who_and_when(work)}")
+    :signed(work, stamp) => {
+      lines.push("done {number} {who_and_when(work)}")
+      lines.push("signed {number} {who_and_when(stamp)}")
+    }
+  }
+
+  lines
+}
+
+fn who_and_when(mark: Mark) -> Text { "{mark.by} {mark.at}" }
 
 // A star marks a step that needs a stamp, as it does in OPEN.
 fn label(step: Step) -> Text {

@@ -1,4 +1,4 @@
-import ./hangar { ann, bob, with_spar_card }
+import ./hangar { ann, bob, ida, sue, with_finished_card, with_spar_card }
 
 test "STEPS lists the steps that remain, and who holds each" {
   var hangar = with_spar_card()
@@ -7,4 +7,38 @@ test "STEPS lists the steps that remain, and who holds each" {
   expect hangar.send(bob, "STEPS AD-1") == "OK 2\n1 free - Remove panel\n2 held ann *Inspect spar"
   hangar.run(ann, ["DONE AD-1 2", "CLAIM AD-1 1", "DONE AD-1 1"])
   expect hangar.send(bob, "STEPS AD-1") == "OK 1\n2 done ann *Inspect spar"
+}
+
+test "CARD shows who did what and when, and links a correction both ways" {
+  var hangar = with_finished_card()
+  hangar.run(ida, ["CLOSE AD-1"])
+  hangar.run(sue, ["CORRECT AD-1 AD-1a 3 Wrong rivets | *Replace rivets | Refit panel"])
+  hangar.run(ann, ["CLAIM AD-1a 1", "RELEASE AD-1a 1"])
+  hangar.run(bob, ["CLAIM AD-1a 1"])
+  expect hangar.send(bob, "CARD AD-1") == """
+    OK 12
+    title Wing spar
+    level 2
+    opened sue 1970-01-01T00:01:00.000Z
+    step 1 Remove panel
+    workers 1 ann
+    done 1 ann 1970-01-01T00:03:00.000Z
+    step 2 *Inspect spar
+    workers 2 ann
+    done 2 ann 1970-01-01T00:05:00.000Z
+    signed 2 lee 1970-01-01T00:06:00.000Z
+    closed ida 1970-01-01T00:07:00.000Z 2
+    corrected-by AD-1a
+    """
+  expect hangar.send(bob, "CARD AD-1a") == """
+    OK 8
+    title Wrong rivets
+    level 3
+    opened sue 1970-01-01T00:08:00.000Z
+    corrects AD-1
+    step 1 *Replace rivets
+    workers 1 ann bob
+    held 1 bob
+    step 2 Refit panel
+    """
 }

@@ -20,6 +20,8 @@ pub type Refusal =
   | incomplete(step_number: Int)
   | no_first_inspector
   | closed(by: Name)
+  | still_open
+  | too_many_corrections
 
 // Returns a code for the tablet, and then a reason for the person who holds it.
 pub fn Refusal.explain(self) -> Text {
@@ -42,5 +44,7 @@ pub fn Refusal.explain(self) -> Text {
     :incomplete(number) => "incomplete step {number} isn't done, or still needs its stamp"
     :no_first_inspector => "no-first-inspector another inspector must sign a step first"
     :closed(inspector) => "closed {inspector} has closed the card"
+    :still_open => "still-open only a closed card can be corrected"
+    :too_many_corrections => "too-many-corrections the card has as many corrections as it may"
   }
 }
