@@ -98,7 +98,12 @@ fn Card.check_open(self) {
   if @closing is some(closing) { fail Refusal.closed(closing.stamp.by) }
 }
 
-fn Card.has_first_inspector(self) -> Bool { @steps.any(step => step.signer() is not none) }
+pub fn Card.has_first_inspector(self) -> Bool { @steps.any(step => step.signer() is not none) }
+
+pub fn Card.accepts_as_second_inspector(self, person: Person) -> Bool {
+  _ = @check_second_inspector(person) catch _ { return false }
+  true
+}
 
 // Returns the person's authority, if they may be this card's second inspector.
 fn Card.check_second_inspector(self, person: Person) -> Level {

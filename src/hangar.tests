@@ -42,7 +42,7 @@ pub fn Hangar.run(edit self, person: Person, lines: [Str]) {
 
 fn Hangar.respond(edit self, person: Person, line: Str) -> Text {
   match protocol.parse(line) {
-    :query(query) => queries.run(@state, query)
+    :query(query) => queries.run(@state, query, person, [ann, bob, lee, ida, joe, sue])
     :command(command) => {
       @now += 1m
       commands.run(edit @state, command, person, @now)

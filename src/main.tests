@@ -93,6 +93,19 @@ test "a change to the roster applies to tablets that are already signed in" {
   })
 }
 
+test "a card that nobody could close closes once an inspector's authority is raised" {
+  with_server(() => {
+    expect send("sue", "OPEN AD-2 4 Engine | *Borescope") == "OK"
+    for request in ["CLAIM AD-2 1", "DONE AD-2 1"] { expect send("ann", request) == "OK" }
+    expect send("lee", "SIGN AD-2 1") == "OK"
+    expect send("sue", "BLOCKED") == "OK 1\nAD-2 nobody-can-close:4"
+
+    reload_config([("roster", roster_of([("joe", 4), ("sue", 10)]).bytes)])
+    expect send("sue", "BLOCKED") == "OK 1\nAD-2 awaiting-second-inspector:4"
+    expect send("joe", "CLOSE AD-2") == "OK"
+  })
+}
+
 test "a roster that's unclear about who is who is never used" {
   unclear = roster_of(hangar) + each(
     "Ida 2 a-token-of-16-bytes\n",

@@ -18,7 +18,7 @@ pub type Command =
   | on_step(id: CardId, number: Int, action: Action)
   | close(id: CardId)
 
-pub type Query = steps(id: CardId) | card(id: CardId)
+pub type Query = steps(id: CardId) | card(id: CardId) | blocked(after: CardId?)
 
 // Returns the token in a connection's first line.
 pub fn parse_login(line: [u8]) -> Text? {
@@ -42,6 +42,8 @@ pub fn parse(line: [u8]) -> Request {
     "CLOSE" => :command(:close(parse_card_id(arguments)))
     "STEPS" => :query(:steps(parse_card_id(arguments)))
     "CARD" => :query(:card(parse_card_id(arguments)))
+    "BLOCKED" if arguments.is_empty() => :query(:blocked(none))
+    "BLOCKED" => :query(:blocked(parse_card_id(arguments)))
     else => fail Refusal.unknown_command
   }
 }

@@ -1,21 +1,41 @@
 // The commands that only read. Each returns its whole reply.
+import ./blockers
 import ./cards { Card }
 import ./protocol { Query }
+import ./refusal { Refusal }
+import ./roster { Person }
 import ./state { State }
 import ./steps { Mark, Step }
 import ./values { CardId }
 
-pub fn run(state: State, query: Query) -> Text {
+const cards_per_page = 100
+
+// `people` is everyone on the roster.
+pub fn run(state: State, query: Query, person: Person, people: [Person]) -> Text {
   match query {
     :steps(id) => listing(remaining_steps(state.card(id)))
     :card(id) => listing(record(state.card(id), state.corrections_of(id)))
+    :blocked(after) => {
+      if not person.is_supervisor { fail Refusal.not_supervisor }
+      blocked_cards(state, after, people)
+    }
   }
 }
 
-fn listing(lines: [Text]) -> Text {
-  var reply = "OK {lines.size}\n"
+fn listing(lines: [Text], has_more: Bool = false) -> Text {
+  var reply = if has_more { "OK {lines.size} more\n" } else { "OK {lines.size}\n" }
   for line in lines { reply.add("{line}\n") }
   reply
+}
+
+fn blocked_cards(state: State, after: CardId?, people: [Person]) -> Text {
+  ids = state.open_ids(after, cards_per_page + 1)
+  lines = ids.first_items(cards_per_page).map(id => {
+    reasons = blockers.find(state.card(id), people).map(blocker => blocker.word())
+    "{id} {reasons.join(" ")}"
+  })
+
+  listing(lines, has_more: ids.size > cards_per_page)
 }
 
 fn remaining_steps(card: Card) -> List<Text> {

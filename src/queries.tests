@@ -1,4 +1,4 @@
-import ./hangar { ann, bob, ida, sue, with_finished_card, with_spar_card }
+import ./hangar { ann, bob, ida, joe, lee, sue, with_finished_card, with_spar_card }
 
 test "STEPS lists the steps that remain, and who holds each" {
   var hangar = with_spar_card()
@@ -41,4 +41,39 @@ test "CARD shows who did what and when, and links a correction both ways" {
     held 1 bob
     step 2 Refit panel
     """
+}
+
+test "BLOCKED says what each open card is waiting for" {
+  var hangar = with_spar_card()
+  expect hangar.send(joe, "BLOCKED").starts_with("ERR not-supervisor ")
+  hangar.run(ann, ["CLAIM AD-1 2"])
+  expect hangar.send(sue, "BLOCKED") == "OK 1\nAD-1 unclaimed:1 held:2:ann"
+  hangar.run(ann, ["DONE AD-1 2", "CLAIM AD-1 1", "DONE AD-1 1"])
+  expect hangar.send(sue, "BLOCKED") == "OK 1\nAD-1 unsigned:2"
+  hangar.run(lee, ["SIGN AD-1 2"])
+  expect hangar.send(sue, "BLOCKED") == "OK 1\nAD-1 awaiting-second-inspector:2"
+  hangar.run(ida, ["CLOSE AD-1"])
+  expect hangar.send(sue, "BLOCKED") == "OK 0"
+}
+
+test "BLOCKED warns as soon as nobody on the roster could close a card" {
+  var hangar = with_finished_card()
+  hangar.run(sue, ["OPEN AD-2 3 Placard | Fit placard", "OPEN AD-3 4 Engine | *Borescope"])
+  hangar.run(joe, ["CLAIM AD-2 1", "DONE AD-2 1"])
+  expect hangar.send(sue, "BLOCKED AD-1") == """
+    OK 2
+    AD-2 no-first-inspector nobody-can-close:3
+    AD-3 unclaimed:1 nobody-can-close:4
+    """
+}
+
+test "BLOCKED lists 100 cards at a time" {
+  var hangar = with_spar_card()
+  for number in 100..200 { hangar.run(sue, ["OPEN C-{number} 1 Title | *Step"]) }
+
+  first_page = hangar.send(sue, "BLOCKED")
+  expect first_page.starts_with("OK 100 more\nAD-1 ")
+    and first_page.ends_with("\nC-198 unclaimed:1")
+  expect hangar.send(sue, "BLOCKED C-198") == "OK 1\nC-199 unclaimed:1"
+  expect hangar.send(sue, "BLOCKED AD-1").starts_with("OK 100\nC-100 ")
 }

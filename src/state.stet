@@ -9,10 +9,11 @@ import ./values { CardId }
 // This keeps the list in a card's record to a size that one reply can hold.
 const max_corrections = 1_000
 
-data CardIndexes { corrects: store.Index<CardId> }
+data CardIndexes { open: store.Index<CardId>, corrects: store.Index<CardId> }
 
 CardIndexes is store.Indexes<CardId, Card> {
-  fn add_keys(edit self, _id: CardId, card: Card) {
+  fn add_keys(edit self, id: CardId, card: Card) {
+    if card.closing is none { @open.add(id) }
     if card.corrects is some(original) { @corrects.add(original) }
   }
 }
@@ -33,6 +34,13 @@ pub fn State.card(self, id: CardId) -> Card { @cards.get(id) else fail Refusal.n
 
 pub fn State.corrections_of(self, id: CardId) -> List<CardId> {
   @cards.all_with_key(it => it.corrects, id).keys()
+}
+
+// Returns the first ids of open cards that sort after `after`.
+pub fn State.open_ids(self, after: CardId?, limit: Size) -> List<CardId> {
+  var walk = @cards.all_by(it => it.open)
+  if after is some(id) { walk = walk.after(id) }
+  walk.limit(limit).keys()
 }
 
 pub fn State.edit_card(edit self, id: CardId, make_edit: fn(edit Card) fails Refusal) {

@@ -59,7 +59,8 @@ fn identify(edit connection: listener.Connection, token: Str) -> Person? {
 
 fn respond(line: [u8], person: Person) -> Text {
   match protocol.parse(line) {
-    :query(query) => queries.run(database.state(), query)
+    :query(query) =>
+      queries.run(database.state(), query, person, LiveRoster.current().people.values())
     :command(command) => match desk.submit(command, person) {
       :saved => "OK\n"
       :refused(refusal) => refused(refusal)
