@@ -15,9 +15,11 @@ pub const sue = Person { name: "sue", is_supervisor: true }
 // Its clock moves on by a minute at each command.
 pub type Hangar { pub state: State = state.new(), now: Moment = Moment.epoch() }
 
+pub fn Hangar.new() -> Hangar { Hangar {} }
+
 // Returns a hangar with the card AD-1, which has level 2, and whose second step needs a stamp.
 pub fn with_spar_card() -> Hangar {
-  var hangar = Hangar {}
+  var hangar = Hangar()
   hangar.run(sue, ["OPEN AD-1 2 Wing spar | Remove panel | *Inspect spar"])
   hangar
 }

@@ -4,6 +4,7 @@ import server/store
 import ./cards { Card, Plan }
 import ./refusal { Refusal }
 import ./roster { Person }
+import ./steps { Step }
 import ./values { CardId }
 
 // This keeps the list in a card's record to a size that one reply can hold.
@@ -25,7 +26,55 @@ pub State is store.Tables
 pub const database = saved_state.Database<State>.new()
 
 pub State is saved_state.Stored {
-  fn rules(_before: State, _after: State, edit _tx: saved_state.Tx) {}
+  // This runs after every change, and nothing is saved if a rule is broken.
+  fn rules(before: State, after: State, edit tx: saved_state.Tx) {
+    closed_is_final = after.cards.all_old_rows(before.cards, card => card.closing is none)
+    kept_closed_is_final = tx.keeps_rule("a closed card never changes", closed_is_final)
+    proved require kept_closed_is_final
+
+    nothing_is_undone = after.cards.all_changes(before.cards, (_, old_card, new_card) => {
+      was = old_card else return true
+      new_card is some(now) and card_may_become(was, now)
+    })
+
+    kept_nothing_is_undone =
+      tx.keeps_rule("a card keeps its plan, its claims and its history", nothing_is_undone)
+    proved require kept_nothing_is_undone
+
+    links_are_sound = after.cards.all_new_values(
+      before.cards,
+      card => card.corrects,
+      link => {
+        original = link else return true
+        before.cards.get(original) is some(card) and card.closing is not none
+      },
+    )
+    kept_links_are_sound = tx.keeps_rule("a correction is linked to a closed card", links_are_sound)
+    proved require kept_links_are_sound
+  }
+}
+
+fn card_may_become(was: Card, now: Card) -> Bool {
+  now.title == was.title
+    and now.level == was.level
+    and now.opened == was.opened
+    and now.corrects == was.corrects
+    and now.steps.size == was.steps.size
+    and every i in 0..was.steps.size { step_may_become(was.steps[i], now.steps[i]) }
+}
+
+fn step_may_become(was: Step, now: Step) -> Bool {
+  is_in_order = match (was.progress, now.progress) {
+    (:free, :held(_)) | (:held(_), :free) => true
+    (:held(holder), :done(work)) => work.by == holder
+    (:done(work), :signed(signed_work, _)) => signed_work == work
+    else => now.progress == was.progress
+  }
+
+  is_in_order
+    and now.description == was.description
+    and now.needs_stamp == was.needs_stamp
+    and was.workers.all(name => now.workers.has(name))
 }
 
 pub fn new() -> State { State {} }

@@ -1,0 +1,73 @@
+// These tests break each rule in `State.rules` on purpose, which the commands never do.
+import ./hangar { ann, bob, ida, lee, sue, with_finished_card, with_spar_card, Hangar }
+
+fn is_allowed(before: State, after: State) -> Bool {
+  var tx = saved_state.fake_tx("", Moment.epoch())
+  saved_state.run_rules(before, after, edit tx)
+  tx.broken_rule is none
+}
+
+// Returns whether one change may give AD-1 the state that it has in another hangar.
+fn may_jump(from: Hangar, to: Hangar) -> Bool {
+  var after = copy from.state
+  after.cards.put("AD-1", to.state.card("AD-1"))
+  is_allowed(from.state, after)
+}
+
+fn after_requests(requests: [(Person, Str)]) -> Hangar {
+  var hangar = with_spar_card()
+  for (person, line) in requests { hangar.run(person, [line]) }
+  hangar
+}
+
+test "a closed card can't reopen" {
+  var closed = with_finished_card()
+  closed.run(ida, ["CLOSE AD-1"])
+  expect may_jump(with_finished_card(), closed)
+  expect not may_jump(closed, with_finished_card())
+}
+
+test "a card can't be removed, or have its plan changed" {
+  expect not is_allowed(with_spar_card().state, without_spar_card())
+
+  var easier = Hangar()
+  easier.run(sue, [
+    each(
+      "OPEN AD-1 1 Wing spar | Remove panel | *Inspect spar",
+      "OPEN AD-1 2 Wing spar | Remove panel | Inspect spar",
+      "OPEN AD-1 2 Wing spar | Remove panel",
+    ),
+  ])
+  expect not may_jump(with_spar_card(), easier)
+}
+
+fn without_spar_card() -> State {
+  var state = with_spar_card().state
+  state.cards.remove("AD-1")
+  state
+}
+
+test "a step can't change hands without a release, be signed before it's done, or forget a worker" {
+  (hold, release, done) = ("CLAIM AD-1 1", "RELEASE AD-1 1", "DONE AD-1 1")
+  held = after_requests([(ann, hold)])
+  expect may_jump(held, after_requests([(ann, hold), (ann, release)]))
+  expect may_jump(held, after_requests([(ann, hold), (ann, done)]))
+  expect not may_jump(held, after_requests([(ann, hold), (ann, release), (bob, hold)]))
+  expect not may_jump(held, after_requests([(ann, hold), (ann, release), (bob, hold), (bob, done)]))
+  expect not may_jump(held, after_requests([(ann, hold), (ann, done), (lee, "SIGN AD-1 1")]))
+  expect not may_jump(held, with_spar_card())
+}
+
+test "a correction can't be linked to a card that's open or missing" {
+  before = with_spar_card().state
+  plan = Plan {
+    title: "Fix",
+    level: 1,
+    steps: [cards.PlannedStep { description: "Step", needs_stamp: true }],
+  }
+
+  original: CardId = each("AD-1", "AD-9")
+  var after = copy before
+  after.cards.insert("AD-1a", Card(plan, original, sue, Moment.epoch()))
+  expect not is_allowed(before, after)
+}
