@@ -67,6 +67,16 @@ fn send_last(connection: Str, request: Str) -> Text {
 
 const open_spar = "OPEN AD-1 2 Wing spar | Remove panel | *Inspect spar"
 
+// Leaves AD-1 with nothing missing but its second inspector.
+fn finish_spar_card() {
+  expect send("sue", open_spar) == "OK"
+  for request in ["CLAIM AD-1 1", "DONE AD-1 1", "CLAIM AD-1 2", "DONE AD-1 2"] {
+    expect send("ann", request) == "OK"
+  }
+
+  expect send("lee", "SIGN AD-1 2") == "OK"
+}
+
 // ## Signing in
 
 const bad_token = "ERR bad-token that token isn't on the roster"
@@ -150,6 +160,17 @@ test "commands that wait for a slow disk are taken in the order that they arrive
   })
 }
 
+test "when two inspectors close a card at once, one signature is kept" {
+  with_server(() => {
+    finish_spar_card()
+    inspectors = ["ida", "joe"]
+    replies = simulate(only: [], () => tasks.map(inspectors, name => send(name, "CLOSE AD-1")))
+    winner = inspectors[replies.find("OK") else panic("nobody closed the card")]
+    expect replies.has("ERR closed {winner} has closed the card")
+    expect send("sue", "CARD AD-1").contains("\nclosed {winner} ")
+  })
+}
+
 // ## Saving and stopping
 
 test "a card's id is used once, even after a power failure" {
@@ -177,6 +198,25 @@ test "a change that can't be saved isn't confirmed" {
     expect send("sue", open_spar) == "ERR not-saved nothing was changed, so try again later"
     set_disk_fault(:ok)
     expect send("sue", open_spar) == "OK"
+  })
+}
+
+// This runs many times, each with a different fault inside `simulate`: a crash, a power loss, a
+// full disk or a failed sync, at each write and sync in turn.
+test "whatever fails, a confirmed closing is kept, and one that's called not saved isn't" {
+  with_server(() => {
+    finish_spar_card()
+    before = send("sue", "CARD AD-1").lines().map(line => Text(line))
+    reply = simulate(() => send("ida", "CLOSE AD-1"))
+    cut_power()
+
+    after = send("sue", "CARD AD-1").lines().map(line => Text(line))
+    is_closed = after.last()?.starts_with("closed ida ") == true
+    expect after[1..before.size] == before[1..]
+    expect send("sue", "BLOCKED")
+      == if is_closed { "OK 0" } else { "OK 1\nAD-1 awaiting-second-inspector:2" }
+    if reply == "OK" { expect is_closed }
+    if reply.starts_with("ERR not-saved ") { expect not is_closed }
   })
 }
 
