@@ -35,7 +35,9 @@ fn try_everything(person: Person) {
     "CLAIM AD-1 1", "DONE AD-1 1", "CLOSE AD-1", "SIGN AD-1 1", "CLOSE AD-1", "CLOSE AD-1",
   ] {
     _ = tasks.sleep(1ms * Sim.below(4))
-    _ = send(person, line)
+
+    // The store won't save a card that breaks its claims, which would hide a bug from `always`.
+    expect send(person, line) is :saved | :refused(_)
   }
 }
 
