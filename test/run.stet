@@ -1,0 +1,127 @@
+// Runs the built server on real sockets, with many tablets, the largest cards and a kill.
+//
+// It starts in an empty folder, with the program's path in PROGRAM and a free port in PORT.
+import exec
+import io
+import net
+import settings
+import tasks
+import server/listener
+
+const mechanic_count = 100
+const step_count = 500
+const card_count = 100  // A whole page of BLOCKED.
+
+type Tablet { socket: net.Conn, connection: listener.Connection }
+
+fn mechanic(number: Int) -> Text { "mechanic-{number.zero_pad(23)}" }  // The longest name.
+
+fn token_of(name: Str) -> Text { "the-secret-token-of-{name}" }
+
+fn write_roster() {
+  var roster = ""
+  for (name, role) in [("sue", 10), ("lee", 1), ("ida", 9)] {
+    roster.add("{name} {role} {token_of(name)}\n")
+  }
+
+  for number in 0..mechanic_count {
+    roster.add("{mechanic(number)} 0 {token_of(mechanic(number))}\n")
+  }
+
+  io.save("roster", roster)
+}
+
+fn start_server(port: net.Port) -> exec.Child {
+  program = Env.get("PROGRAM") else panic("PROGRAM isn't set")
+  command = exec.any_program(program, ["--listen", "127.0.0.1:{port}", "--roster", "roster"])
+  :started(server) = exec.start(command, exec.Start { output: :pipe, error: :inherit })
+    else panic("the server didn't start")
+  if Exec.stream(server, :output)?.next() is none { panic("the server didn't listen") }
+  server
+}
+
+fn sign_in(port: net.Port, name: Str) -> Tablet {
+  socket = net.connect("127.0.0.1", port)
+  connection = listener.wrap_outgoing(socket.id(), 60s)
+  var tablet = Tablet { socket, connection }
+  tablet.demand("LOGIN {token_of(name)}", "OK {name}")
+  tablet
+}
+
+fn Tablet.read(edit self) -> Text { @connection.read_line(1 << 20).utf8_lossy() }
+
+fn Tablet.ask(edit self, request: Str) -> Text {
+  @connection.send("{request}\n")
+  @read()
+}
+
+fn Tablet.demand(edit self, request: Str, expected: Str = "OK") {
+  reply = @ask(request)
+  if reply != expected {
+    panic("{request.first_bytes(40)} got {reply}, and not {expected}")
+  }
+}
+
+// Returns the last line of a listing, which has to have `size` lines.
+fn Tablet.demand_listing(edit self, request: Str, size: Int) -> Text {
+  @demand(request, "OK {size}")
+  var last = ""
+  for _ in 0..size { last = @read() }
+  last
+}
+
+fn open_largest_cards(port: net.Port) {
+  var sue = sign_in(port, "sue")
+  longest = "x".repeat(250)
+  steps = " | *{longest}".repeat(step_count)
+  for number in 0..card_count { sue.demand("OPEN C-{number} 9 {longest}{steps}") }
+
+  _ = sue.demand_listing("BLOCKED", card_count)
+  _ = sue.demand_listing("STEPS C-0", step_count)
+}
+
+// Every mechanic tries for the first step, and then does a share of the others.
+fn do_the_work(port: net.Port) {
+  has_won = tasks.map_index(mechanic_count, number => {
+    var tablet = sign_in(port, mechanic(number))
+    has_first_step = tablet.ask("CLAIM C-0 1") == "OK"
+    if has_first_step { tablet.demand("DONE C-0 1") }
+    for step in 2..=step_count {
+      if step % mechanic_count != number { continue }
+      tablet.demand("CLAIM C-0 {step}")
+      tablet.demand("DONE C-0 {step}")
+    }
+
+    has_first_step
+  })
+
+  if has_won.count(won => won) != 1 { panic("the first step didn't go to exactly one mechanic") }
+}
+
+fn sign_and_close(port: net.Port) {
+  var lee = sign_in(port, "lee"), ida = sign_in(port, "ida")
+  for step in 1..=step_count { lee.demand("SIGN C-0 {step}") }
+  ida.demand("CLOSE C-0")
+}
+
+fn check_what_was_kept(port: net.Port) {
+  var sue = sign_in(port, "sue")
+  last = sue.demand_listing("CARD C-0", 3 + 4 * step_count + 1)
+  if not last.starts_with("closed ida ") { panic("the card's record ends with {last}") }
+  _ = sue.demand_listing("BLOCKED", card_count - 1)
+}
+
+fn main() {
+  port = settings.port("PORT") else panic("PORT isn't set")
+  write_roster()
+
+  first_run = start_server(port)
+  open_largest_cards(port)
+  do_the_work(port)
+  sign_and_close(port)
+  _ = exec.stop(first_run, :kill, 10s)
+
+  second_run = start_server(port)
+  check_what_was_kept(port)
+  if exec.stop(second_run, :term, 10s) is not :exited(0) { panic("the server didn't stop cleanly") }
+}
