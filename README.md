@@ -1,2 +1,100 @@
 # Task card signoff server
-A TCP server where hangar tablets claim and sign the steps of directive task cards.
+A TCP server where hangar tablets claim and sign the steps of directive task cards. A mechanic claims
+a step and records it done, an inspector signs it, and the card closes once a second inspector with
+the required authority signs too. Every change is on disk before it's confirmed.
+
+## Running it
+Make a roster, with a name, a role and a random token on each line, and start the server:
+
+    for person in "sue 10" "ann 0" "lee 1" "ida 2"; do
+      echo "$person $(od -An -N16 -tx1 /dev/urandom | tr -d ' ')"
+    done > roster
+    stet build
+    tmp/main --listen 127.0.0.1:7000 --roster roster --data data
+
+| Role | Who |
+|-|-|
+| 0 | a mechanic |
+| 1 to 9 | an inspector with that authority level, which includes the lower ones |
+| 10 | a supervisor |
+| 11 to 19 | a supervisor who is also an inspector, at level 1 to 9 |
+
+A name is 1 to 32 of `a-z 0-9 - . _`, and has one role. Signatures are compared by name, so give each
+person just one, and never reuse it. A token may be listed as `sha256:` and its hash in hex. Changes to
+the roster apply within seconds, or at SIGHUP, even to tablets that are signed in. Connections aren't
+encrypted, so keep the server on a trusted network or behind a TLS tunnel.
+
+## The protocol
+A request is one line of UTF-8. The reply is `OK`, or `ERR code reason`, or for a listing `OK n` and
+then n lines. Here are four people's connections, each after its `LOGIN`:
+
+    sue> OPEN AD-1 2 Wing spar | Remove panel | *Inspect spar
+         OK
+    ann> CLAIM AD-1 2
+         OK
+    lee> SIGN AD-1 2
+         ERR not-done the step isn't recorded as done
+    lee> STEPS AD-1
+         OK 2
+         1 free - Remove panel
+         2 held ann *Inspect spar
+    ann> DONE AD-1 2
+         OK
+    sue> BLOCKED
+         OK 1
+         AD-1 unclaimed:1 unsigned:2
+    ann> CLAIM AD-1 1
+         OK
+    ann> DONE AD-1 1
+         OK
+    lee> SIGN AD-1 2
+         OK
+    ida> CLOSE AD-1
+         OK
+    sue> CORRECT AD-1 AD-1a 2 Wrong rivets | *Replace rivets
+         OK
+
+| Request | Who | What it does |
+|-|-|-|
+| `LOGIN token` | anyone | Must be the first line. Replies `OK name`. |
+| `OPEN card level title \| step \| *step …` | a supervisor | Opens a card. Steps are numbered from 1, and `*` marks one that needs a stamp. |
+| `CLAIM card step` | anyone | Holds a free step. Its holder may repeat this. |
+| `RELEASE card step` | its holder or a supervisor | Frees a held step. |
+| `DONE card step` | its holder | Records the step as done. |
+| `SIGN card step` | an inspector who never held the step | Stamps a step that's done. |
+| `CLOSE card` | an inspector of the card's level, who never held or signed any of its steps | Closes a card whose steps are all done, with every stamp that's needed, and at least one. |
+| `CORRECT closed-card card level title \| step …` | a supervisor | Opens a card that's linked to a closed one. |
+| `STEPS card` | anyone | Lists the steps that remain, as `number status person description`. The status is `free`, `held`, or `done` if only the stamp is missing. |
+| `CARD card` | anyone | Lists the whole record, in lines that begin with `title`, `level`, `opened`, `corrects`, `step`, `workers`, `held`, `done`, `signed`, `closed` or `corrected-by`. Times are in UTC. |
+| `BLOCKED [after-card]` | a supervisor | Lists the open cards by id, each with its reasons. After `OK 100 more`, ask again with the last id. |
+
+The reasons in `BLOCKED` are `unclaimed:STEP`, `held:STEP:NAME`, `unsigned:STEP`, `no-first-inspector`
+(no step needs a stamp, and none has one), `awaiting-second-inspector:LEVEL`, and
+`nobody-can-close:LEVEL` (everyone on the roster lacks the authority, or had a part in the card).
+
+A card's id is 1 to 64 of `A-Z a-z 0-9 - . _ /`, and case matters. A card has up to 500 steps and 1,000
+corrections. A title or a step is up to 250 bytes, with no `|` or control character.
+
+[src/refusal.stet](src/refusal.stet) lists the refusals, which change nothing. There are also:
+- `not-saved`: the disk or memory is full or failing, and nothing changed.
+- `unconfirmed`: the change may have been saved. After this, or no reply, look at the card.
+- `login-first`, `bad-token`, `too-long` and `busy`, which close the connection. So do
+  `unknown-command` and 30 minutes of silence.
+
+## What's proved, and what's tested
+Proved, for every card and every change that's saved:
+- A closed card has every step done, and a stamp on each that needs one.
+- It took two inspectors. The one who closed it had the card's authority level, and neither held nor
+  signed any of its steps, and somebody else signed at least one.
+- A step is signed only after it's done, and never by someone who held it.
+- A held step stays with its holder until it's released, or they record it done.
+- A closed card never changes, no card is removed, and a correction is linked to a closed card.
+
+It's also proved exactly when claiming, releasing, finishing and signing a step and closing a card
+succeed, so a fair request isn't refused by those rules. The proofs take the store's library on trust,
+and the store checks the five rules above again as it saves.
+
+Only tested: reading the roster and requests, matching a token to its person, that only supervisors
+open cards, what the listings say, that commands are taken in the order they arrive, and that confirmed
+changes survive a crash, a power failure or a bad disk. The tests include a comparison with a plain
+model, simulated races and faults, and the built server with 100 tablets and the largest cards.
