@@ -32,3 +32,6 @@ SPEC.md leaves these open. Each says what the server does until the owner decide
 - Steps may be done in any order, and one person may hold several.
 - A signature stands if its inspector later loses their authority or leaves the roster.
 - A correction has its own steps and authority level, and may itself be corrected once it's closed.
+- A connection belongs to one person. To hand a tablet over, connect again.
+- A roster that has a bad line is ignored as a whole, and the last good one stays in use. At startup,
+  it stops the server with exit code 2.

@@ -94,7 +94,8 @@ It's also proved exactly when claiming, releasing, finishing and signing a step 
 succeed, so a fair request isn't refused by those rules. The proofs take the store's library on trust,
 and the store checks the five rules above again as it saves.
 
-Only tested: reading the roster and requests, matching a token to its person, that only supervisors
-open cards, what the listings say, that commands are taken in the order they arrive, and that confirmed
-changes survive a crash, a power failure or a bad disk. The tests include a comparison with a plain
-model, simulated races and faults, and the built server with 100 tablets and the largest cards.
+Only tested: reading the roster and requests, matching a token to its person, passing each request to
+the right rule and card, that only supervisors open cards, what the listings say, that commands are
+taken in the order they arrive, and that confirmed changes survive a crash, a power failure or a bad
+disk. The tests include a comparison with a plain model, simulated races and faults, and the built
+server with 100 tablets and the largest cards.

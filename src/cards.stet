@@ -47,6 +47,13 @@ pub type Card {
 pub Card is store.Row
 
 pub fn Card.new(plan: Plan, corrects: CardId?, supervisor: Person, now: Moment) -> Card {
+  // A card starts with nothing done, and asks for all that its plan does.
+  claim result.closing is none and result.level == plan.level and result.corrects == corrects
+  claim result.steps.size == plan.steps.size
+  claim every i, step in result.steps {
+    step.progress is :free and step.needs_stamp == plan.steps[i].needs_stamp
+  }
+
   Card {
     title: plan.title,
     level: plan.level,
@@ -60,6 +67,8 @@ pub fn Card.new(plan: Plan, corrects: CardId?, supervisor: Person, now: Moment) 
 pub fn Card.apply_to_step(edit self, number: Int, action: Action, person: Person, now: Moment) {
   claim if fails { self == old self }
   claim if old @closing is not none { fails }
+  claim @steps.size == (old @steps).size
+  claim every i, step in @steps { i + 1 == number or step == (old @steps)[i] }
 
   @check_open()
   if number < 1 or number > @steps.size { fail Refusal.no_step }

@@ -37,6 +37,8 @@ pub fn Step.new(description: Description, needs_stamp: Bool) -> Step {
 
 // Returns true if the step needs nothing more.
 pub fn Step.is_complete(self) -> Bool {
+  claim result == (@progress is :signed(_, _) or (@progress is :done(_) and not @needs_stamp))
+
   match @progress {
     :free | :held(_) => false
     :done(_) => not @needs_stamp
