@@ -228,6 +228,15 @@ test "a line that isn't a command closes the connection, and the lines after it 
   })
 }
 
+test "a reply doesn't wait for the next request's turn at the disk" {
+  with_server(() => {
+    expect send("sue", open_spar) == "OK"
+    set_disk_fault(:slow(1s))
+    expect send("ann", "CLAIM AD-1 1\nDONE AD-1 1") == "OK"
+    expect write_bytes("ann", "", 10s).bytes() == "OK\n"
+  })
+}
+
 test "a shutdown doesn't wait for an idle tablet" {
   with_server(() => {
     expect send("sue", open_spar) == "OK"

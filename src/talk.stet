@@ -42,6 +42,7 @@ pub fn handle_connection(edit connection: listener.Connection) {
     }
 
     connection.send(reply)
+    connection.flush()  // The next request may have arrived already, and have to wait for the disk.
   }
 }
 
