@@ -46,13 +46,24 @@ pub type Card {
 
 pub Card is store.Row
 
+// A card starts with nothing done, and asks for all that its plan does.
+pub spec fn Card.is_new(self, plan: Plan, corrects: CardId?, by: Person, now: Moment) -> Bool {
+  @title == plan.title
+    and @level == plan.level
+    and @opened == Mark { by: by.name, at: now }
+    and @corrects == corrects
+    and @closing is none
+    and @steps.size == plan.steps.size
+    and every i, step in @steps {
+      step.progress is :free
+        and step.workers.is_empty()
+        and step.description == plan.steps[i].description
+        and step.needs_stamp == plan.steps[i].needs_stamp
+    }
+}
+
 pub fn Card.new(plan: Plan, corrects: CardId?, supervisor: Person, now: Moment) -> Card {
-  // A card starts with nothing done, and asks for all that its plan does.
-  claim result.closing is none and result.level == plan.level and result.corrects == corrects
-  claim result.steps.size == plan.steps.size
-  claim every i, step in result.steps {
-    step.progress is :free and step.needs_stamp == plan.steps[i].needs_stamp
-  }
+  claim result.is_new(plan, corrects, supervisor, now)
 
   Card {
     title: plan.title,
@@ -64,7 +75,41 @@ pub fn Card.new(plan: Plan, corrects: CardId?, supervisor: Person, now: Moment) 
 }
 
 // Steps are numbered from 1.
+pub spec fn Card.allows_on_step(self, number: Int, action: Action, person: Person) -> Bool {
+  @closing is none and @steps.get(number - 1) is some(step) and step.allows(action, person)
+}
+
+// This is `was` with the action recorded on that step, and nothing else changed.
+pub spec fn Card.records_on_step(
+  self,
+  was: Card,
+  number: Int,
+  action: Action,
+  person: Person,
+  now: Moment,
+) -> Bool {
+  @has_heading_of(was)
+    and @closing == was.closing
+    and @steps.size == was.steps.size
+    and every i, step in @steps {
+      if i + 1 == number {
+        step.records(was.steps[i], action, person, now)
+      } else {
+        step == was.steps[i]
+      }
+    }
+}
+
+spec fn Card.has_heading_of(self, was: Card) -> Bool {
+  @title == was.title
+    and @level == was.level
+    and @opened == was.opened
+    and @corrects == was.corrects
+}
+
 pub fn Card.apply_to_step(edit self, number: Int, action: Action, person: Person, now: Moment) {
+  claim succeeds == (old self).allows_on_step(number, action, person)
+  claim if succeeds { @records_on_step(old self, number, action, person, now) }
   claim if fails { self == old self }
   claim if old @closing is not none { fails }
   claim @steps.size == (old @steps).size
@@ -75,23 +120,31 @@ pub fn Card.apply_to_step(edit self, number: Int, action: Action, person: Person
   @steps[number - 1].apply(action, person, now)
 }
 
+// A finished card can always be closed by a qualified inspector who had no part in it.
+pub spec fn Card.allows_closing(self, person: Person) -> Bool {
+  is_finished =
+    @steps.all(step => step.is_complete()) and @steps.any(step => step.signer() is not none)
+  is_independent =
+    @steps.all(step => not step.workers.has(person.name) and step.signer() != person.name)
+  is_qualified = person.authority is some(level) and level >= @level
+
+  @closing is none and is_finished and is_independent and is_qualified
+}
+
+// This is `was` closed in that person's name and with their authority, and nothing else changed.
+pub spec fn Card.records_closing(self, was: Card, person: Person, now: Moment) -> Bool {
+  @closing is some(closing)
+    and closing.stamp == Mark { by: person.name, at: now }
+    and person.authority == closing.authority
+    and @has_heading_of(was)
+    and @steps == was.steps
+}
+
 // Adds the second inspector's signature.
 pub fn Card.close(edit self, person: Person, now: Moment) {
+  claim succeeds == (old self).allows_closing(person)
+  claim if succeeds { @records_closing(old self, person, now) }
   claim if fails { self == old self }
-  claim if succeeds {
-    @closing is some(closing)
-      and closing.stamp.by == person.name
-      and person.authority == closing.authority
-  }
-
-  // A finished card can always be closed by a qualified inspector who had no part in it.
-  spec is_finished = (old @steps).all(step => step.is_complete())
-    and (old @steps).any(step => step.signer() is not none)
-  spec is_independent =
-    (old @steps).all(step => not step.workers.has(person.name) and step.signer() != person.name)
-  spec is_qualified = person.authority is some(level) and level >= old @level
-
-  claim succeeds == (old @closing is none and is_finished and is_independent and is_qualified)
 
   @check_open()
   authority = @check_second_inspector(person)

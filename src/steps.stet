@@ -47,10 +47,43 @@ pub fn Step.is_complete(self) -> Bool {
 }
 
 pub fn Step.signer(self) -> Name? {
+  claim (result is not none) == (@progress is :signed(_, _))
+  claim if @progress is :signed(_, stamp) { result == stamp.by }
+
   if @progress is :signed(_, stamp) { stamp.by } else { none }
 }
 
+// Who may do what to a step, as README.md's table of requests has it.
+pub spec fn Step.allows(self, action: Action, person: Person) -> Bool {
+  match action {
+    :hold => @progress is :free or @progress == :held(person.name)
+    :release => @progress is :held(holder) and (holder == person.name or person.is_supervisor)
+    :record_done => @progress == :held(person.name)
+    :sign =>
+      @progress is :done(_) and person.authority is not none and not @workers.has(person.name)
+  }
+}
+
+// This is `was` with the action recorded in that person's name, and nothing else changed.
+pub spec fn Step.records(self, was: Step, action: Action, person: Person, now: Moment) -> Bool {
+  mark = Mark { by: person.name, at: now }
+  has_progressed = match action {
+    :hold => @progress == :held(person.name)
+    :release => @progress is :free
+    :record_done => @progress == :done(mark)
+    :sign => was.progress is :done(work) and @progress == :signed(work, mark)
+  }
+
+  is_new_worker = action is :hold and not was.workers.has(person.name)
+  has_progressed
+    and @workers == (if is_new_worker { was.workers + [person.name] } else { was.workers })
+    and @description == was.description
+    and @needs_stamp == was.needs_stamp
+}
+
 pub fn Step.apply(edit self, action: Action, person: Person, now: Moment) {
+  claim succeeds == (old self).allows(action, person)
+  claim if succeeds { @records(old self, action, person, now) }
   claim if fails { self == old self }
 
   match action {
