@@ -1,13 +1,82 @@
 // The commands that write. Each one edits a draft of the State, which is discarded if it's refused.
+import ./cards { Card }
 import ./protocol { Command }
 import ./roster { Person }
 import ./state { State }
+import ./values { CardId }
 
 pub fn run(edit state: State, command: Command, person: Person, now: Moment) {
+  // A command is carried out exactly when the rules allow it to the person who sent it.
+  claim succeeds == is_allowed(old state, command, person)
+
+  // It records what was asked, in that person's name, and touches no other card.
+  claim if succeeds { is_recorded(old state, state, command, person, now) }
+  claim every id: CardId {
+    if fails or id != card_of(command) { state.saved(id) == (old state).saved(id) }
+  }
+
+  // Whatever the command, only a supervisor can disturb a step that someone else holds.
+  claim every id: CardId {
+    if (old state).saved(id) is some(was) and not person.is_supervisor {
+      state.saved(id) is some(card) and keeps_other_holders(was, card, person)
+    }
+  }
+
+  // Whatever the command, a card closes only in its sender's name, and within their authority.
+  claim every id: CardId {
+    if state.saved(id) is some(card) and card.closing is some(closing) {
+      (old state).saved(id) == card
+        or (closing.stamp.by == person.name and (person.authority else 0) >= card.level)
+    }
+  }
+
   match command {
     :open(id, plan, corrects) => state.open_card(id, plan, corrects, person, now)
     :on_step(id, number, action) =>
       state.edit_card(id, card => card.apply_to_step(number, action, person, now))
     :close(id) => state.edit_card(id, card => card.close(person, now))
+  }
+}
+
+spec fn card_of(command: Command) -> CardId {
+  match command {
+    :open(id, _, _) | :on_step(id, _, _) | :close(id) => id
+  }
+}
+
+spec fn is_allowed(state: State, command: Command, person: Person) -> Bool {
+  match command {
+    :open(id, _, corrects) => person.is_supervisor
+      and state.saved(id) is none
+      and if corrects is some(original) { can_be_corrected(state, original) } else { true }
+    :on_step(id, number, action) =>
+      state.saved(id) is some(card) and card.allows_on_step(number, action, person)
+    :close(id) => state.saved(id) is some(card) and card.allows_closing(person)
+  }
+}
+
+spec fn can_be_corrected(state: State, id: CardId) -> Bool {
+  state.saved(id) is some(card) and card.closing is not none and state.correction_count(id) < 1_000
+}
+
+spec fn is_recorded(
+  before: State,
+  after: State,
+  command: Command,
+  person: Person,
+  now: Moment,
+) -> Bool {
+  card = after.saved(card_of(command)) else return false
+  match command {
+    :open(_, plan, corrects) => card.is_new(plan, corrects, person, now)
+    :on_step(id, number, action) =>
+      before.saved(id) is some(was) and card.records_on_step(was, number, action, person, now)
+    :close(id) => before.saved(id) is some(was) and card.records_closing(was, person, now)
+  }
+}
+
+spec fn keeps_other_holders(was: Card, card: Card, person: Person) -> Bool {
+  every i, step in was.steps {
+    if step.progress is :held(holder) and holder != person.name { card.steps.get(i) == step }
   }
 }

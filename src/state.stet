@@ -79,6 +79,13 @@ fn step_may_become(was: Step, now: Step) -> Bool {
 
 pub fn new() -> State { State {} }
 
+// The card with this id, for claims.
+pub spec fn State.saved(self, id: CardId) -> Card? { @cards.row(id) }
+
+pub spec fn State.correction_count(self, id: CardId) -> Int {
+  @cards.rows_with(it => it.corrects, id).size()
+}
+
 pub fn State.card(self, id: CardId) -> Card { @cards.get(id) else fail Refusal.no_card }
 
 pub fn State.corrections_of(self, id: CardId) -> List<CardId> {
