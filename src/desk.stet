@@ -4,6 +4,7 @@ import error
 import tasks
 import server/mailbox
 import server/rules
+import server/saved_state
 import ./commands
 import ./protocol { Command }
 import ./refusal { Refusal }
@@ -22,12 +23,24 @@ pub shared port Desk = mailbox.Mailbox<Submission, Outcome>
 
 // Waits for the command's turn, and then until its change is on disk.
 pub fn submit(command: Command, person: Person) -> Outcome {
+  claim before mailbox.call<Submission, Outcome>(_, sent, _) {
+    sent == Submission { command, person }
+  }
+
+  claim mailbox.call.calls.size == 1
+  claim if result is :saved | :refused(_) {
+    last mailbox.call<Submission, Outcome> returned answer and answer == result
+  }
+
   mailbox.call(Desk, Submission { command, person }) catch failure { outcome_of(failure) }
 }
 
 // Runs until it's canceled.
 pub fn serve() {
   mailbox.serve(Desk, submission => {
+    claim before save(taken) { taken == submission }
+    claim if result is :saved { save returned :saved }
+
     // A panic fails only its own command.
     tasks.isolated(() => save(submission)) catch report {
       Log.line("a command was stopped: {report}")
@@ -37,10 +50,20 @@ pub fn serve() {
 }
 
 fn save(submission: Submission) -> Outcome {
-  database.change(
-    rules.no_caller(),
-    (state, tx) => commands.run(edit state, submission.command, submission.person, tx.now),
-  ) catch e {
+  // The rules are given the command and the person that were submitted.
+  claim before commands.run(_, command, person, _) {
+    command == submission.command and person == submission.person
+  }
+
+  // A command is called saved only once the store has it on disk.
+  claim (result is :saved) == (saved_state.Database.change returned _)
+
+  database.change(rules.no_caller(), (state, tx) => {
+    claim before commands.run(_, _, _, now) { now == old tx.now }
+    claim succeeds == (commands.run returned _)
+
+    commands.run(edit state, submission.command, submission.person, tx.now)
+  }) catch e {
     return match e {
       Refusal(refusal) => :refused(refusal)
       error.Error(failure) => outcome_of(failure)

@@ -9,10 +9,18 @@ import tasks
 import server/listener
 import server/mailbox
 import server/saved_state
+import ./commands
 import ./desk { Desk }
 import ./roster { LiveRoster }
 import ./state { database }
 import ./talk
+
+// Every change takes the one path whose claims say who it's made for.
+claim never uses desk.submit except [talk.respond]
+claim never uses mailbox.call except [desk.submit]
+claim never uses saved_state.Database.change except [desk.save]
+claim never uses state.State.edit_card except [commands.run]
+claim never uses state.State.open_card except [commands.run]
 
 data Options is cli.Cli {
   listen: net.Address,  // where tablets connect

@@ -21,6 +21,14 @@ const bad_token = "ERR bad-token that token isn't on the roster\n"
 const busy = "ERR busy try again later\n"
 
 pub fn handle_connection(edit connection: listener.Connection) {
+  // A request is a whole line, and is made for whoever the token was just found to belong to.
+  claim before respond(line, person) {
+    last listener.Connection.read_line returned received
+      and received == line
+      and last identify returned some(owner)
+      and owner == person
+  }
+
   connection.mark_idle()
   token = protocol.parse_login(connection.read_line(protocol.max_login_size))
     else return connection.send("ERR login-first the first line must be LOGIN and a token\n")
@@ -48,6 +56,14 @@ pub fn handle_connection(edit connection: listener.Connection) {
 
 // Returns the token's owner, or else tells the tablet why it can't.
 fn identify(edit connection: listener.Connection, token: Str) -> Person? {
+  // The person is as the latest roster has them.
+  claim if succeeds and result is some(person) {
+    last LiveRoster.current returned latest
+      and any auth_throttle.verify_token_text(_, checked, tokens) returned :valid(name) {
+        checked == token and identical(tokens, latest.tokens) and latest.people.get(name) == person
+      }
+  }
+
   roster = LiveRoster.current()
   match auth_throttle.verify_token_text(connection.socket, token, roster.tokens) {
     :valid(name) => return roster.people.get(name) else panic("every token has an owner")
@@ -59,6 +75,14 @@ fn identify(edit connection: listener.Connection, token: Str) -> Person? {
 }
 
 fn respond(line: [u8], person: Person) -> Text {
+  // The desk is given the line's command, once, in the sender's name.
+  claim before desk.submit(command, sender) {
+    sender == person and protocol.parse(line) returns :command(parsed) and parsed == command
+  }
+
+  claim desk.submit.calls.size == if protocol.parse(line) returns :command(_) { 1 } else { 0 }
+  claim if succeeds and desk.submit called { (result == "OK\n") == (desk.submit returned :saved) }
+
   match protocol.parse(line) {
     :query(query) =>
       queries.run(database.state(), query, person, LiveRoster.current().people.values())
