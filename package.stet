@@ -5,3 +5,5 @@ limits src/main.stet
   may listen on $--listen
   may edit $--data, data
   may read $BACKUP_SENT, $--roster
+  // Only the roster says who has what authority.
+  only src/roster may use src/roster.Person.new

@@ -82,7 +82,7 @@ test "a card closes only when every step is done and has the stamp that it needs
 test "closing takes the card's authority level, or a higher one" {
   var hangar = with_finished_card()
   expect hangar.send(each(bob, sue), "CLOSE AD-1").starts_with("ERR not-inspector ")
-  expect hangar.send(Person { name: "kim", authority: 1 }, "CLOSE AD-1")
+  expect hangar.send(Person("kim", 1), "CLOSE AD-1")
     == "ERR low-authority the card requires level 2"
   hangar.run(each(ida, joe), ["CLOSE AD-1"])
 }

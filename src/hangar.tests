@@ -5,12 +5,12 @@ import ./queries
 import ./roster { Person }
 import ./state { State }
 
-pub const ann = Person { name: "ann" }
-pub const bob = Person { name: "bob" }
-pub const lee = Person { name: "lee", authority: 1 }
-pub const ida = Person { name: "ida", authority: 2 }
-pub const joe = Person { name: "joe", authority: 3 }
-pub const sue = Person { name: "sue", is_supervisor: true }
+pub const ann: Person = Person("ann", 0)
+pub const bob: Person = Person("bob", 0)
+pub const lee: Person = Person("lee", 1)
+pub const ida: Person = Person("ida", 2)
+pub const joe: Person = Person("joe", 3)
+pub const sue: Person = Person("sue", 10)
 
 // Its clock moves on by a minute at each command.
 pub type Hangar { pub state: State = state.new(), now: Moment = Moment.epoch() }

@@ -77,6 +77,11 @@ fn finish_spar_card() {
   expect send("lee", "SIGN AD-1 2") == "OK"
 }
 
+fn do_one_step_card(id: Str, level: Int) {
+  expect send("sue", "OPEN {id} {level} Engine | *Borescope") == "OK"
+  for verb in ["CLAIM", "DONE"] { expect send("ann", "{verb} {id} 1") == "OK" }
+}
+
 // ## Signing in
 
 const bad_token = "ERR bad-token that token isn't on the roster"
@@ -105,14 +110,46 @@ test "a change to the roster applies to tablets that are already signed in" {
 
 test "a card that nobody could close closes once an inspector's authority is raised" {
   with_server(() => {
-    expect send("sue", "OPEN AD-2 4 Engine | *Borescope") == "OK"
-    for request in ["CLAIM AD-2 1", "DONE AD-2 1"] { expect send("ann", request) == "OK" }
+    do_one_step_card("AD-2", 4)
     expect send("lee", "SIGN AD-2 1") == "OK"
     expect send("sue", "BLOCKED") == "OK 1\nAD-2 nobody-can-close:4"
 
     reload_config([("roster", roster_of([("joe", 4), ("sue", 10)]).bytes)])
     expect send("sue", "BLOCKED") == "OK 1\nAD-2 awaiting-second-inspector:4"
     expect send("joe", "CLOSE AD-2") == "OK"
+  })
+}
+
+test "each role has just the authority that README.md gives it" {
+  role = each(0..=19)
+  level = [0, 1, 2, 3, 4, 5, 6, 7, 8, 9, 0, 1, 2, 3, 4, 5, 6, 7, 8, 9][role]
+  not_inspector = "ERR not-inspector only an inspector may sign"
+  with_server(() => {
+    reload_config([("roster", roster_of(hangar + [("kim", role)]).bytes)])
+    expect send("kim", "LOGIN {token_of("kim")}") == "OK kim"
+    expect send("kim", "BLOCKED") == if role >= 10 { "OK 0" } else { not_supervisor }
+    expect send("kim", open_spar) == if role >= 10 { "OK" } else { not_supervisor }
+
+    do_one_step_card("S", 9)
+    expect send("kim", "SIGN S 1") == if level > 0 { "OK" } else { not_inspector }
+
+    // Kim tries the card that's one level too high, and the highest that isn't.
+    for needed in max(level, 1)..=min(level + 1, 9) {
+      id = "C-{needed}"
+      do_one_step_card(id, needed)
+      expect send("lee", "SIGN {id} 1") == "OK"
+      reply = send("kim", "CLOSE {id}")
+      if level == 0 {
+        expect reply == not_inspector
+      } else if level < needed {
+        expect reply == "ERR low-authority the card requires level {needed}"
+      } else {
+        expect reply == "OK"
+        expect send("sue", "CARD {id}").lines().last() is some(line)
+          and line.starts_with("closed kim ")
+          and line.ends_with("Z {level}")
+      }
+    }
   })
 }
 

@@ -6,10 +6,42 @@ import ./values { Level, Name }
 // A role in the file is the person's authority level, or 0 for none, plus this for a supervisor.
 const supervisor_role = 10
 
-// An inspector is anyone who has an authority.
-pub data Person { name: Name, authority: Level? = none, is_supervisor: Bool = false }
+pub type Role = Int where 0 <= it <= supervisor_role + values.max_level
+
+// An inspector is anyone who has an authority. Other modules can't make up a Person or promote one.
+pub type Person {
+  pub readonly name: Name,
+  pub readonly authority: Level?,
+  pub readonly is_supervisor: Bool,
+}
+
+// This is README.md's table of roles.
+spec fn Person.has_role(self, role: Int) -> Bool {
+  match role {
+    0 => not @is_supervisor and @authority is none
+    1..=9 => not @is_supervisor and @authority is some(level) and level == role
+    10 => @is_supervisor and @authority is none
+    11..=19 => @is_supervisor and @authority is some(level) and level == role - 10
+    else => false
+  }
+}
+
+pub fn Person.new(name: Name, role: Role) -> Person {
+  claim result.name == name and result.has_role(role)
+
+  Person {
+    name,
+    authority: Level.of(role % supervisor_role),
+    is_supervisor: role >= supervisor_role,
+  }
+}
 
 pub type Roster { pub readonly tokens: config.Tokens, pub readonly people: Map<Text, Person> }
+  // Each person is under their own name, and has a role that's listed with that name's token.
+  claim every name, person in @people {
+    person.name == name
+      and any role in 0..=19 { person.has_role(role) and @tokens.names_with(role).has(name) }
+  }
 
 pub shared port LiveRoster = Latest { current, replace }
 
@@ -26,11 +58,7 @@ pub fn load(file: Path) -> Roster {
     for listed in Set.of(tokens.names_with(role)) {
       name = Name.of(listed) else fail invalid("{listed} isn't 1 to 32 of a-z, 0-9 and -._")
       if people.has(name) { fail invalid("{name} has two roles") }
-      people[name] = Person {
-        name,
-        authority: Level.of(role % supervisor_role),
-        is_supervisor: role >= supervisor_role,
-      }
+      people[name] = Person(name, role)
     }
   }
 
