@@ -24,6 +24,8 @@ SPEC.md leaves these open. Each says what the server does until the owner decide
 5. A step that isn't recorded as done can't be signed, and the inspector is told why.
 6. A closed card never reopens or changes. A correction is a new card that's linked to it.
 7. What the server has confirmed is never lost, even if the power fails.
+8. What's recorded in my name is what I asked for, with the authority that the roster gave me.
+9. My token is never sent to a tablet, logged or saved.
 
 ## Other rules
 - Anyone on the roster may claim a step, including inspectors and supervisors.
@@ -34,4 +36,5 @@ SPEC.md leaves these open. Each says what the server does until the owner decide
 - A correction has its own steps and authority level, and may itself be corrected once it's closed.
 - A connection belongs to one person. To hand a tablet over, connect again.
 - A roster that has a bad line is ignored as a whole, and the last good one stays in use. At startup,
-  it stops the server with exit code 2.
+  it stops the server with exit code 2. The complaint leaves out a name of 16 bytes or more, which
+  may be a token in the wrong column.

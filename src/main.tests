@@ -1,8 +1,8 @@
 // These tests run the real main on a simulated network, disk and clock.
 import tasks
 import server/scenarios {
-  checkpoint, power_loss, reload_config, run_command, send_sigterm, set_disk_fault, start, wait,
-  write_bytes,
+  checkpoint, count_writes_containing, power_loss, reload_config, run_command, send_sigterm,
+  set_disk_fault, start, wait, write_bytes,
 }
 
 with scenarios
@@ -154,16 +154,92 @@ test "each role has just the authority that README.md gives it" {
 }
 
 test "a roster that's unclear about who is who is never used" {
-  unclear = roster_of(hangar) + each(
+  bad_line = each(
     "Ida 2 a-token-of-16-bytes\n",
     "ida 3 a-token-of-16-bytes\n",
     "eve 20 a-token-of-16-bytes\n",
   )
   with_server(() => {
-    reload_config([("roster", unclear.bytes)])
+    reload_config([("roster", (roster_of(hangar) + bad_line).bytes)])
     expect send_last("eve", "LOGIN a-token-of-16-bytes") == bad_token
     expect send("sue", open_spar) == "OK"
-    expect run_command("--listen 127.0.0.1:8091 --roster roster --data other").exit_code == 2
+    at_startup = run_command("--listen 127.0.0.1:8091 --roster roster --data other")
+    expect at_startup.exit_code == 2
+    expect at_startup.stderr.contains(bad_line.cut(' ').0)  // It says whose line to mend.
+  })
+}
+
+// ## Keeping tokens secret
+
+// Every test token has these words, so this also finds one that's been cut short.
+const secret = "secret-token"
+
+fn expect_no_token_in_log(since: scenarios.Checkpoint) {
+  expect since.places_reached(secret).is_empty() and not since.output().contains(secret)
+}
+
+test "a token isn't repeated, logged or saved, wherever a tablet puts it" {
+  token = token_of("sue")
+  with_server(() => {
+    since = checkpoint()
+    finish_spar_card()
+    var replies: List<Text> = [
+      send("sue", "CARD AD-1"),
+      send("sue", "BLOCKED"),
+      send("sue", "CARD {token}"),
+      send("sue", "CLAIM AD-1 {token}"),
+      send("sue", "CLOSE {token}!"),
+      send("sue", "OPEN AD-2 {token} Title | Step"),
+      send_last("ann", "LOGIN {token}"),
+      send_last("bob", token),
+      send_last("bare", token),
+      send_last("mistyped", "LOGIN {token}x"),
+      send_last("wordy", "LOGIN sue {token}"),
+      send_last("long", "LOGIN {token.repeat(100)}"),
+    ]
+
+    set_disk_fault(:full)
+    replies.push(send("ida", "CLOSE AD-1"))
+    set_disk_fault(:ok)
+    reload_config([("roster", roster_of([("sue", 10)]).bytes)])
+    replies.push(send_last("joe", "CLOSE AD-1"))
+    send_sigterm()
+
+    expect replies.all(reply => not reply.is_empty() and not reply.contains(secret))
+    expect_no_token_in_log(since)
+    expect count_writes_containing(secret) == 0
+
+    // The same searches do find what should be there.
+    expect since.places_reached("can't save a change") == [:log]
+    expect count_writes_containing("Wing spar") > 0
+  })
+}
+
+test "the complaint about a bad roster doesn't show a token, even one in the wrong column" {
+  token = token_of("eve")
+  bad_line = each(
+    "Eve 0 {token}",
+    "eve 20 {token}",
+    "ann 1 {token}",
+    "eve {token}",
+    "eve {token} 0",
+    "eve 0 {token} extra",
+    "eve 0 sha256:{token}",
+    "eve 0 {token_of("ann")}",
+    "{token}",
+    "{token} 20 eve-with-a-long-name",
+    "{token}= 0 eve-with-a-long-name",
+    "{token} 0 eve-with-a-long-name\n{token} 1 another-long-name",
+  )
+  with_server(() => {
+    since = checkpoint()
+    reload_config([("roster", "{roster_of(hangar)}{bad_line}\n".bytes)])
+    expect since.was_logged("reload: failed")
+
+    at_startup = run_command("--listen 127.0.0.1:8091 --roster roster --data other")
+    expect at_startup.exit_code == 2
+    expect not (at_startup.stdout + at_startup.stderr).contains(secret)
+    expect_no_token_in_log(since)
   })
 }
 

@@ -56,17 +56,23 @@ pub fn load(file: Path) -> Roster {
   var people = Map<Text, Person>()
   for role in 0..=supervisor_role + values.max_level {
     for listed in Set.of(tokens.names_with(role)) {
-      name = Name.of(listed) else fail invalid("{listed} isn't 1 to 32 of a-z, 0-9 and -._")
-      if people.has(name) { fail invalid("{name} has two roles") }
+      name =
+        Name.of(listed) else fail invalid("{for_log(listed)} isn't 1 to 32 of a-z, 0-9 and -._")
+      if people.has(name) { fail invalid("{for_log(name)} has two roles") }
       people[name] = Person(name, role)
     }
   }
 
   for name in tokens.names() {
-    if not people.has(name) { fail invalid("{name} has an unknown role") }
+    if not people.has(name) { fail invalid("{for_log(name)} has an unknown role") }
   }
 
   Roster { tokens, people }
+}
+
+// A long name may be a token that was put in the wrong column.
+fn for_log(name: Str) -> Text {
+  if name.size < 16 { name } else { "a name of {name.size} bytes" }
 }
 
 fn invalid(take problem: LogLine) -> error.Error { config.invalid("--roster", problem) }
