@@ -9,8 +9,6 @@ import ./values { CardId, Description, Level }
 // This has room for a card with the most steps and the longest descriptions.
 pub const max_line_size = 128 << 10
 
-pub const max_login_size = 1_024
-
 pub type Request = command(Command) | query(Query)
 
 pub type Command =
@@ -19,12 +17,6 @@ pub type Command =
   | close(id: CardId)
 
 pub type Query = steps(id: CardId) | card(id: CardId) | blocked(after: CardId?)
-
-// Returns the token in a connection's first line.
-pub fn parse_login(line: [u8]) -> Text? {
-  ["LOGIN", token] = (try line.utf8()).words().list() else return none
-  token
-}
 
 pub fn parse(line: [u8]) -> Request {
   text = line.utf8() else fail Refusal.malformed("UTF-8 text")

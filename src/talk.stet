@@ -1,7 +1,6 @@
 // Handles one tablet's connection. A command gets its reply only once it's safely on disk.
 import net
 import tasks
-import server/auth_throttle
 import server/listener
 import ./desk
 import ./protocol
@@ -9,6 +8,7 @@ import ./queries
 import ./refusal { Refusal }
 import ./roster { LiveRoster, Person }
 import ./state { database }
+import ./tokens { Token }
 
 pub const options: listener.Options = listener.Options {
   idle_timeout: 30m,  // A tablet is silent while its mechanic works.
@@ -30,7 +30,7 @@ pub fn handle_connection(edit connection: listener.Connection) {
   }
 
   connection.mark_idle()
-  token = protocol.parse_login(connection.read_line(protocol.max_login_size))
+  token = tokens.parse_login(connection.read_line(tokens.max_login_size))
     else return connection.send("ERR login-first the first line must be LOGIN and a token\n")
   name = (identify(edit connection, token) else return).name
   connection.send("OK {name}\n")
@@ -55,17 +55,17 @@ pub fn handle_connection(edit connection: listener.Connection) {
 }
 
 // Returns the token's owner, or else tells the tablet why it can't.
-fn identify(edit connection: listener.Connection, token: Str) -> Person? {
+fn identify(edit connection: listener.Connection, token: Token) -> Person? {
   // The person is as the latest roster has them.
   claim if succeeds and result is some(person) {
     last LiveRoster.current returned latest
-      and any auth_throttle.verify_token_text(_, checked, tokens) returned :valid(name) {
-        checked == token and identical(tokens, latest.tokens) and latest.people.get(name) == person
+      and any Token.verify(checked, _, listed) returned :valid(name) {
+        checked == token and identical(listed, latest.tokens) and latest.people.get(name) == person
       }
   }
 
   roster = LiveRoster.current()
-  match auth_throttle.verify_token_text(connection.socket, token, roster.tokens) {
+  match token.verify(connection.socket, roster.tokens) {
     :valid(name) => return roster.people.get(name) else panic("every token has an owner")
     :invalid => connection.send(bad_token)
     :try_later => connection.send(busy)

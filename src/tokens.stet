@@ -1,0 +1,26 @@
+// The token that a tablet signs in with. Other modules can't read a Token's text, so they can't put
+// it in a reply, the log or a card.
+import net
+import server/auth_throttle
+import server/config
+
+pub const max_login_size = 1_024
+
+pub type Token { text: Text }
+
+// Returns the token in a connection's first line.
+pub fn parse_login(line: [u8]) -> Token? {
+  claim never panics
+
+  ["LOGIN", text] = (try line.utf8()).words().list() else return none
+  Token { text }
+}
+
+// Looks for the token's owner. A wrong token counts against the socket's address.
+pub fn Token.verify(self, socket: net.Conn, listed: config.Tokens) -> auth_throttle.Outcome<Text> {
+  claim any auth_throttle.verify_token_text(_, text, tokens) returned outcome {
+    text == @text and identical(tokens, listed) and outcome == result
+  }
+
+  auth_throttle.verify_token_text(socket, @text, listed)
+}
