@@ -243,6 +243,67 @@ test "the complaint about a bad roster doesn't show a token, even one in the wro
   })
 }
 
+// ## Requests that are cut off
+
+type Interruption = hangs_up | goes_silent | server_stops
+
+// Sends the start of a line, and checks that it gets no reply, then or when the connection ends.
+fn send_cut_off(connection: Str, part: Str, interruption: Interruption) {
+  expect write_bytes(connection, part, 1s).bytes().is_empty()
+  match interruption {
+    :hangs_up => {}  // Reconnecting does that.
+    :goes_silent => expect send_nothing_until_closed(connection) == ""
+    :server_stops => {
+      send_sigterm()
+      expect send_nothing_until_closed(connection) == ""
+      start([])
+    }
+  }
+
+  reconnect_everyone()
+  wait(1s)
+}
+
+fn send_nothing_until_closed(connection: Str) -> Text {
+  reply = write_bytes(connection, "", 40s)
+  expect reply.is_closed()
+  reply.bytes().utf8_lossy()
+}
+
+test "a request that's cut off before its line end does nothing" {
+  interruption = each(Interruption.all)
+  with_server(() => {
+    expect send("sue", "OPEN AD-1 1 Title{" | Step".repeat(12)}") == "OK"
+    blocked = send("sue", "BLOCKED")
+
+    // Each of these would be a valid request, if a line end came next.
+    for part in ["CLAIM AD-1 1", "CLAIM AD-1 12", "CLAIM AD-1 12\r", "OPEN AD-2 1 Title | Step"] {
+      send_cut_off("sue", part, interruption)
+      expect send("sue", "BLOCKED") == blocked
+    }
+  })
+}
+
+test "a request that comes in two pieces runs as a whole" {
+  with_server(() => {
+    expect send("sue", "OPEN AD-1 1 Title{" | Step".repeat(12)}") == "OK"
+    expect write_bytes("ann", "CLAIM AD-1 2\nCLAIM AD-1 1", 1s).bytes() == "OK\n"
+    wait(10s)
+    expect send("ann", "2\r") == "OK"
+    expect send("bob", "STEPS AD-1").lines().filter(line => line.contains("held"))
+      == ["2 held ann Step", "12 held ann Step"]
+  })
+}
+
+test "no part of a line that's too long is run" {
+  with_server(() => {
+    expect send("sue", open_spar) == "OK"
+    line = "CLAIM AD-1 1{" ".repeat(128 << 10)}CLAIM AD-1 2"
+    expect send_last("ann", line) == "ERR too-long the line is too long"
+    expect send("sue", "BLOCKED") == "OK 1\nAD-1 unclaimed:1 unclaimed:2"
+  })
+}
+
 // ## Several tablets at once
 
 test "when everyone claims a step at once, one gets it and the rest are told who" {
