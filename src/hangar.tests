@@ -13,7 +13,11 @@ pub const joe: Person = Person("joe", 3)
 pub const sue: Person = Person("sue", 10)
 
 // Its clock moves on by a minute at each command.
-pub type Hangar { pub state: State = state.new(), now: Moment = Moment.epoch() }
+pub type Hangar {
+  pub state: State = state.new(),
+  pub people: List<Person> = [ann, bob, lee, ida, joe, sue],
+  now: Moment = Moment.epoch(),
+}
 
 pub fn Hangar.new() -> Hangar { Hangar {} }
 
@@ -37,6 +41,10 @@ pub fn Hangar.send(edit self, person: Person, line: Str) -> Text {
   reply.trim_end()
 }
 
+pub fn Hangar.send_as(edit self, name: Str, line: Str) -> Text {
+  @send(@people.first_where(person => person.name == name) else panic("who is {name}?"), line)
+}
+
 // Sends requests that all have to succeed.
 pub fn Hangar.run(edit self, person: Person, lines: [Str]) {
   for line in lines { expect @send(person, line) == "OK" }
@@ -44,7 +52,7 @@ pub fn Hangar.run(edit self, person: Person, lines: [Str]) {
 
 fn Hangar.respond(edit self, person: Person, line: Str) -> Text {
   match protocol.parse(line) {
-    :query(query) => queries.run(@state, query, person, [ann, bob, lee, ida, joe, sue])
+    :query(query) => queries.run(@state, query, person, @people)
     :command(command) => {
       @now += 1m
       commands.run(edit @state, command, person, @now)

@@ -1,113 +1,254 @@
-// Compares the server with a slow model, which is written from the words of SPEC.md and NOTES.md.
-// It keeps only a list of what happened, and works out each answer from that.
-import random
-import ./hangar { ann, bob, ida, joe, lee, sue, Hangar }
-import ./roster { Person }
+// A slow model of the server, which is written from the words of SPEC.md, NOTES.md and README.md,
+// and uses none of the server's code. It keeps only a list of what happened to each card, and works
+// out each answer from that.
 
-table Verb | word: Str {
-  hold     | "CLAIM"
-  release  | "RELEASE"
-  done     | "DONE"
-  sign     | "SIGN"
-  close    | "CLOSE"
+pub table Verb | word: Str {
+  hold         | "CLAIM"
+  release      | "RELEASE"
+  done         | "DONE"
+  sign         | "SIGN"
+  close        | "CLOSE"
 }
-
-data Event { person: Person, verb: Verb, step: Int }
 
 // `stamps` says for each step whether it needs one.
-type Model { level: Int, stamps: List<Bool>, events: List<Event> = [] }
+pub data Plan { level: Int, stamps: List<Bool>, corrects: Text? = none }
 
-const everyone: List<Person> = [ann, bob, lee, ida, joe, sue]
+pub type Act = open(Plan) | work(verb: Verb, step: Int)
 
-fn Model.who(self, verb: Verb, step: Int) -> List<Text> {
-  @events.filter(event => event.verb == verb and event.step == step).map(event => event.person.name)
-}
+pub data Request { by: Text, card: Text, act: Act }
 
-fn Model.happened(self, verb: Verb) -> Bool { @events.any(event => event.verb == verb) }
-
-fn Model.holder(self, step: Int) -> Text? {
-  latest = try @events.last_where(event => event.step == step and event.verb != :close)
-  if latest.verb == :hold { latest.person.name } else { none }
-}
-
-fn Model.is_done(self, step: Int) -> Bool { not @who(:done, step).is_empty() }
-fn Model.is_signed(self, step: Int) -> Bool { not @who(:sign, step).is_empty() }
-
-fn Model.remaining(self) -> List<Int> {
-  List
-    .filled_by(@stamps.size, i => i + 1)
-    .filter(step => not @is_done(step) or (@stamps[step - 1] and not @is_signed(step)))
-}
-
-fn Model.allows(self, event: Event) -> Bool {
-  Event { person, verb, step } = event
-  if @happened(:close) { return false }
-  holder = @holder(step)
-  match verb {
-    :hold => not @is_done(step) and (holder is none or holder == person.name)
-    :release => holder == person.name or (holder is not none and person.is_supervisor)
-    :done => holder == person.name
-    :sign => @is_done(step)
-      and not @is_signed(step)
-      and person.authority is not none
-      and not @who(:hold, step).has(person.name)
-    :close => @remaining().is_empty()
-      and @happened(:sign)
-      and (person.authority else 0) >= @level
-      and not @events.any(past => past.person == person and past.verb is :hold | :sign)
+pub fn Request.line(self) -> Text {
+  match @act {
+    :open(plan) => {
+      verb = if plan.corrects is some(original) { "CORRECT {original}" } else { "OPEN" }
+      steps = plan.numbers().map(step => plan.label(step)).join("|")
+      "{verb} {@card} {plan.level} Title of {@card}|{steps}"
+    }
+    :work(:close, _) => "CLOSE {@card}"
+    :work(verb, step) => "{verb.word} {@card} {step}"
   }
 }
 
-fn Model.steps_reply(self) -> Text {
-  var reply = "OK {@remaining().size}"
-  for step in @remaining() {
+fn Plan.numbers(self) -> List<Int> { List.filled_by(@stamps.size, i => i + 1) }
+
+fn Plan.label(self, step: Int) -> Text { "{if @stamps[step - 1] { "*" } else { "" }}Job {step}" }
+
+fn level_of(role: Int) -> Int {
+  if role < 10 { role } else { role - 10 }
+}
+
+// ## One card
+
+data Event { by: Text, role: Int, verb: Verb, step: Int }
+
+pub type Card { pub readonly plan: Plan, opened_by: Text, events: List<Event> = [] }
+
+fn Card.who(self, verb: Verb, step: Int) -> Text? {
+  @events.first_where(event => event.verb == verb and event.step == step)?.by
+}
+
+fn Card.has_done(self, name: Str, verb: Verb) -> Bool {
+  @events.any(event => event.verb == verb and event.by == name)
+}
+
+fn Card.workers(self, step: Int) -> List<Text> {
+  Set.of(@events.filter(event => event.verb == :hold and event.step == step).map(it => it.by))
+    .keys()
+}
+
+pub fn Card.holder(self, step: Int) -> Text? {
+  latest = try @events.last_where(event => event.step == step and event.verb != :close)
+  if latest.verb == :hold { latest.by } else { none }
+}
+
+pub fn Card.is_done(self, step: Int) -> Bool { @who(:done, step) is not none }
+pub fn Card.has_signature(self) -> Bool { @events.any(event => event.verb == :sign) }
+pub fn Card.is_closed(self) -> Bool { @events.any(event => event.verb == :close) }
+
+pub fn Card.remaining(self) -> List<Int> {
+  @plan.numbers()
+    .filter(step => not @is_done(step) or (@plan.stamps[step - 1] and @who(:sign, step) is none))
+}
+
+const not_inspector = "not-inspector only an inspector may sign"
+const own_work = "own-work you can't sign for work that you took part in"
+
+fn Card.objections(self, event: Event) -> List<Text> {
+  Event { by, role, verb, step } = event
+  if @events.first_where(past => past.verb == :close) is some(closing) {
+    return ["closed {closing.by} has closed the card"]
+  }
+
+  if verb == :close {
+    return @objections_to_closer(by, role) + @objections_to_closing()
+  }
+
+  if not @plan.numbers().has(step) { return ["no-step the card has no step with that number"] }
+  if verb == :sign { return @objections_to_signing(step, by, role) }
+
+  if @who(:done, step) is some(worker) { return ["already-done {worker} has done the step"] }
+  match @holder(step) {
+    none => if verb == :hold { [] } else { ["not-claimed nobody holds the step"] }
+    some(holder) if holder == by or (verb == :release and role >= 10) => []
+    some(holder) => ["held {holder} holds the step"]
+  }
+}
+
+fn Card.objections_to_signing(self, step: Int, name: Text, role: Int) -> List<Text> {
+  var found = List<Text>()
+  if level_of(role) == 0 { found.push(not_inspector) }
+  if not @is_done(step) { return found + ["not-done the step isn't recorded as done"] }
+  if @who(:sign, step) is some(signer) { found.push("already-signed {signer} has signed the step") }
+  if @workers(step).has(name) { found.push(own_work) }
+  found
+}
+
+fn Card.objections_to_closer(self, name: Str, role: Int) -> List<Text> {
+  var found = List<Text>()
+  if level_of(role) == 0 { found.push(not_inspector) }
+  if 0 < level_of(role) < @plan.level {
+    found.push("low-authority the card requires level {@plan.level}")
+  }
+
+  if @has_done(name, :hold) { found.push(own_work) }
+  if @has_done(name, :sign) {
+    found.push("same-inspector you signed a step, so another inspector must close the card")
+  }
+
+  found
+}
+
+fn Card.objections_to_closing(self) -> List<Text> {
+  if @remaining().is_empty() and not @has_signature() {
+    return ["no-first-inspector another inspector must sign a step first"]
+  }
+
+  @remaining().map(step => "incomplete step {step} isn't done, or still needs its stamp")
+}
+
+// ## The hangar
+
+pub type Model { pub roles: Map<Text, Int>, pub readonly cards: Map<Text, Card> = Map() }
+
+pub fn Model.new(roles: [(Text, Int)]) -> Model { Model { roles: Map.of_pairs(roles) } }
+
+// Returns every true reason to refuse the request. The spec doesn't say which of several is given.
+fn Model.objections(self, request: Request) -> List<Text> {
+  role = @roles[request.by]
+  no_card = "no-card no card has that id"
+  match request.act {
+    :work(verb, step) => (@cards.get(request.card) else return [no_card]).objections(Event {
+      by: request.by,
+      role,
+      verb,
+      step,
+    })
+    :open(plan) => {
+      var found = List<Text>()
+      if role < 10 { found.push("not-supervisor only a supervisor may do that") }
+      if @cards.has(request.card) { found.push("card-exists a card already has that id") }
+      original = @cards.get(plan.corrects else return found) else return found + [no_card]
+      if not original.is_closed() { found.push("still-open only a closed card can be corrected") }
+      found
+    }
+  }
+}
+
+// Carries out the request if it's allowed, and returns the replies that would be right.
+pub fn Model.run(edit self, request: Request) -> List<Text> {
+  objections = @objections(request)
+  if not objections.is_empty() { return objections.map(reason => "ERR {reason}") }
+
+  role = @roles[request.by]
+  match request.act {
+    :open(plan) => @cards[request.card] = Card { plan, opened_by: request.by }
+    :work(verb, step) =>
+      @cards[request.card].events.push(Event { by: request.by, role, verb, step })
+  }
+
+  ["OK"]
+}
+
+// ## Listings
+
+// Returns what a supervisor can ask about the card and the hangar, each with its reply.
+pub fn Model.listings(self, id: Str) -> List<(Text, Text)> {
+  blocked: List<(Text, Text)> = [("BLOCKED", listing(@blocked()))]
+  card = @cards.get(id) else return blocked + [("CARD {id}", "ERR no-card no card has that id")]
+  blocked + [("STEPS {id}", listing(card.steps())), ("CARD {id}", listing(@record(id, card)))]
+}
+
+// The model has no clock, so a reply is compared without its times.
+pub fn without_times(reply: Str) -> Text {
+  if not reply.contains("Z") { return reply }
+  reply.lines()
+    .map(line => line.words().filter(word => not word.ends_with("Z")).join(" "))
+    .join("\n")
+}
+
+fn listing(lines: [Text]) -> Text { "OK {lines.size}{lines.map(line => "\n{line}").join("")}" }
+
+fn Card.steps(self) -> List<Text> {
+  @remaining().map(step => {
     status = if @holder(step) is some(name) {
       "held {name}"
-    } else if @who(:done, step) is [worker] {
-      "done {worker}"
+    } else if @who(:done, step) is some(name) {
+      "done {name}"
     } else {
       "free -"
     }
 
-    reply.add("\n{step} {status} {if @stamps[step - 1] { "*" } else { "" }}Step")
-  }
-
-  reply
+    "{step} {status} {@plan.label(step)}"
+  })
 }
 
-// Sends random requests about a random card, and returns whether it closed.
-fn compare(seed: Int) -> Bool {
-  var rng = random.new(seed), hangar = Hangar()
-  stamps = List.filled_by(1 + rng.below(3), _ => rng.below(2) == 0)
-  var model = Model { level: 1 + rng.below(3), stamps }
-  plan = stamps.map(needs_stamp => if needs_stamp { "*Step" } else { "Step" }).join("|")
-  hangar.run(sue, ["OPEN C {model.level} Title|{plan}"])
-
-  for _ in 0..200 {
-    event = Event {
-      person: everyone[rng.below(everyone.size)],
-      verb: Verb.all[rng.below(Verb.all.size)],
-      step: 1 + rng.below(stamps.size),
-    }
-
-    line = if event.verb == :close { "CLOSE C" } else { "{event.verb.word} C {event.step}" }
-    is_allowed = model.allows(event)
-    expect (hangar.send(event.person, line) == "OK") == is_allowed
-    if is_allowed { model.events.push(event) }
-
-    expect hangar.send(ann, "STEPS C") == model.steps_reply()
-    blocked = hangar.send(sue, "BLOCKED")
-    can_close = everyone.any(person => model.allows(Event { person, verb: :close, step: 1 }))
-    expect (blocked == "OK 0") == model.happened(:close)
-    expect blocked.contains("awaiting-second-inspector") == can_close
+fn Model.record(self, id: Str, card: Card) -> List<Text> {
+  var lines: List<Text> = [
+    "title Title of {id}",
+    "level {card.plan.level}",
+    "opened {card.opened_by}",
+  ]
+  if card.plan.corrects is some(original) { lines.push("corrects {original}") }
+  for step in card.plan.numbers() {
+    lines.push("step {step} {card.plan.label(step)}")
+    workers = card.workers(step)
+    if not workers.is_empty() { lines.push("workers {step} {workers.join(" ")}") }
+    if card.holder(step) is some(name) { lines.push("held {step} {name}") }
+    if card.who(:done, step) is some(name) { lines.push("done {step} {name}") }
+    if card.who(:sign, step) is some(name) { lines.push("signed {step} {name}") }
   }
 
-  model.happened(:close)
+  for event in card.events {
+    if event.verb == :close { lines.push("closed {event.by} {level_of(event.role)}") }
+  }
+
+  for other in @cards.keys().sorted() {
+    if @cards[other].plan.corrects == id { lines.push("corrected-by {other}") }
+  }
+
+  lines
 }
 
-test "the server agrees with the model" {
-  closed = List.filled_by(300, seed => compare(seed)).count(has_closed => has_closed)
+fn Model.blocked(self) -> List<Text> {
+  open = @cards.keys().sorted().filter(id => not @cards[id].is_closed())
+  open.map(id => "{id} {@blockers(@cards[id]).join(" ")}")
+}
 
-  // The runs have to reach both endings, or they'd show little.
-  expect 50 <= closed <= 250
+fn Model.blockers(self, card: Card) -> List<Text> {
+  var found = card.remaining().map(step => match card.holder(step) {
+    some(name) => "held:{step}:{name}"
+    none => if card.is_done(step) { "unsigned:{step}" } else { "unclaimed:{step}" }
+  })
+
+  if not card.has_signature() and not card.plan.stamps.has(true) {
+    found.push("no-first-inspector")
+  }
+
+  if @roles.all((name, role) => not card.objections_to_closer(name, role).is_empty()) {
+    found.push("nobody-can-close:{card.plan.level}")
+  } else if card.objections_to_closing().is_empty() {
+    found.push("awaiting-second-inspector:{card.plan.level}")
+  }
+
+  found
 }
