@@ -4,18 +4,11 @@ import server/scenarios {
   checkpoint, count_writes_containing, power_loss, reload_config, run_command, send_sigterm,
   set_disk_fault, start, wait, write_bytes,
 }
+import ./shift { Shift }
 
 with scenarios
 
-// Ann and Bob are mechanics, Lee, Ida and Joe are inspectors, and Sue is a supervisor.
-const hangar: List<(Text, Int)> = [
-  ("ann", 0),
-  ("bob", 0),
-  ("lee", 1),
-  ("ida", 2),
-  ("joe", 3),
-  ("sue", 10),
-]
+const hangar = shift.first_roles
 
 fn token_of(name: Str) -> Text { "the-secret-token-of-{name}" }
 
@@ -433,4 +426,35 @@ test "a shutdown waits for a change that has begun" {
     )
     expect reply == "OK"
   })
+}
+
+// ## Against the model
+
+test "the whole server agrees with the model, through roster changes and power failures" {
+  set_time_limit(120s)
+  var today = Shift(each(0..6))
+  with_server(() => {
+    for _ in 0..150 {
+      if today.one_in(25) {
+        today.change_roster()
+        reload_config([
+          ("roster", roster_of(today.model.roles.map((name, role) => (name, role))).bytes),
+        ])
+      }
+
+      if today.one_in(50) { cut_power_keeping_roster() }
+      today.compare_next(send)
+    }
+
+    cut_power_keeping_roster()
+    for id in today.model.cards.keys() { shift.expect_listings(today.model, id, send) }
+  })
+}
+
+// Those who are off the roster are put back just long enough to sign in.
+fn cut_power_keeping_roster() {
+  latest = scenarios.read_file("roster") else panic("the roster is gone")
+  scenarios.write_file("roster", roster_of(hangar))
+  cut_power()
+  reload_config([("roster", latest.bytes)])
 }
