@@ -4,6 +4,7 @@ import server/scenarios {
   checkpoint, count_writes_containing, power_loss, reload_config, run_command, send_sigterm,
   set_disk_fault, start, wait, write_bytes,
 }
+import ./model { Model, Plan, Request }
 import ./shift { Shift }
 
 with scenarios
@@ -458,3 +459,63 @@ fn cut_power_keeping_roster() {
   cut_power()
   reload_config([("roster", latest.bytes)])
 }
+
+// A card's whole life, which has every command.
+const life: List<Request> = [
+  Request { by: "sue", card: "AD-1", act: :open(Plan { level: 2, stamps: [true] }) },
+  Request { by: "bob", card: "AD-1", act: :work(:hold, 1) },
+  Request { by: "bob", card: "AD-1", act: :work(:release, 1) },
+  Request { by: "ann", card: "AD-1", act: :work(:hold, 1) },
+  Request { by: "ann", card: "AD-1", act: :work(:done, 1) },
+  Request { by: "lee", card: "AD-1", act: :work(:sign, 1) },
+  Request { by: "ida", card: "AD-1", act: :work(:close, 1) },
+  Request {
+    by: "sue",
+    card: "AD-1a",
+    act: :open(Plan { level: 3, stamps: [false], corrects: "AD-1" }),
+  },
+]
+
+fn run_in_both(edit expected: Model, request: Request) {
+  expect expected.run(request) == ["OK"] and send(request.by, request.line()) == "OK"
+}
+
+fn is_as_listed_in(expected: Model) -> Bool {
+  ["AD-1", "AD-1a"].all(id => {
+    expected.listings(id).all(((query, reply)) => model.without_times(send("sue", query)) == reply)
+  })
+}
+
+// Tries each kind of fault at each write and sync of one request in the card's life.
+fn try_with_faults(turn: Size) {
+  cuts_power_at_once = each(true, false)
+  with_server(() => {
+    var expected = Model(hangar)
+    for request in life[..turn] { run_in_both(edit expected, request) }
+
+    request = life[turn]
+    reply = simulate(() => send(request.by, request.line()))
+    if cuts_power_at_once { cut_power() } else { reconnect_everyone() }
+
+    // The change is there in full or not at all, and the reply didn't mislead.
+    was_lost = is_as_listed_in(expected)
+    if reply == "OK" { expect not was_lost }
+    if reply.starts_with("ERR not-saved ") { expect was_lost }
+    expect reply is "OK" | "" or reply.words().get(1) is some("not-saved" | "unconfirmed")
+    if was_lost { run_in_both(edit expected, request) } else { _ = expected.run(request) }
+    expect is_as_listed_in(expected)
+
+    // What's been shown is kept, and so is the work that builds on it.
+    for later in life[turn + 1..] { run_in_both(edit expected, later) }
+    cut_power()
+    expect is_as_listed_in(expected)
+  })
+}
+
+test "whatever fails, OPEN is saved in full or not at all" { try_with_faults(0) }
+test "whatever fails, CLAIM is saved in full or not at all" { try_with_faults(1) }
+test "whatever fails, RELEASE is saved in full or not at all" { try_with_faults(2) }
+test "whatever fails, DONE is saved in full or not at all" { try_with_faults(4) }
+test "whatever fails, SIGN is saved in full or not at all" { try_with_faults(5) }
+test "whatever fails, CLOSE is saved in full or not at all" { try_with_faults(6) }
+test "whatever fails, CORRECT is saved in full or not at all" { try_with_faults(7) }
