@@ -3,8 +3,11 @@ import sim
 import system { FakeDisk }
 import server/saved_state
 import ./cards { Card }
-import ./hangar { ann, ida, joe, lee, sue }
+import ./hangar { ann, bob, ida, joe, lee, sue }
+import ./model { Model, Plan, Request, Verb }
 import ./protocol
+import ./queries
+import ./shift
 
 with Fs, Disk, FileInfo, FileControl = FakeDisk.new()
 
@@ -18,16 +21,15 @@ fn spar_card() -> Card? {
   database.state().card("AD-1") catch _ { none }
 }
 
-fn is_open_or_has_two_inspectors() -> Bool {
+// `qualified` is those who have the card's authority level.
+fn is_open_or_has_two_inspectors(qualified: [Text]) -> Bool {
   card = spar_card() else return true
   closer = (card.closing else return true).stamp.by
   inspectors = Set.of(card.steps.filter_map(step => step.signer()) + [closer])
   inspectors.size >= 2
-    and ["ida", "joe"].has(closer)
+    and qualified.has(closer)
     and card.steps.all(step => step.workers.all(worker => worker != closer))
 }
-
-const crews: List<List<Person>> = [[ida, joe], [ann, ida], [ann, ida, joe], [ann, lee, ida, joe]]
 
 // Each of them tries to see the whole card through alone.
 fn try_everything(person: Person) {
@@ -41,22 +43,120 @@ fn try_everything(person: Person) {
   }
 }
 
-test "at no step of any race does a card close with one inspector" {
-  crew = crews[each(0..crews.size)]
+fn race_to_close(crew: [Person]) {
   with saved_state.Store = database.open_in("data"), Desk = mailbox.new() {
     tasks.cancel_when(
-      () => always(is_open_or_has_two_inspectors, () => {
-        expect send(sue, "OPEN AD-1 2 Wing spar | *Inspect spar") == :saved
-        simulate(only: [], () => tasks.map(crew, person => try_everything(person)))
+      () => always(
+        () => is_open_or_has_two_inspectors(qualified: ["ida", "joe"]),
+        () => {
+          expect send(sue, "OPEN AD-1 2 Wing spar | *Inspect spar") == :saved
+          simulate(only: [], () => tasks.map(crew, person => try_everything(person)))
 
-        // Once each has had another turn, it's open only if both of the inspectors who have the
-        // authority had a part in it.
-        for person in [lee, ida, joe] { try_everything(person) }
-        card = spar_card() else panic("the card is gone")
-        step = card.steps[0]
-        had_part = step.workers + (if step.signer() is some(name) { [name] } else { [] })
-        expect (card.closing is none) == (had_part.has("ida") and had_part.has("joe"))
-      }),
+          // Once each has had another turn, it's open only if both of the inspectors who have the
+          // authority had a part in it.
+          for person in [lee, ida, joe] { try_everything(person) }
+          card = spar_card() else panic("the card is gone")
+          step = card.steps[0]
+          had_part = step.workers + (if step.signer() is some(name) { [name] } else { [] })
+          expect (card.closing is none) == (had_part.has("ida") and had_part.has("joe"))
+        },
+      ),
+      serve,
+    )
+  }
+}
+
+// Each crew has a test of its own, since the runs of one test share a budget of steps.
+test "no card closes with one inspector when two inspectors race" { race_to_close([ida, joe]) }
+test "nor when a mechanic races an inspector" { race_to_close([ann, ida]) }
+test "nor when a mechanic races two inspectors" { race_to_close([ann, ida, joe]) }
+test "nor when a junior inspector joins them" { race_to_close([ann, lee, ida, joe]) }
+
+// ## A race with several steps, in which people let go of them
+
+data Exchange { request: Request, reply: Text }
+
+fn ask(person: Person, act: model.Act) -> Exchange {
+  request = Request { by: person.name, card: "AD-1", act }
+  reply = match send(person, request.line()) {
+    :saved => "OK"
+    :refused(refusal) => "ERR {refusal.explain()}"
+    :not_saved | :unconfirmed => "turned down by the store"
+  }
+
+  Exchange { request, reply }
+}
+
+// A person who goes through the steps in turn, and tries these on each.
+data Routine { person: Person, verbs: List<Verb> }
+
+const workers: List<Routine> = [
+  Routine { person: ann, verbs: [:hold, :release, :hold, :done] },
+  Routine { person: bob, verbs: [:release, :hold, :done] },
+]
+
+const meddlers: List<Routine> = [
+  Routine { person: sue, verbs: [:release] },
+  Routine { person: ida, verbs: [:hold, :release, :sign, :close] },
+]
+
+const signers: List<Routine> = [
+  Routine { person: lee, verbs: [:sign, :close] },
+  Routine { person: joe, verbs: [:close] },
+]
+
+const plan = Plan { level: 1, stamps: [true, false, true] }
+
+fn Routine.follow(self) -> List<Exchange> {
+  var exchanges = List<Exchange>()
+  for step in 1..=plan.stamps.size {
+    _ = tasks.sleep(1ms * Sim.below(4))
+    for verb in @verbs { exchanges.push(ask(@person, :work(verb, step))) }
+  }
+
+  exchanges
+}
+
+fn race(routines: [Routine]) -> List<Exchange> {
+  simulate(only: [], () => tasks.map(routines, routine => routine.follow())).flat_map(own => own)
+}
+
+// Gives the model the same requests, in the order that they reached the mailbox. A task can be held
+// up on its way there, so that isn't always the order in which they were sent.
+fn replay(take exchanges: List<Exchange>) -> Model {
+  var expected = Model(shift.first_roles)
+  for arrival in Desk.add_call.calls {
+    sender = arrival.args.request.person.name
+    next =
+      exchanges.remove(exchanges.find_where(it => it.request.by == sender) else panic("unsent"))
+    expect expected.run(next.request).has(next.reply)
+  }
+
+  expect exchanges.is_empty()
+  expected
+}
+
+fn look_up(line: Str) -> Text {
+  :query(query) = protocol.parse(line) else panic("the line isn't a query")
+  queries.run(database.state(), query, sue, [ann, bob, lee, ida, joe, sue]).trim_end()
+}
+
+test "in any race, each gets the answer that's right for their place in line" {
+  with saved_state.Store = database.open_in("data"), Desk = mailbox.new() {
+    tasks.cancel_when(
+      () => always(
+        () => is_open_or_has_two_inspectors(qualified: ["lee", "ida", "joe"]),
+        () => {
+          var exchanges: List<Exchange> = [ask(sue, :open(plan))]
+          exchanges.append(race(workers + meddlers + signers))
+          exchanges.append(race(workers + signers))
+
+          // The work is done by now, and Joe has had no part in it.
+          for routine in signers { exchanges.append(routine.follow()) }
+          expect spar_card()?.closing is not none
+          shift.expect_listings(replay(exchanges), "AD-1", (_, line) => look_up(line))
+        },
+      ),
       serve,
     )
   }
