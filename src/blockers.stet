@@ -15,8 +15,16 @@ pub fn find(card: Card, people: [Person]) -> List<Blocker> {
   // A supervisor is always given a reason.
   claim not result.is_empty()
 
+  // A card is said to await its second inspector exactly when someone could close it now.
+  claim if card.closing is none {
+    result.has(:awaiting_second(card.level)) == people.any(person => card.allows_closing(person))
+  }
+
   var found = List<Blocker>()
   for index, step in card.steps {
+    invariant found.is_empty() == card.steps[..index].all(earlier => earlier.is_complete())
+    invariant not found.has(:awaiting_second(card.level))
+
     match step.progress {
       :free => found.push(:unclaimed(index + 1))
       :held(holder) => found.push(:held(index + 1, holder))

@@ -108,6 +108,7 @@ spec fn Card.has_heading_of(self, was: Card) -> Bool {
 }
 
 pub fn Card.apply_to_step(edit self, number: Int, action: Action, person: Person, now: Moment) {
+  claim never panics
   claim succeeds == (old self).allows_on_step(number, action, person)
   claim if succeeds { @records_on_step(old self, number, action, person, now) }
   claim if fails { self == old self }
@@ -124,11 +125,14 @@ pub fn Card.apply_to_step(edit self, number: Int, action: Action, person: Person
 pub spec fn Card.allows_closing(self, person: Person) -> Bool {
   is_finished =
     @steps.all(step => step.is_complete()) and @steps.any(step => step.signer() is not none)
-  is_independent =
-    @steps.all(step => not step.workers.has(person.name) and step.signer() != person.name)
-  is_qualified = person.authority is some(level) and level >= @level
 
-  @closing is none and is_finished and is_independent and is_qualified
+  @closing is none and is_finished and @is_qualified_outsider(person)
+}
+
+pub spec fn Card.is_qualified_outsider(self, person: Person) -> Bool {
+  person.authority is some(level)
+    and level >= @level
+    and @steps.all(step => not step.workers.has(person.name) and step.signer() != person.name)
 }
 
 // This is `was` closed in that person's name and with their authority, and nothing else changed.
@@ -142,6 +146,7 @@ pub spec fn Card.records_closing(self, was: Card, person: Person, now: Moment) -
 
 // Adds the second inspector's signature.
 pub fn Card.close(edit self, person: Person, now: Moment) {
+  claim never panics
   claim succeeds == (old self).allows_closing(person)
   claim if succeeds { @records_closing(old self, person, now) }
   claim if fails { self == old self }
@@ -163,6 +168,8 @@ fn Card.check_open(self) {
 pub fn Card.has_first_inspector(self) -> Bool { @steps.any(step => step.signer() is not none) }
 
 pub fn Card.accepts_as_second_inspector(self, person: Person) -> Bool {
+  claim result == @is_qualified_outsider(person)
+
   _ = @check_second_inspector(person) catch _ { return false }
   true
 }

@@ -1,6 +1,7 @@
 // The commands that write. Each one edits a draft of the State, which is discarded if it's refused.
 import ./cards { Card }
 import ./protocol { Command }
+import ./refusal { Refusal }
 import ./roster { Person }
 import ./state { State }
 import ./values { CardId }
@@ -14,6 +15,9 @@ pub fn run(edit state: State, command: Command, person: Person, now: Moment) {
   claim every id: CardId {
     if fails or id != card_of(command) { state.saved(id) == (old state).saved(id) }
   }
+
+  // An inspector who signs a step too early is told so.
+  claim if is_signing_early(old state, command, person) { fails Refusal.not_done }
 
   // Whatever the command, only a supervisor can disturb a step that someone else holds.
   claim every id: CardId {
@@ -73,6 +77,14 @@ spec fn is_recorded(
       before.saved(id) is some(was) and card.records_on_step(was, number, action, person, now)
     :close(id) => before.saved(id) is some(was) and card.records_closing(was, person, now)
   }
+}
+
+spec fn is_signing_early(state: State, command: Command, person: Person) -> Bool {
+  person.authority is not none
+    and command is :on_step(id, number, :sign)
+    and state.saved(id) is some(card)
+    and card.steps.get(number - 1) is some(step)
+    and step.progress is :free | :held(_)
 }
 
 spec fn keeps_other_holders(was: Card, card: Card, person: Person) -> Bool {

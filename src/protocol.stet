@@ -19,6 +19,8 @@ pub type Command =
 pub type Query = steps(id: CardId) | card(id: CardId) | blocked(after: CardId?)
 
 pub fn parse(line: [u8]) -> Request {
+  claim never panics
+
   text = line.utf8() else fail Refusal.malformed("UTF-8 text")
   (verb, arguments) = first_word(text)
   match verb {
