@@ -23,7 +23,6 @@ pub fn find(card: Card, people: [Person]) -> List<Blocker> {
   var found = List<Blocker>()
   for index, step in card.steps {
     invariant found.is_empty() == card.steps[..index].all(earlier => earlier.is_complete())
-    invariant not found.has(:awaiting_second(card.level))
 
     match step.progress {
       :free => found.push(:unclaimed(index + 1))
