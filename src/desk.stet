@@ -74,6 +74,9 @@ fn save(submission: Submission) -> Outcome {
 }
 
 fn outcome_of(failure: error.Error) -> Outcome {
+  // A tablet is told that nothing changed only if that's certain.
+  claim result == if failure.had_no_effect() { :not_saved } else { :unconfirmed }
+
   Log.line("can't save a change: {failure}")
   if failure.had_no_effect() { :not_saved } else { :unconfirmed }
 }

@@ -369,6 +369,14 @@ test "a change that can't be saved isn't confirmed" {
   })
 }
 
+test "a change whose sync fails isn't called saved, or not saved" {
+  with_server(() => {
+    set_disk_fault(:error)
+    expect send("sue", open_spar)
+      == "ERR unconfirmed the change may have been saved, so check the card"
+  })
+}
+
 // This runs many times, each with a different fault inside `simulate`: a crash, a power loss, a
 // full disk or a failed sync, at each write and sync in turn.
 test "whatever fails, a confirmed closing is kept, and one that's called not saved isn't" {
