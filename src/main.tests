@@ -102,6 +102,17 @@ test "a change to the roster applies to tablets that are already signed in" {
   })
 }
 
+test "the roster is read again with no signal, and may list a token by its hash" {
+  hash = "e9ed6e79b15a4a21cb8e934f6407448a44a4ac94ad290966ddd14e41ecd90733"  // of Sue's token
+  with_server(() => {
+    scenarios.write_file("roster", "sue 10 sha256:{hash}\n")
+    wait(10s)
+    expect send_last("ann", "STEPS AD-1") == bad_token
+    expect send_last("reader", "LOGIN sha256:{hash}") == bad_token
+    expect send("sue", open_spar) == "OK"
+  })
+}
+
 test "a card that nobody could close closes once an inspector's authority is raised" {
   with_server(() => {
     do_one_step_card("AD-2", 4)
