@@ -14,6 +14,8 @@ SPEC.md leaves these open. Each says what the server does until the owner decide
   inspector.
 - **Can an inspector reject work, or a supervisor withdraw a card?** No, as SPEC.md has neither. An
   inspector withholds the signature, and a card that was opened by mistake stays open.
+- **Should a short token be refused?** It isn't, though guesses at one are slowed. So a roster line
+  with its name and its hex token swapped is accepted, and the name then works as a token.
 
 ## Rules that must always hold
 1. No card closes until every step is done, and every step that needs a stamp has one.
@@ -25,7 +27,7 @@ SPEC.md leaves these open. Each says what the server does until the owner decide
 6. A closed card never reopens or changes. A correction is a new card that's linked to it.
 7. What the server has confirmed is never lost, even if the power fails.
 8. What's recorded in my name is what I asked for, with the authority that the roster gave me.
-9. My token is never sent to a tablet, logged or saved.
+9. Signing in, or failing to, never puts my token in a reply, the log or the saved cards.
 
 ## Other rules
 - Anyone on the roster may claim a step, including inspectors and supervisors.
@@ -33,6 +35,7 @@ SPEC.md leaves these open. Each says what the server does until the owner decide
 - A step has one signature at most. Any step that's done may be signed, even if it needs no stamp.
 - Steps may be done in any order, and one person may hold several.
 - A signature stands if its inspector later loses their authority or leaves the roster.
+- A command that's waiting its turn keeps the authority that its sender had when it arrived.
 - A correction has its own steps and authority level, and may itself be corrected once it's closed.
 - A connection belongs to one person. To hand a tablet over, connect again.
 - A roster that has a bad line is ignored as a whole, and the last good one stays in use. At startup,

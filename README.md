@@ -90,12 +90,35 @@ Proved, for every card and every change that's saved:
 - A held step stays with its holder until it's released, or they record it done.
 - A closed card never changes, no card is removed, and a correction is linked to a closed card.
 
-It's also proved exactly when claiming, releasing, finishing and signing a step and closing a card
-succeed, so a fair request isn't refused by those rules. The proofs take the store's library on trust,
-and the store checks the five rules above again as it saves.
+The store also checks those five at run time, as it saves.
 
-Only tested: reading the roster and requests, matching a token to its person, passing each request to
-the right rule and card, that only supervisors open cards, what the listings say, that commands are
-taken in the order they arrive, and that confirmed changes survive a crash, a power failure or a bad
-disk. The tests include a comparison with a plain model, simulated races and faults, and the built
-server with 100 tablets and the largest cards.
+Proved, for every command that's been read:
+- The rules accept it exactly when the table and limits above allow it, so they don't refuse a fair
+  one. Only a supervisor opens a card, or frees a step that someone else holds.
+- It records just what was asked, in its sender's name, and a closing has the sender's own authority.
+  No other step or card changes, and a command that the rules refuse changes nothing.
+- An inspector who signs a step that isn't done is refused with that reason.
+- It came from a whole line, and reaches the rules as it was parsed. Its sender is the person whom the
+  roster had for the token, with the authority of a role that's listed for their name.
+- Its reply is `OK` only if the store said that it was saved.
+
+It's also proved that no line makes the parser panic, and that there's always a reason why an open card
+is blocked, which is `awaiting-second-inspector` exactly when one of the given people could close it.
+
+The proofs stop at the libraries. They take on trust that the store saves what it's given, that the
+mailbox hands over each command and its own reply, and that a token is matched to the right name and
+role in the roster file.
+
+Only tested:
+- That a line is parsed into the command that it spells, and that a reply is sent as it was made.
+- The other refusals' reasons, and what the listings say, including which cards and people `BLOCKED`
+  looks at.
+- That a bad roster is ignored, and a good one applies from the next request on.
+- That commands are taken in the order they arrive.
+- That confirmed changes survive a crash, a power failure or a bad disk. Each command is tried with a
+  fault at each write.
+- That tokens stay out of replies, the log and the disk. One that's typed as a card's id or text is
+  saved like any other.
+
+The tests include a comparison with a plain model over many cards, corrections and roster changes,
+simulated races, and the built server with 100 tablets and the largest cards.
