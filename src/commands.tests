@@ -1,4 +1,4 @@
-import ./hangar { ann, bob, ida, joe, lee, sue, with_finished_card, with_spar_card }
+import ./hangar { ann, bob, ida, joe, lee, sue, with_finished_card, with_spar_card, Hangar }
 
 // ## Claims
 
@@ -77,6 +77,14 @@ test "a card closes only when every step is done and has the stamp that it needs
   expect hangar.send(ida, "CLOSE AD-1").starts_with("ERR incomplete step 2 ")
   hangar.run(lee, ["SIGN AD-1 2"])
   hangar.run(ida, ["CLOSE AD-1"])
+}
+
+test "a step needs its stamp even if a no-break space comes before its star" {
+  var hangar = Hangar()
+  hangar.run(sue, ["OPEN AD-1 2 Wing spar | *Remove panel |\u{a0}*Inspect spar"])
+  hangar.run(ann, ["CLAIM AD-1 1", "DONE AD-1 1", "CLAIM AD-1 2", "DONE AD-1 2"])
+  hangar.run(lee, ["SIGN AD-1 1"])
+  expect hangar.send(ida, "CLOSE AD-1").starts_with("ERR incomplete step 2 ")
 }
 
 test "closing takes the card's authority level, or a higher one" {
