@@ -1,3 +1,5 @@
+import unicode
+
 test "a plan has a level, a title and steps, and a star marks those that need a stamp" {
   plan = Plan {
     title: "Wing spar",
@@ -11,6 +13,38 @@ test "a plan has a level, a title and steps, and a star marks those that need a 
   written = " 2 Wing spar|Remove panel | * Prüfen, 2*3 mm "
   expect parse("OPEN AD-1 {written}") == :command(:open("AD-1", plan, none))
   expect parse("CORRECT AD-1 AD-1a {written}") == :command(:open("AD-1a", plan, "AD-1"))
+}
+
+// Every character that Unicode says is a space or isn't shown.
+fn unseen_characters() -> List<Char> {
+  var found = List<Char>()
+  for property in ["Default_Ignorable_Code_Point", "White_Space"] {
+    for range in (unicode.property_ranges(property) else panic("no such property")).chunks(2) {
+      for code in range[0]..=range[1] { found.push(Char.of(u32(code)) else panic("not a Char")) }
+    }
+  }
+
+  found
+}
+
+test "a plan means what it looks like, whatever unseen characters come before its parts" {
+  // The last character of the warning sign is an unseen one, which belongs to the text.
+  plain = parse("OPEN a 1 Title | Remove | *Inspect \u{26a0}\u{fe0f}")
+  expect plain is :command(:open(_, plan, _))
+    and plan.steps[1].description == "Inspect \u{26a0}\u{fe0f}"
+
+  unseen = unseen_characters()
+  expect unseen.has('\u{a0}') and unseen.has('\u{200b}') and unseen.has('\u{feff}')
+  for c in unseen {
+    for gap in ["{c}", " {c} {c}"] {
+      expect parse("OPEN a 1 {gap}Title |{gap}Remove |{gap}*{gap}Inspect \u{26a0}\u{fe0f}") == plain
+
+      // Nor can a title or a step look empty.
+      for blank in ["{gap} | Step", "Title | Step |{gap}", "Title | *{gap}"] {
+        expect parse("OPEN a 1 {blank}") fails Refusal.malformed(_)
+      }
+    }
+  }
 }
 
 test "a malformed plan is refused" {
