@@ -36,6 +36,8 @@ SPEC.md leaves these open. Each says what the server does until the owner decide
 - Steps may be done in any order, and one person may hold several.
 - A signature stands if its inspector later loses their authority or leaves the roster.
 - A command that's waiting its turn keeps the authority that its sender had when it arrived.
+- Spaces of any kind around a title or a step are dropped, and so are invisible characters before it
+  or its `*`. A star that comes after anything visible is just text.
 - A correction has its own steps and authority level, and may itself be corrected once it's closed.
 - A connection belongs to one person. To hand a tablet over, connect again.
 - A roster that has a bad line is ignored as a whole, and the last good one stays in use. At startup,

@@ -1,6 +1,7 @@
 // Parses a line into a request. README.md lists the commands.
 must not panic
 
+import unicode
 import ./cards { Plan, PlannedStep }
 import ./refusal { Refusal }
 import ./steps { Action }
@@ -71,7 +72,7 @@ fn parse_plan(text: Str) -> Plan {
   Plan {
     level: parse_level(level),
     title: parse_description(title),
-    steps: steps.map(step => parse_planned_step(step.trim())),
+    steps: steps.map(step => parse_planned_step(trim_unseen(step))),
   }
 }
 
@@ -92,7 +93,15 @@ fn parse_level(word: Str) -> Level {
 }
 
 fn parse_description(text: Str) -> Description {
-  Description.of(text.trim()) else fail Refusal.malformed(
+  Description.of(trim_unseen(text)) else fail Refusal.malformed(
     "a description of 1 to {values.max_description_size} printable bytes"
   )
+}
+
+// Pasted text may begin with a no-break or zero-width space, which mustn't hide a star or pass for
+// a description. A zero-width character at the end stays, since it may be part of the one before
+// it.
+fn trim_unseen(text: Str) -> Str {
+  (_, seen) = unicode.split_prefix_where(text, c => c.is_space() or unicode.is_default_ignorable(c))
+  unicode.trim(seen)
 }
