@@ -91,6 +91,17 @@ test "nothing runs without a token from the roster" {
   })
 }
 
+test "a stranger who tries every PIN doesn't get an inspector's stamp" {
+  with_server(() => {
+    reload_config([("roster", "{roster_of(hangar)}kim 9 0077\n".bytes)])
+    for pin in 0..100 {
+      guesser = "guesser-{pin}"
+      expect send(guesser, "LOGIN {pin.zero_pad(4)}").starts_with("ERR bad-token ")
+      scenarios.close(guesser)
+    }
+  })
+}
+
 test "a change to the roster applies to tablets that are already signed in" {
   with_server(() => {
     changed = roster_of([("ann", 12), ("sue", 0)]) + "eve 10 {token_of("ida")}\n"
