@@ -7,6 +7,8 @@ import server/config
 pub const max_login_size = 1_024
 
 pub type Token { text: Text }
+  // Nothing slows guesses from a private network, so only a long token is ever looked up.
+  claim @text.size >= 16
 
 // Returns the token in a connection's first line.
 pub fn parse_login(line: [u8]) -> Token? {
