@@ -14,8 +14,8 @@ SPEC.md leaves these open. Each says what the server does until the owner decide
   inspector.
 - **Can an inspector reject work, or a supervisor withdraw a card?** No, as SPEC.md has neither. An
   inspector withholds the signature, and a card that was opened by mistake stays open.
-- **Should a short token be refused?** It isn't, though guesses at one are slowed. So a roster line
-  with its name and its hex token swapped is accepted, and the name then works as a token.
+- **Should a short token be refused?** It is, below 16 bytes, since nothing slows guesses from the
+  hangar's own network. A roster that lists one still loads, but that person can't sign in.
 
 ## Rules that must always hold
 1. No card closes until every step is done, and every step that needs a stamp has one.

@@ -79,12 +79,14 @@ fn do_one_step_card(id: Str, level: Int) {
 // ## Signing in
 
 const bad_token = "ERR bad-token that token isn't on the roster"
+const short_token = "ERR bad-token a token has at least 16 bytes"
 const not_supervisor = "ERR not-supervisor only a supervisor may do that"
 
 test "nothing runs without a token from the roster" {
   with_server(() => {
     expect send_last("stranger", open_spar).starts_with("ERR login-first ")
-    expect send_last("guesser", "LOGIN sue\n{open_spar}") == bad_token
+    expect send_last("guesser", "LOGIN sue\n{open_spar}") == short_token
+    expect send_last("long-guesser", "LOGIN {token_of("eve")}\n{open_spar}") == bad_token
     expect send_last("flooder", "LOGIN {"x".repeat(2_000)}") == "ERR too-long the line is too long"
     expect send("ann", open_spar) == not_supervisor
     expect send("sue", open_spar) == "OK"
@@ -99,6 +101,15 @@ test "a stranger who tries every PIN doesn't get an inspector's stamp" {
       expect send(guesser, "LOGIN {pin.zero_pad(4)}").starts_with("ERR bad-token ")
       scenarios.close(guesser)
     }
+  })
+}
+
+test "a token of 16 bytes signs in, and one of 15 doesn't" {
+  (short, long) = ("k".repeat(15), "k".repeat(16))
+  with_server(() => {
+    reload_config([("roster", "kim 9 {short}\nkim 9 {long}\n".bytes)])
+    expect send_last("short", "LOGIN {short}") == short_token
+    expect send("long", "LOGIN {long}") == "OK kim"
   })
 }
 

@@ -30,8 +30,14 @@ pub fn handle_connection(edit connection: listener.Connection) {
   }
 
   connection.mark_idle()
-  token = tokens.parse_login(connection.read_line(tokens.max_login_size))
-    else return connection.send("ERR login-first the first line must be LOGIN and a token\n")
+  first_line = connection.read_line(tokens.max_login_size)
+  token = tokens.parse_login(first_line) catch problem {
+    return connection.send(match problem {
+      :not_login => "ERR login-first the first line must be LOGIN and a token\n"
+      :short_token => "ERR bad-token a token has at least {tokens.min_size} bytes\n"
+    })
+  }
+
   name = (identify(edit connection, token) else return).name
   connection.send("OK {name}\n")
 

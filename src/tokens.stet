@@ -4,21 +4,26 @@ import net
 import server/auth_throttle
 import server/config
 
+pub const min_size = 16
 pub const max_login_size = 1_024
 
 pub type Token { text: Text }
   // Nothing slows guesses from a private network, so only a long token is ever looked up.
   claim @text.size >= 16
 
+pub type LoginError = not_login | short_token
+
 // Returns the token in a connection's first line.
-pub fn parse_login(line: [u8]) -> Token? {
+pub fn parse_login(line: [u8]) -> Token {
   claim never panics
 
-  ["LOGIN", text] = (try line.utf8()).words().list() else return none
+  request = line.utf8() else fail LoginError.not_login
+  ["LOGIN", text] = request.words().list() else fail LoginError.not_login
+  if text.size < min_size { fail LoginError.short_token }
   Token { text }
 }
 
-// Looks for the token's owner. A wrong token counts against the socket's address.
+// Looks for the token's owner.
 pub fn Token.verify(self, socket: net.Conn, listed: config.Tokens) -> auth_throttle.Outcome<Text> {
   claim any auth_throttle.verify_token_text(_, text, tokens) returned outcome {
     text == @text and identical(tokens, listed) and outcome == result
