@@ -270,6 +270,14 @@ test "the complaint about a bad roster doesn't show a token, even one in the wro
   })
 }
 
+test "a roster line with its name and its token swapped doesn't let the name sign in" {
+  with_server(() => {
+    swapped = "1732cadbf4b849d137a352c5a80b7886 12 christina.lindqvist\n"
+    reload_config([("roster", (roster_of(hangar) + swapped).bytes)])
+    expect send("stranger", "LOGIN christina.lindqvist") == bad_token
+  })
+}
+
 // ## Requests that are cut off
 
 type Interruption = hangs_up | goes_silent | server_stops
