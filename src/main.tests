@@ -1,4 +1,6 @@
 // These tests run the real main on a simulated network, disk and clock.
+import codec
+import random
 import tasks
 import server/scenarios {
   checkpoint, count_writes_containing, power_loss, reload_config, run_command, send_sigterm,
@@ -275,6 +277,46 @@ test "a roster line with its name and its token swapped doesn't let the name sig
     swapped = "1732cadbf4b849d137a352c5a80b7886 12 christina.lindqvist\n"
     reload_config([("roster", (roster_of(hangar) + swapped).bytes)])
     expect send("stranger", "LOGIN christina.lindqvist") == bad_token
+  })
+}
+
+// Returns the replies to signing in with each word, when the roster has just that line.
+fn try_signing_in(line: Str, words: [Text]) -> List<Text> {
+  reload_config([("roster", "sue 10 {token_of("sue")}\n".bytes)])
+  reload_config([("roster", "{line}\n".bytes)])
+  words.map(word => {
+    reply = send("tablet", "LOGIN {word}")
+    scenarios.close("tablet")
+    reply
+  })
+}
+
+test "only its hex token signs a person in, and only if their line's columns are in order" {
+  token_size = each(8, 9, 12, 16, 32)  // in random bytes
+  var rng = random.new(token_size)
+  with_server(() => {
+    since = checkpoint()
+    for name_size in 1..=32 {
+      name: Text = "m.d-anderson_2.night-shift-crew4".first_bytes(name_size)
+      token = codec.hex(List.filled_by(token_size, _ => u8(rng.below(256))))
+      role = rng.below(20)
+
+      in_order = try_signing_in("{name} {role} {token}", [token, name])
+      expect in_order[0] == "OK {name}" and in_order[1].starts_with("ERR bad-token ")
+      for line in [
+        "{token} {role} {name}",
+        "{name} {token} {role}",
+        "{token} {name} {role}",
+        "{role} {name} {token}",
+        "{role} {token} {name}",
+      ] {
+        for reply in try_signing_in(line, [token, name]) {
+          expect reply.starts_with("ERR bad-token ")
+        }
+      }
+
+      expect since.places_reached(token).is_empty() and not since.output().contains(token)
+    }
   })
 }
 
