@@ -16,6 +16,9 @@ SPEC.md leaves these open. Each says what the server does until the owner decide
   inspector withholds the signature, and a card that was opened by mistake stays open.
 - **Should a short token be refused?** It is, below 16 bytes, since nothing slows guesses from the
   hangar's own network. A roster that lists one still loads, but that person can't sign in.
+- **Must a token be hex?** It needn't. A name of 16 or more hex digits makes the roster bad, which
+  catches a line with its name and hex token swapped. But a swap goes unnoticed if the token is any
+  other valid name and the person's name has 16 bytes or more. The name then works as the token.
 
 ## Rules that must always hold
 1. No card closes until every step is done, and every step that needs a stamp has one.

@@ -21,9 +21,10 @@ Make a roster, with a name, a role and a random token on each line, and start th
 
 A name is 1 to 32 of `a-z 0-9 - . _`, and has one role. Signatures are compared by name, so give each
 person just one, and never reuse it. A token needs at least 16 bytes to sign in, and may be listed as
-`sha256:` and its hash in hex. Changes to the roster apply within seconds, or at SIGHUP, even to
-tablets that are signed in. Connections aren't encrypted, so keep the server on a trusted network or
-behind a TLS tunnel.
+`sha256:` and its hash in hex. A name can't be 16 or more hex digits, which would look like a token.
+
+Changes to the roster apply within seconds, or at SIGHUP, even to tablets that are signed in.
+Connections aren't encrypted, so keep the server on a trusted network or behind a TLS tunnel.
 
 ## The protocol
 A request is one line of UTF-8. The reply is `OK`, or `ERR code reason`, or for a listing `OK n` and

@@ -320,6 +320,13 @@ test "only its hex token signs a person in, and only if their line's columns are
   })
 }
 
+test "a name may be all hex digits if it's too short to be a token" {
+  (name, token) = ("123456789abcdef", token_of("kim"))
+  with_server(() => {
+    expect try_signing_in("{name} 0 {token}", [token]) == ["OK {name}"]
+  })
+}
+
 // ## Requests that are cut off
 
 type Interruption = hangs_up | goes_silent | server_stops

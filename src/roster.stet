@@ -1,6 +1,7 @@
 // Who may sign in, and with what authority. README.md describes the file.
 import error
 import server/config
+import ./tokens { min_token_size }
 import ./values { Level, Name }
 
 // A role in the file is the person's authority level, or 0 for none, plus this for a supervisor.
@@ -58,6 +59,10 @@ pub fn load(file: Path) -> Roster {
     for listed in Set.of(tokens.names_with(role)) {
       name =
         Name.of(listed) else fail invalid("{for_log(listed)} isn't 1 to 32 of a-z, 0-9 and -._")
+      if looks_like_token(name) {
+        fail invalid("{for_log(name)} is all hex digits, like a token")
+      }
+
       if people.has(name) { fail invalid("{for_log(name)} has two roles") }
       people[name] = Person(name, role)
     }
@@ -70,9 +75,14 @@ pub fn load(file: Path) -> Roster {
   Roster { tokens, people }
 }
 
+// If a line's name and token are swapped, the name would sign in, and the token would be shown.
+fn looks_like_token(name: Str) -> Bool {
+  name.size >= min_token_size and name.bytes.all(c => c is '0'..='9' | 'a'..='f')
+}
+
 // A long name may be a token that was put in the wrong column.
 fn for_log(name: Str) -> Text {
-  if name.size < 16 { name } else { "a name of {name.size} bytes" }
+  if name.size < min_token_size { name } else { "a name of {name.size} bytes" }
 }
 
 fn invalid(take problem: LogLine) -> error.Error { config.invalid("--roster", problem) }

@@ -34,7 +34,7 @@ pub fn handle_connection(edit connection: listener.Connection) {
   token = tokens.parse_login(first_line) catch problem {
     return connection.send(match problem {
       :not_login => "ERR login-first the first line must be LOGIN and a token\n"
-      :short_token => "ERR bad-token a token has at least {tokens.min_size} bytes\n"
+      :short_token => "ERR bad-token a token has at least {tokens.min_token_size} bytes\n"
     })
   }
 

@@ -4,7 +4,7 @@ import net
 import server/auth_throttle
 import server/config
 
-pub const min_size = 16
+pub const min_token_size = 16
 pub const max_login_size = 1_024
 
 pub type Token { text: Text }
@@ -19,7 +19,7 @@ pub fn parse_login(line: [u8]) -> Token {
 
   request = line.utf8() else fail LoginError.not_login
   ["LOGIN", text] = request.words().list() else fail LoginError.not_login
-  if text.size < min_size { fail LoginError.short_token }
+  if text.size < min_token_size { fail LoginError.short_token }
   Token { text }
 }
 
