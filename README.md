@@ -95,26 +95,29 @@ Proved, for every card and every change that's saved:
 The store also checks those five at run time, as it saves.
 
 Proved, for every command that's been read:
-- The rules accept it exactly when the table and limits above allow it, so they don't refuse a fair
-  one. Only a supervisor opens a card, or frees a step that someone else holds.
+- The rules accept it exactly when the table of requests allows it and a correction is within its
+  limit. Only a supervisor opens a card, or frees a step that someone else holds.
 - It records just what was asked, in its sender's name, and a closing has the sender's own authority.
   No other step or card changes, and a command that the rules refuse changes nothing.
-- An inspector who signs a step that isn't done is refused with that reason.
+- The rules refuse an inspector who signs a step that isn't done, and give that as the reason.
 - It came from a whole line, and reaches the rules as it was parsed. Its sender is the person whom the
   roster had for the token, with the authority of a role that's listed for their name.
 - Its reply is `OK` only if the store said that it was saved.
 
-It's also proved that no line makes the parser panic, and that there's always a reason why an open card
-is blocked, which is `awaiting-second-inspector` exactly when one of the given people could close it.
+It's also proved that no token under 16 bytes signs in, that no line makes the parser panic, and that
+there's always a reason why an open card is blocked, which is `awaiting-second-inspector` exactly when
+one of the given people could close it.
 
 The proofs stop at the libraries. They take on trust that the store saves what it's given, that the
 mailbox hands over each command and its own reply, and that a token is matched to the right name and
 role in the roster file.
 
 Only tested:
-- That a line is parsed into the command that it spells, and that a reply is sent as it was made.
-- The other refusals' reasons, and what the listings say, including which cards and people `BLOCKED`
-  looks at.
+- That a line is parsed into the command that it spells. That includes which steps need a stamp, and
+  the limits on ids, texts and steps.
+- That a reply is sent as it was made, and that a refusal reaches the tablet with the right reason.
+- Finding and counting a card's corrections.
+- What the listings say, including which cards and people `BLOCKED` looks at.
 - That a bad roster is ignored, and a good one applies from the next request on.
 - That commands are taken in the order they arrive.
 - That confirmed changes survive a crash, a power failure or a bad disk. Each command is tried with a
