@@ -5,7 +5,8 @@ SPEC.md leaves these open. Each says what the server does until the owner decide
 
 - **Who is the "second" inspector?** One who signed none of the card's steps, so that every
   signature is checked by somebody else. If all the qualified inspectors have worked on a card or
-  signed its steps, it can't close until the roster has another. `BLOCKED` reports that.
+  signed its steps, it can't close until the roster has another. `BLOCKED` reports that, but not
+  ahead of time: the last one who could close it may sign a step without a warning.
 - **What if no step needs a stamp?** The card still takes two inspectors. One signs any step that's
   done, and another closes the card.
 - **Who "performed the work"?** Everyone who ever claimed a step, even if they released it, since
@@ -19,6 +20,14 @@ SPEC.md leaves these open. Each says what the server does until the owner decide
 - **Must a token be hex?** It needn't. A name of 16 or more hex digits makes the roster bad, which
   catches a line with its name and hex token swapped. But a swap goes unnoticed if the token is any
   other valid name and the person's name has 16 bytes or more. The name then works as the token.
+- **Should a bad roster lock everyone out?** It doesn't. So if one edit removes an inspector and has a
+  typo on another line, that inspector can go on signing, and only the log says so.
+- **Should a supervisor's `RELEASE` name the holder?** It doesn't. One that's repeated after a lost
+  reply frees whoever has claimed the step since, and the card doesn't record who released it.
+- **Should the server start if its cards are missing?** It starts with none and logs a warning, so a
+  wrong `--data` lets a closed card's id be opened again. Setting `DATA_THERE=1` makes it refuse.
+- **Should closed cards be archived?** They stay in memory for good. Once that's three quarters full,
+  even a `CLAIM` gets `not-saved`. With 100 MB, that takes about 390 of the largest cards.
 
 ## Rules that must always hold
 1. No card closes until every step is done, and every step that needs a stamp has one.
