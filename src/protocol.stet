@@ -99,8 +99,7 @@ fn parse_description(text: Str) -> Description {
 }
 
 // Pasted text may begin with a no-break or zero-width space, which mustn't hide a star or pass for
-// a description. A zero-width character at the end stays, since it may be part of the one before
-// it.
+// a description. An invisible character at the end stays, since it may be part of an emoji.
 fn trim_unseen(text: Str) -> Str {
   (_, seen) = unicode.split_prefix_where(text, c => c.is_space() or unicode.is_default_ignorable(c))
   unicode.trim(seen)
