@@ -1,33 +1,14 @@
 # Notes
 
 ## Open questions
-SPEC.md leaves these open. Each says what the server does until the owner decides otherwise.
+Each says what the server does until the owner decides otherwise.
 
-- **Who is the "second" inspector?** One who signed none of the card's steps, so that every
-  signature is checked by somebody else. If all the qualified inspectors have worked on a card or
-  signed its steps, it can't close until the roster has another. `BLOCKED` reports that, but not
-  ahead of time: the last one who could close it may sign a step without a warning.
-- **What if no step needs a stamp?** The card still takes two inspectors. One signs any step that's
-  done, and another closes the card.
-- **Who "performed the work"?** Everyone who ever claimed a step, even if they released it, since
-  they may have done part of it.
-- **Does a step's signer need the card's authority level?** No. SPEC.md asks that only of the second
-  inspector.
 - **Can an inspector reject work, or a supervisor withdraw a card?** No, as SPEC.md has neither. An
   inspector withholds the signature, and a card that was opened by mistake stays open.
-- **Should a short token be refused?** It is, below 16 bytes, since nothing slows guesses from the
-  hangar's own network. A roster that lists one still loads, but that person can't sign in.
-- **Must a token be hex?** It needn't. A name of 16 or more hex digits makes the roster bad, which
-  catches a line with its name and hex token swapped. But a swap goes unnoticed if the token is any
-  other valid name and the person's name has 16 bytes or more. The name then works as the token.
 - **Should a bad roster lock everyone out?** It doesn't. So if one edit removes an inspector and has a
   typo on another line, that inspector can go on signing, and only the log says so.
 - **Should a supervisor's `RELEASE` name the holder?** It doesn't. One that's repeated after a lost
   reply frees whoever has claimed the step since, and the card doesn't record who released it.
-- **Should the server start if its cards are missing?** It starts with none and logs a warning, so a
-  wrong `--data` lets a closed card's id be opened again. Setting `DATA_THERE=1` makes it refuse.
-- **Should closed cards be archived?** They stay in memory for good. Once that's three quarters full,
-  even a `CLAIM` gets `not-saved`. With 100 MB, that takes about 390 of the largest cards.
 
 ## Rules that must always hold
 1. No card closes until every step is done, and every step that needs a stamp has one.
@@ -40,8 +21,20 @@ SPEC.md leaves these open. Each says what the server does until the owner decide
 7. What the server has confirmed is never lost, even if the power fails.
 8. What's recorded in my name is what I asked for, with the authority that the roster gave me.
 9. Signing in, or failing to, never puts my token in a reply, the log or the saved cards.
+10. No claim or signature takes away a card's last possible closer, unless it says `ANYWAY`.
 
 ## Other rules
+- The "second" inspector is one who signed none of the card's steps, so that every signature is
+  checked by somebody else. If all the qualified inspectors have worked on a card or signed its steps,
+  it can't close until the roster has another.
+- A card on which no step needs a stamp still takes two inspectors. One signs any step that's done,
+  and another closes the card.
+- Everyone who ever claimed a step "performed the work", even if they released it, since they may have
+  done part of it.
+- A step's signer doesn't need the card's authority level.
+- `last-closer` goes by the card and the last good roster as they are when the command takes its turn.
+  It counts the same people as `BLOCKED` does, signed in or not, and even one whose token is too short.
+  It doesn't ask whether anyone else is there to sign the steps.
 - Anyone on the roster may claim a step, including inspectors and supervisors.
 - A claim outlasts its tablet's connection and a restart, and never expires.
 - A step has one signature at most. Any step that's done may be signed, even if it needs no stamp.
@@ -55,3 +48,11 @@ SPEC.md leaves these open. Each says what the server does until the owner decide
 - A roster that has a bad line is ignored as a whole, and the last good one stays in use. At startup,
   it stops the server with exit code 2. The complaint leaves out a name of 16 bytes or more, which
   may be a token in the wrong column.
+- A roster that lists a token under 16 bytes still loads, but that person can't sign in, since nothing
+  slows guesses from the hangar's own network.
+- A token needn't be hex. A name of 16 or more hex digits makes the roster bad, which catches a line
+  with its name and hex token swapped. But a swap goes unnoticed if the token is any other valid name
+  and the person's name has 16 bytes or more. The name then works as the token.
+- If its cards are missing, the server starts with none and logs a warning, unless `DATA_THERE=1`.
+- Closed cards aren't archived, and stay in memory for good. Once that's three quarters full, even a
+  `CLAIM` gets `not-saved`.

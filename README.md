@@ -26,6 +26,15 @@ person just one, and never reuse it. A token needs at least 16 bytes to sign in,
 Changes to the roster apply within seconds, or at SIGHUP, even to tablets that are signed in.
 Connections aren't encrypted, so keep the server on a trusted network or behind a TLS tunnel.
 
+If you run the server:
+- **Use hex tokens,** as above. With any other kind, a line whose name and token are swapped may load,
+  and let anyone sign in by the name.
+- **Set `DATA_THERE=1` after the first start.** The server then refuses to start if its cards are
+  missing. Otherwise a wrong `--data` starts it with none, and a closed card's id can be opened again.
+- **Closed cards stay in memory** for good. Once that's three quarters full, even a `CLAIM` gets
+  `not-saved`. With 100 MB, that takes about 390 of the largest cards.
+- **Only the ASCII `*` asks for a stamp,** at the start of a step. A look-alike such as `＊` is just text.
+
 ## The protocol
 A request is one line of UTF-8. The reply is `OK`, or `ERR code reason`, or for a listing `OK n` and
 then n lines. Here are four people's connections, each after its `LOGIN`:
