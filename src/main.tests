@@ -198,6 +198,61 @@ test "a roster that's unclear about who is who is never used" {
   })
 }
 
+// ## While the roster is bad
+
+// Ida is the only one here who has level 2.
+const small_crew: List<(Text, Int)> = [("ann", 0), ("bob", 0), ("lee", 1), ("ida", 2), ("sue", 10)]
+
+// Starts the server with the small crew, and a level 2 card whose two steps each need a stamp.
+fn with_card_a(scenario: fn()) {
+  with_server(() => {
+    reload_config([("roster", roster_of(small_crew).bytes)])
+    send_all("sue", ["OPEN A 2 Spar | *Inspect | *Refit"])
+    scenario()
+  })
+}
+
+// Sends requests that all have to succeed.
+fn send_all(connection: Str, requests: [Str]) {
+  for request in requests { expect send(connection, request) == "OK" }
+}
+
+fn do_both_steps() {
+  send_all("ann", ["CLAIM A 1", "DONE A 1", "CLAIM A 2", "DONE A 2"])
+}
+
+fn roster_without_ida() -> Text { roster_of(small_crew.filter(((name, _)) => name != "ida")) }
+
+const bad_roster = "ERR bad-roster nothing can be signed or closed until the roster is mended"
+
+test "an inspector who was removed can't close a card, even if the same edit has a typo" {
+  with_card_a(() => {
+    do_both_steps()
+    send_all("lee", ["SIGN A 1", "SIGN A 2"])
+    reload_config([("roster", roster_without_ida().replace("bob 0", "bob O").bytes)])
+    expect send("ida", "CLOSE A") == bad_roster
+    record = send("ida", "CARD A")
+    expect record.starts_with("OK ") and not record.contains("\nclosed ")
+
+    reload_config([("roster", roster_without_ida().bytes)])
+    expect send_last("ida", "CLOSE A") == bad_token
+  })
+}
+
+test "while the roster is missing, mechanics sign in and work, and nothing is signed" {
+  with_card_a(() => {
+    send_all("ann", ["CLAIM A 1", "DONE A 1"])
+    scenarios.remove_file("roster")
+    wait(10s)
+    expect send("lee", "SIGN A 1") == bad_roster
+    expect send("new-tablet", "LOGIN {token_of("bob")}") == "OK bob"
+    send_all("new-tablet", ["CLAIM A 2", "DONE A 2"])
+
+    reload_config([("roster", roster_of(small_crew).bytes)])
+    send_all("lee", ["SIGN A 1"])
+  })
+}
+
 // ## Keeping tokens secret
 
 // Every test token has these words, so this also finds one that's been cut short.
