@@ -253,6 +253,111 @@ test "while the roster is missing, mechanics sign in and work, and nothing is si
   })
 }
 
+type Damage =
+  | mistyped_role
+  | unknown_role
+  | mistyped_name
+  | two_roles
+  | swapped_columns
+  | cut_off
+  | emptied
+  | removed
+  | unreadable
+
+fn damage_roster(damage: Damage) {
+  with_line = roster_of(small_crew) + match damage {
+    :mistyped_role => "eve O {token_of("eve")}\n"
+    :unknown_role => "eve 20 {token_of("eve")}\n"
+    :mistyped_name => "Eve 0 {token_of("eve")}\n"
+    :two_roles => "ann 1 {token_of("eve")}\n"
+    :swapped_columns => "1732cadbf4b849d137a352c5a80b7886 0 christina.lindqvist\n"
+    :cut_off => "eve 0 the-sec"
+    :emptied => return scenarios.write_file("roster", "")
+    :removed => return scenarios.remove_file("roster")
+    :unreadable => return deny_access(["roster"])
+  }
+
+  scenarios.write_file("roster", with_line)
+}
+
+fn deny_access(paths: [Text]) {
+  scenarios.main_host().edit_disk(disk => { disk.denied = paths })
+}
+
+// Leaves the server just the time that a good edit takes to apply.
+fn await_reload(sends_sighup: Bool) {
+  if sends_sighup { reload_config([]) } else { wait(4.1s) }
+}
+
+test "whatever is wrong with the roster, only SIGN and CLOSE stop, and only until it's mended" {
+  set_time_limit(120s)
+  (damage, sends_sighup) = (each(Damage.all), each(true, false))
+  uptime = each(0s, 5s)  // The server's first look at the file is a special case.
+  with_card_a(() => {
+    do_both_steps()
+    send_all("lee", ["SIGN A 1", "SIGN A 2"])
+    do_one_step_card("B", 1)
+    do_one_step_card("C", 1)
+    send_all("lee", ["SIGN C 1"])
+    send_all("ida", ["CLOSE C"])
+    records = (send("sue", "CARD A"), send("sue", "CARD B"))
+
+    wait(uptime)
+    damage_roster(damage)
+    await_reload(sends_sighup)
+    for pause in [0s, 5m] {
+      wait(pause)
+      expect send("lee", "SIGN B 1") == bad_roster and send("ida", "CLOSE A") == bad_roster
+    }
+
+    expect (send("sue", "CARD A"), send("sue", "CARD B")) == records
+    expect send("new-tablet", "LOGIN {token_of("bob")}") == "OK bob"
+    send_all("sue", ["OPEN D 1 Title | *Step", "CORRECT C E 1 Title | Step"])
+    send_all("new-tablet", ["CLAIM D 1", "RELEASE D 1", "CLAIM D 1", "DONE D 1"])
+    expect send("ann", "STEPS D") == "OK 1\n1 done bob *Step"
+    expect send("sue", "BLOCKED").starts_with("OK 4\nA awaiting-second-inspector:2\n")
+
+    deny_access([])
+    scenarios.write_file("roster", roster_of(small_crew))
+    await_reload(sends_sighup)
+    send_all("lee", ["SIGN B 1"])
+    send_all("ida", ["CLOSE A"])
+  })
+}
+
+// Sends a request while the desk is busy with another, and calls `meanwhile` as it waits its turn.
+fn send_behind_slow_change(connection: Str, request: Str, meanwhile: concurrent fn()) -> Text {
+  set_disk_fault(:slow(1s))
+  (reply, _, _) = tasks.all(
+    () => {
+      wait(100ms)
+      send(connection, request)
+    },
+    () => send_all("sue", ["OPEN Z 1 Title | Step"]),
+    () => {
+      wait(200ms)
+      meanwhile()
+    },
+  )
+  reply
+}
+
+test "a signature is refused if the roster is bad when it arrives, or when it takes its turn" {
+  (good, bad) = (roster_of(small_crew), "{roster_of(small_crew)}typo\n")
+  (on_arrival, at_turn) = each((good, bad), (bad, roster_without_ida()))
+  request = each("SIGN B 1", "CLOSE A")
+  with_card_a(() => {
+    do_both_steps()
+    send_all("lee", ["SIGN A 1", "SIGN A 2"])
+    do_one_step_card("B", 1)
+
+    reload_config([("roster", on_arrival.bytes)])
+    reply =
+      send_behind_slow_change("ida", request, () => reload_config([("roster", at_turn.bytes)]))
+    expect reply == bad_roster
+  })
+}
+
 // ## Keeping tokens secret
 
 // Every test token has these words, so this also finds one that's been cut short.
@@ -591,26 +696,35 @@ test "the whole server agrees with the model, through roster changes and power f
     for _ in 0..150 {
       if today.one_in(25) {
         today.change_roster()
-        reload_config([
-          ("roster", roster_of(today.model.roles.map((name, role) => (name, role))).bytes),
-        ])
+        load_roster_of(today.model)
       }
 
-      if today.one_in(50) { cut_power_keeping_roster() }
+      if today.one_in(75) {
+        today.spoil_roster()
+        load_roster_of(today.model)
+      }
+
+      if today.one_in(50) { cut_power_keeping_roster(today.model) }
       today.compare_next(send)
     }
 
-    cut_power_keeping_roster()
+    cut_power_keeping_roster(today.model)
     for id in today.model.cards.keys() { shift.expect_listings(today.model, id, send) }
   })
 }
 
+fn load_roster_of(expected: Model) {
+  reload_config([("roster", roster_of(expected.roles.map((name, role) => (name, role))).bytes)])
+  if expected.is_roster_bad {
+    reload_config([("roster", "{roster_of(hangar)}typo\n".bytes)])
+  }
+}
+
 // Those who are off the roster are put back just long enough to sign in.
-fn cut_power_keeping_roster() {
-  latest = scenarios.read_file("roster") else panic("the roster is gone")
+fn cut_power_keeping_roster(expected: Model) {
   scenarios.write_file("roster", roster_of(hangar))
   cut_power()
-  reload_config([("roster", latest.bytes)])
+  load_roster_of(expected)
 }
 
 // A card's whole life, which has every command.

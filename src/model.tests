@@ -128,7 +128,11 @@ fn Card.objections_to_closing(self) -> List<Text> {
 
 // ## The hangar
 
-pub type Model { pub roles: Map<Text, Int>, pub readonly cards: Map<Text, Card> = Map() }
+pub type Model {
+  pub roles: Map<Text, Int>,  // from the last good roster
+  pub is_roster_bad: Bool = false,
+  pub readonly cards: Map<Text, Card> = Map(),
+}
 
 pub fn Model.new(roles: [(Text, Int)]) -> Model { Model { roles: Map.of_pairs(roles) } }
 
@@ -156,7 +160,11 @@ fn Model.objections(self, request: Request) -> List<Text> {
 
 // Carries out the request if it's allowed, and returns the replies that would be right.
 pub fn Model.run(edit self, request: Request) -> List<Text> {
-  objections = @objections(request)
+  var objections = @objections(request)
+  if @is_roster_bad and request.act is :work(:sign | :close, _) {
+    objections.push("bad-roster nothing can be signed or closed until the roster is mended")
+  }
+
   if not objections.is_empty() { return objections.map(reason => "ERR {reason}") }
 
   role = @roles[request.by]

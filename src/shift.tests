@@ -29,8 +29,11 @@ fn Shift.prefer(edit self, name: Text) -> Text {
   if @model.roles.has(name) { name } else { @anyone() }
 }
 
+pub fn Shift.spoil_roster(edit self) { @model.is_roster_bad = true }
+
 // Gives someone another role, or takes them off the roster. Sue stays, to ask for the listings.
 pub fn Shift.change_roster(edit self) {
+  @model.is_roster_bad = false
   name: Text = @pick(["ann", "bob", "lee", "ida", "joe"])
   if @one_in(5) { @model.roles.swap_remove(name) } else { @model.roles[name] = @rng.below(20) }
 }
