@@ -5,8 +5,6 @@ Each says what the server does until the owner decides otherwise.
 
 - **Can an inspector reject work, or a supervisor withdraw a card?** No, as SPEC.md has neither. An
   inspector withholds the signature, and a card that was opened by mistake stays open.
-- **Should a bad roster lock everyone out?** It doesn't. So if one edit removes an inspector and has a
-  typo on another line, that inspector can go on signing, and only the log says so.
 - **Should a supervisor's `RELEASE` name the holder?** It doesn't. One that's repeated after a lost
   reply frees whoever has claimed the step since, and the card doesn't record who released it.
 
@@ -21,7 +19,8 @@ Each says what the server does until the owner decides otherwise.
 7. What the server has confirmed is never lost, even if the power fails.
 8. What's recorded in my name is what I asked for, with the authority that the roster gave me.
 9. Signing in, or failing to, never puts my token in a reply, the log or the saved cards.
-10. No claim or signature takes away a card's last possible closer, unless it says `ANYWAY`.
+10. Nothing is signed or closed while the server knows that the roster is bad.
+11. No claim or signature takes away a card's last possible closer, unless it says `ANYWAY`.
 
 ## Other rules
 - The "second" inspector is one who signed none of the card's steps, so that every signature is
@@ -40,14 +39,17 @@ Each says what the server does until the owner decides otherwise.
 - A step has one signature at most. Any step that's done may be signed, even if it needs no stamp.
 - Steps may be done in any order, and one person may hold several.
 - A signature stands if its inspector later loses their authority or leaves the roster.
-- A command that's waiting its turn keeps the authority that its sender had when it arrived.
+- A command that's waiting its turn keeps the authority that its sender had when it arrived. But a
+  `SIGN` or `CLOSE` is refused if the roster was bad then, or is when its turn comes.
 - Spaces of any kind around a title or a step are dropped, and so are invisible characters before it
   or its `*`. A star that comes after anything visible is just text.
 - A correction has its own steps and authority level, and may itself be corrected once it's closed.
 - A connection belongs to one person. To hand a tablet over, connect again.
-- A roster that has a bad line is ignored as a whole, and the last good one stays in use. At startup,
-  it stops the server with exit code 2. The complaint leaves out a name of 16 bytes or more, which
-  may be a token in the wrong column.
+- A roster that has a bad line is ignored as a whole, and the last good one stays in use for all but
+  `SIGN` and `CLOSE`. At startup, it stops the server with exit code 2. The complaint leaves out a name
+  of 16 bytes or more, which may be a token in the wrong column.
+- An empty roster file is bad, even one that's about to be written in place. A roster that came from a
+  pipe can't be read again, so it's bad from the first SIGHUP on.
 - A roster that lists a token under 16 bytes still loads, but that person can't sign in, since nothing
   slows guesses from the hangar's own network.
 - A token needn't be hex. A name of 16 or more hex digits makes the roster bad, which catches a line

@@ -34,6 +34,13 @@ pub fn run(edit state: State, command: Command, person: Person, now: Moment) {
     }
   }
 
+  // No other command signs or closes anything, so these are all that a bad roster has to stop.
+  claim every id: CardId {
+    if not command.is_signature() and state.saved(id) is some(card) {
+      has_no_new_signature((old state).saved(id), card)
+    }
+  }
+
   match command {
     :open(id, plan, corrects) => state.open_card(id, plan, corrects, person, now)
     :on_step(id, number, action) =>
@@ -85,6 +92,12 @@ spec fn is_signing_early(state: State, command: Command, person: Person) -> Bool
     and state.saved(id) is some(card)
     and card.steps.get(number - 1) is some(step)
     and step.progress is :free | :held(_)
+}
+
+spec fn has_no_new_signature(before: Card?, card: Card) -> Bool {
+  card.closing == before?.closing and every i, step in card.steps {
+    if step.progress is :signed(_, _) { before is some(was) and was.steps.get(i) == step }
+  }
 }
 
 spec fn keeps_other_holders(was: Card, card: Card, person: Person) -> Bool {

@@ -8,10 +8,13 @@ import server/saved_state
 import ./commands
 import ./protocol { Command }
 import ./refusal { Refusal }
-import ./roster { Person }
+import ./roster { LiveRoster, Person }
 import ./state { database }
 
-pub data Submission { command: Command, person: Person }
+// Who sent a request, according to the roster that was in use when it arrived.
+pub data Sender { person: Person, is_from_stale_roster: Bool }
+
+pub data Submission { command: Command, sender: Sender }
 
 pub type Outcome =
   | saved
@@ -22,9 +25,9 @@ pub type Outcome =
 pub shared port Desk = mailbox.Mailbox<Submission, Outcome>
 
 // Waits for the command's turn, and then until its change is on disk.
-pub fn submit(command: Command, person: Person) -> Outcome {
+pub fn submit(command: Command, sender: Sender) -> Outcome {
   claim before mailbox.call<Submission, Outcome>(_, sent, _) {
-    sent == Submission { command, person }
+    sent == Submission { command, sender }
   }
 
   claim mailbox.call.calls.size == 1
@@ -32,7 +35,7 @@ pub fn submit(command: Command, person: Person) -> Outcome {
     last mailbox.call<Submission, Outcome> returned answer and answer == result
   }
 
-  mailbox.call(Desk, Submission { command, person }) catch failure { outcome_of(failure) }
+  mailbox.call(Desk, Submission { command, sender }) catch failure { outcome_of(failure) }
 }
 
 // Runs until it's canceled.
@@ -52,17 +55,39 @@ pub fn serve() {
 fn save(submission: Submission) -> Outcome {
   // The rules are given the command and the person that were submitted.
   claim before commands.run(_, command, person, _) {
-    command == submission.command and person == submission.person
+    command == submission.command and person == submission.sender.person
   }
+
+  // Nothing is signed or closed while the roster is known to be bad, or on the word of a stale one.
+  claim before saved_state.Database.change(_, _, _) {
+    if submission.command.is_signature() {
+      not submission.sender.is_from_stale_roster
+        and last LiveRoster.current returned latest
+        and not latest.is_stale
+    }
+  }
+
+  // Nothing else is kept from the rules.
+  claim (saved_state.Database.change called)
+    or (result == :refused(:bad_roster)
+      and submission.command.is_signature()
+      and (submission.sender.is_from_stale_roster
+        or any LiveRoster.current returned latest { latest.is_stale }))
 
   // A command is called saved only once the store has it on disk.
   claim (result is :saved) == (saved_state.Database.change returned _)
+
+  Submission { command, sender } = submission
+  roster = LiveRoster.current()
+  if command.is_signature() and (roster.is_stale or sender.is_from_stale_roster) {
+    return :refused(:bad_roster)
+  }
 
   database.change(rules.no_caller(), (state, tx) => {
     claim before commands.run(_, _, _, now) { now == old tx.now }
     claim succeeds == (commands.run returned _)
 
-    commands.run(edit state, submission.command, submission.person, tx.now)
+    commands.run(edit state, command, sender.person, tx.now)
   }) catch e {
     return match e {
       Refusal(refusal) => :refused(refusal)

@@ -1,4 +1,5 @@
 // Several people use the desk at once, with their tasks run in many different orders.
+import io
 import sim
 import system { FakeDisk }
 import server/saved_state
@@ -7,6 +8,7 @@ import ./hangar { ann, bob, ida, joe, lee, sue }
 import ./model { Model, Plan, Request, Verb }
 import ./protocol
 import ./queries
+import ./roster
 import ./shift
 
 with Fs, Disk, FileInfo, FileControl = FakeDisk.new()
@@ -14,7 +16,13 @@ with Fs, Disk, FileInfo, FileControl = FakeDisk.new()
 fn send(person: Person, line: Str) -> Outcome {
   :command(command) = (protocol.parse(line) catch _ { panic("the line is malformed") })
     else panic("the line isn't a command")
-  submit(command, person)
+  submit(command, Sender { person, is_from_stale_roster: false })
+}
+
+fn live_roster() -> roster.Latest {
+  lines = shift.first_roles.map(((name, role)) => "{name} {role} the-secret-token-of-{name}\n")
+  io.save("roster", lines.join(""))
+  roster.Latest(roster.load("roster"))
 }
 
 fn spar_card() -> Card? {
@@ -44,7 +52,9 @@ fn try_everything(person: Person) {
 }
 
 fn race_to_close(crew: [Person]) {
-  with saved_state.Store = database.open_in("data"), Desk = mailbox.new() {
+  with LiveRoster = live_roster(),
+      saved_state.Store = database.open_in("data"),
+      Desk = mailbox.new() {
     tasks.cancel_when(
       () => always(
         () => is_open_or_has_two_inspectors(qualified: ["ida", "joe"]),
@@ -126,7 +136,7 @@ fn race(routines: [Routine]) -> List<Exchange> {
 fn replay(take exchanges: List<Exchange>) -> Model {
   var expected = Model(shift.first_roles)
   for arrival in Desk.add_call.calls {
-    sender = arrival.args.request.person.name
+    sender = arrival.args.request.sender.person.name
     next =
       exchanges.remove(exchanges.find_where(it => it.request.by == sender) else panic("unsent"))
     expect expected.run(next.request).has(next.reply)
@@ -142,7 +152,9 @@ fn look_up(line: Str) -> Text {
 }
 
 test "in any race, each gets the answer that's right for their place in line" {
-  with saved_state.Store = database.open_in("data"), Desk = mailbox.new() {
+  with LiveRoster = live_roster(),
+      saved_state.Store = database.open_in("data"),
+      Desk = mailbox.new() {
     tasks.cancel_when(
       () => always(
         () => is_open_or_has_two_inspectors(qualified: ["lee", "ida", "joe"]),

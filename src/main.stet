@@ -3,7 +3,6 @@
 // A server where hangar tablets claim and sign the steps of task cards. README.md has the protocol.
 import cli
 import net
-import settings
 import system
 import tasks
 import server/listener
@@ -11,6 +10,7 @@ import server/mailbox
 import server/saved_state
 import ./commands
 import ./desk { Desk }
+import ./reload
 import ./roster { LiveRoster }
 import ./state { database }
 import ./talk
@@ -22,15 +22,13 @@ claim never uses saved_state.Database.change except [desk.save]
 claim never uses state.State.edit_card except [commands.run]
 claim never uses state.State.open_card except [commands.run]
 
+// Only a reload of the file ends a spell of bad-roster.
+claim never uses LiveRoster.replace except [reload.follow]
+
 data Options is cli.Cli {
   listen: net.Address,  // where tablets connect
   roster: cli.File,     // who may sign in, and with what authority
   data: cli.File?,      // the folder that holds the cards (data by default)
-}
-
-// Takes up changes to the roster, at SIGHUP or within a few seconds.
-fn follow_roster(file: Path) {
-  settings.on_reload([file], 2s, _ => roster.load(file), loaded => LiveRoster.replace(loaded))
 }
 
 fn serve_tablets(address: net.Address, roster_file: Path) {
@@ -41,7 +39,7 @@ fn serve_tablets(address: net.Address, roster_file: Path) {
     port => Console.line("listening on {address.line_with_port(port)}"),
     connection => talk.handle_connection(edit connection),
     talk.send_goodbye,
-    background: () => follow_roster(roster_file),
+    background: () => reload.follow(roster_file),
   )
   if not has_listened { tasks.quit(1) }
 }

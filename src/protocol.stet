@@ -17,6 +17,9 @@ pub type Command =
   | on_step(id: CardId, number: Int, action: Action)
   | close(id: CardId)
 
+// Returns true if the command signs a step or closes a card.
+pub fn Command.is_signature(self) -> Bool { self is :on_step(_, _, :sign) | :close(_) }
+
 pub type Query = steps(id: CardId) | card(id: CardId) | blocked(after: CardId?)
 
 pub fn parse(line: [u8]) -> Request {

@@ -22,6 +22,7 @@ pub type Refusal =
   | closed(by: Name)
   | still_open
   | too_many_corrections
+  | bad_roster
 
 // Returns a code for the tablet, and then a reason for the person who holds it.
 pub fn Refusal.explain(self) -> Text {
@@ -46,5 +47,6 @@ pub fn Refusal.explain(self) -> Text {
     :closed(inspector) => "closed {inspector} has closed the card"
     :still_open => "still-open only a closed card can be corrected"
     :too_many_corrections => "too-many-corrections the card has as many corrections as it may"
+    :bad_roster => "bad-roster nothing can be signed or closed until the roster is mended"
   }
 }

@@ -2,11 +2,11 @@
 import net
 import tasks
 import server/listener
-import ./desk
+import ./desk { Sender }
 import ./protocol
 import ./queries
 import ./refusal { Refusal }
-import ./roster { LiveRoster, Person }
+import ./roster { LiveRoster }
 import ./state { database }
 import ./tokens { Token }
 
@@ -22,11 +22,11 @@ const busy = "ERR busy try again later\n"
 
 pub fn handle_connection(edit connection: listener.Connection) {
   // A request is a whole line, and is made for whoever the token was just found to belong to.
-  claim before respond(line, person) {
+  claim before respond(line, sender) {
     last listener.Connection.read_line returned received
       and received == line
       and last identify returned some(owner)
-      and owner == person
+      and owner == sender
   }
 
   connection.mark_idle()
@@ -38,7 +38,7 @@ pub fn handle_connection(edit connection: listener.Connection) {
     })
   }
 
-  name = (identify(edit connection, token) else return).name
+  name = (identify(edit connection, token) else return).person.name
   connection.send("OK {name}\n")
 
   loop {
@@ -46,10 +46,10 @@ pub fn handle_connection(edit connection: listener.Connection) {
     line = connection.read_line(protocol.max_line_size)
 
     // The roster may have changed since the last request.
-    person = identify(edit connection, token) else return
-    if person.name != name { return connection.send(bad_token) }
+    sender = identify(edit connection, token) else return
+    if sender.person.name != name { return connection.send(bad_token) }
 
-    reply = respond(line, person) catch refusal {
+    reply = respond(line, sender) catch refusal {
       // The client may be speaking another protocol, so its later lines mustn't run as commands.
       if refusal is :unknown_command { return connection.send(refused(refusal)) }
       refused(refusal)
@@ -61,18 +61,24 @@ pub fn handle_connection(edit connection: listener.Connection) {
 }
 
 // Returns the token's owner, or else tells the tablet why it can't.
-fn identify(edit connection: listener.Connection, token: Token) -> Person? {
+fn identify(edit connection: listener.Connection, token: Token) -> Sender? {
   // The person is as the latest roster has them.
-  claim if succeeds and result is some(person) {
+  claim if succeeds and result is some(sender) {
     last LiveRoster.current returned latest
+      and sender.is_from_stale_roster == latest.is_stale
       and any Token.verify(checked, _, listed) returned :valid(name) {
-        checked == token and identical(listed, latest.tokens) and latest.people.get(name) == person
+        checked == token
+          and identical(listed, latest.tokens)
+          and latest.people.get(name) == sender.person
       }
   }
 
   roster = LiveRoster.current()
   match token.verify(connection.socket, roster.tokens) {
-    :valid(name) => return roster.people.get(name) else panic("every token has an owner")
+    :valid(name) => {
+      person = roster.people.get(name) else panic("every token has an owner")
+      return Sender { person, is_from_stale_roster: roster.is_stale }
+    }
     :invalid => connection.send(bad_token)
     :try_later => connection.send(busy)
   }
@@ -80,10 +86,10 @@ fn identify(edit connection: listener.Connection, token: Token) -> Person? {
   none
 }
 
-fn respond(line: [u8], person: Person) -> Text {
+fn respond(line: [u8], sender: Sender) -> Text {
   // The desk is given the line's command, once, in the sender's name.
-  claim before desk.submit(command, sender) {
-    sender == person and protocol.parse(line) returns :command(parsed) and parsed == command
+  claim before desk.submit(command, submitter) {
+    submitter == sender and protocol.parse(line) returns :command(parsed) and parsed == command
   }
 
   claim desk.submit.calls.size == if protocol.parse(line) returns :command(_) { 1 } else { 0 }
@@ -91,8 +97,8 @@ fn respond(line: [u8], person: Person) -> Text {
 
   match protocol.parse(line) {
     :query(query) =>
-      queries.run(database.state(), query, person, LiveRoster.current().people.values())
-    :command(command) => match desk.submit(command, person) {
+      queries.run(database.state(), query, sender.person, LiveRoster.current().people.values())
+    :command(command) => match desk.submit(command, sender) {
       :saved => "OK\n"
       :refused(refusal) => refused(refusal)
       :not_saved => "ERR not-saved nothing was changed, so try again later\n"
