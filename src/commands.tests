@@ -23,6 +23,16 @@ test "a supervisor can release someone's step, but can't take it or finish it" {
   expect hangar.send(ann, "DONE AD-1 1") == "ERR not-claimed nobody holds the step"
 }
 
+test "a supervisor's repeated release doesn't take the step from its next holder" {
+  var hangar = with_spar_card()
+  hangar.run(ann, ["CLAIM AD-1 1"])
+  _ = hangar.send(sue, "RELEASE AD-1 1")
+  _ = hangar.send(ann, "RELEASE AD-1 1")
+  hangar.run(bob, ["CLAIM AD-1 1"])
+  expect hangar.send(sue, "RELEASE AD-1 1") == "ERR held bob holds the step"
+  hangar.run(bob, ["DONE AD-1 1"])
+}
+
 test "a step is done once" {
   var hangar = with_spar_card()
   hangar.run(ann, ["CLAIM AD-1 1", "DONE AD-1 1"])
