@@ -19,10 +19,10 @@ pub fn run(edit state: State, command: Command, person: Person, now: Moment) {
   // An inspector who signs a step too early is told so.
   claim if is_signing_early(old state, command, person) { fails Refusal.not_done }
 
-  // Whatever the command, only a supervisor can disturb a step that someone else holds.
+  // Whatever the command, nobody disturbs a step that I hold, unless a supervisor names me.
   claim every id: CardId {
-    if (old state).saved(id) is some(was) and not person.is_supervisor {
-      state.saved(id) is some(card) and keeps_other_holders(was, card, person)
+    if (old state).saved(id) is some(was) {
+      state.saved(id) is some(card) and keeps_other_holders(was, card, command, person)
     }
   }
 
@@ -100,8 +100,14 @@ spec fn has_no_new_signature(before: Card?, card: Card) -> Bool {
   }
 }
 
-spec fn keeps_other_holders(was: Card, card: Card, person: Person) -> Bool {
+spec fn keeps_other_holders(was: Card, card: Card, command: Command, person: Person) -> Bool {
   every i, step in was.steps {
-    if step.progress is :held(holder) and holder != person.name { card.steps.get(i) == step }
+    if step.progress is :held(holder) and holder != person.name {
+      card.steps.get(i) == step
+        or (person.is_supervisor
+          and command is :on_step(_, number, :release(some(named)))
+          and number == i + 1
+          and named == holder)
+    }
   }
 }

@@ -86,8 +86,8 @@ test "nor when a junior inspector joins them" { race_to_close([ann, lee, ida, jo
 
 data Exchange { request: Request, reply: Text }
 
-fn ask(person: Person, act: model.Act) -> Exchange {
-  request = Request { by: person.name, card: "AD-1", act }
+fn ask(person: Person, act: model.Act, last_word: Text? = none) -> Exchange {
+  request = Request { by: person.name, card: "AD-1", act, last_word }
   reply = match send(person, request.line()) {
     :saved => "OK"
     :refused(refusal) => "ERR {refusal.explain()}"
@@ -97,8 +97,9 @@ fn ask(person: Person, act: model.Act) -> Exchange {
   Exchange { request, reply }
 }
 
-// A person who goes through the steps in turn, and tries these on each.
-data Routine { person: Person, verbs: List<Verb> }
+// A person who goes through the steps in turn, and tries these on each. Then they try to release
+// it from each of `holders`.
+data Routine { person: Person, verbs: List<Verb>, holders: List<Text> = [] }
 
 const workers: List<Routine> = [
   Routine { person: ann, verbs: [:hold, :release, :hold, :done] },
@@ -106,7 +107,7 @@ const workers: List<Routine> = [
 ]
 
 const meddlers: List<Routine> = [
-  Routine { person: sue, verbs: [:release] },
+  Routine { person: sue, verbs: [:release], holders: ["ann", "bob"] },
   Routine { person: ida, verbs: [:hold, :release, :sign, :close] },
 ]
 
@@ -122,6 +123,7 @@ fn Routine.follow(self) -> List<Exchange> {
   for step in 1..=plan.stamps.size {
     _ = tasks.sleep(1ms * Sim.below(4))
     for verb in @verbs { exchanges.push(ask(@person, :work(verb, step))) }
+    for holder in @holders { exchanges.push(ask(@person, :work(:release, step), holder)) }
   }
 
   exchanges

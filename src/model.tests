@@ -15,7 +15,8 @@ pub data Plan { level: Int, stamps: List<Bool>, corrects: Text? = none }
 
 pub type Act = open(Plan) | work(verb: Verb, step: Int)
 
-pub data Request { by: Text, card: Text, act: Act }
+// `last_word` is the holder whom a release names.
+pub data Request { by: Text, card: Text, act: Act, last_word: Text? = none }
 
 pub fn Request.line(self) -> Text {
   match @act {
@@ -25,7 +26,7 @@ pub fn Request.line(self) -> Text {
       "{verb} {@card} {plan.level} Title of {@card}|{steps}"
     }
     :work(:close, _) => "CLOSE {@card}"
-    :work(verb, step) => "{verb.word} {@card} {step}"
+    :work(verb, step) => "{verb.word} {@card} {step} {@last_word else ""}".trim_end()
   }
 }
 
@@ -73,7 +74,7 @@ pub fn Card.remaining(self) -> List<Int> {
 const not_inspector = "not-inspector only an inspector may sign"
 const own_work = "own-work you can't sign for work that you took part in"
 
-fn Card.objections(self, event: Event) -> List<Text> {
+fn Card.objections(self, event: Event, last_word: Text?) -> List<Text> {
   Event { by, role, verb, step } = event
   if @events.first_where(past => past.verb == :close) is some(closing) {
     return ["closed {closing.by} has closed the card"]
@@ -89,7 +90,9 @@ fn Card.objections(self, event: Event) -> List<Text> {
   if @who(:done, step) is some(worker) { return ["already-done {worker} has done the step"] }
   match @holder(step) {
     none => if verb == :hold { [] } else { ["not-claimed nobody holds the step"] }
-    some(holder) if holder == by or (verb == :release and role >= 10) => []
+    some(holder) if verb != :release and holder == by => []
+    some(holder)
+      if verb == :release and holder == (last_word else by) and (holder == by or role >= 10) => []
     some(holder) => ["held {holder} holds the step"]
   }
 }
@@ -141,12 +144,10 @@ fn Model.objections(self, request: Request) -> List<Text> {
   role = @roles[request.by]
   no_card = "no-card no card has that id"
   match request.act {
-    :work(verb, step) => (@cards.get(request.card) else return [no_card]).objections(Event {
-      by: request.by,
-      role,
-      verb,
-      step,
-    })
+    :work(verb, step) => {
+      card = @cards.get(request.card) else return [no_card]
+      card.objections(Event { by: request.by, role, verb, step }, request.last_word)
+    }
     :open(plan) => {
       var found = List<Text>()
       if role < 10 { found.push("not-supervisor only a supervisor may do that") }

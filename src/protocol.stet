@@ -5,10 +5,12 @@ import unicode
 import ./cards { Plan, PlannedStep }
 import ./refusal { Refusal }
 import ./steps { Action }
-import ./values { CardId, Description, Level }
+import ./values { CardId, Description, Level, Name }
 
 // This has room for a card with the most steps and the longest descriptions.
 pub const max_line_size = 128 << 10
+
+const card_and_step = "a card id and a step number"
 
 pub type Request = command(Command) | query(Query)
 
@@ -33,10 +35,10 @@ pub fn parse(line: [u8]) -> Request {
       (original, rest) = first_word(arguments)
       :command(parse_open(rest, corrects: parse_card_id(original)))
     }
-    "CLAIM" => :command(parse_step_command(arguments, :hold))
-    "RELEASE" => :command(parse_step_command(arguments, :release))
-    "DONE" => :command(parse_step_command(arguments, :record_done))
-    "SIGN" => :command(parse_step_command(arguments, :sign))
+    "CLAIM" => :command(parse_step_command(arguments, ending => parse_bare(ending, :hold)))
+    "RELEASE" => :command(parse_step_command(arguments, parse_release))
+    "DONE" => :command(parse_step_command(arguments, ending => parse_bare(ending, :record_done)))
+    "SIGN" => :command(parse_step_command(arguments, ending => parse_bare(ending, :sign)))
     "CLOSE" => :command(:close(parse_card_id(arguments)))
     "STEPS" => :query(:steps(parse_card_id(arguments)))
     "CARD" => :query(:card(parse_card_id(arguments)))
@@ -57,10 +59,22 @@ fn parse_open(arguments: Str, corrects: CardId?) -> Command {
   :open(parse_card_id(id), parse_plan(plan), corrects)
 }
 
-fn parse_step_command(arguments: Str, action: Action) -> Command {
-  (id, digits) = first_word(arguments)
-  number = digits.parse_digits(10) else fail Refusal.malformed("a card id and a step number")
-  :on_step(parse_card_id(id), number, action)
+// Reads "CARD STEP", and has `parse_action` read whatever follows, which may be nothing.
+fn parse_step_command(arguments: Str, parse_action: fn(Str) -> Action fails Refusal) -> Command {
+  (id, rest) = first_word(arguments)
+  (digits, ending) = first_word(rest)
+  number = digits.parse_digits(10) else fail Refusal.malformed(card_and_step)
+  :on_step(parse_card_id(id), number, parse_action(ending))
+}
+
+fn parse_bare(ending: Str, action: Action) -> Action {
+  if not ending.is_empty() { fail Refusal.malformed(card_and_step) }
+  action
+}
+
+fn parse_release(holder: Str) -> Action {
+  if holder.is_empty() { return :release(none) }
+  :release(Name.of(holder) else fail Refusal.malformed("a name of 1 to 32 of a-z, 0-9 and -._"))
 }
 
 // Reads "LEVEL TITLE | STEP | *STEP", where a star marks a step that needs a stamp.

@@ -68,7 +68,17 @@ fn Shift.opening(edit self) -> Request {
 fn Shift.stray_request(edit self, id: Text) -> Request {
   size = @model.cards.get(id)?.plan.stamps.size else 1
   step = if @one_in(10) { @pick([0, size + 1]) } else { 1 + @rng.below(size) }
-  Request { by: @anyone(), card: id, act: :work(@pick(Verb.all), step) }
+  @work(@anyone(), id, @pick(Verb.all), step)
+}
+
+// A release may name nobody, the step's holder, or someone else.
+fn Shift.work(edit self, by: Text, id: Text, verb: Verb, step: Int) -> Request {
+  last_word: Text? = match verb {
+    :release => @pick([none, @model.cards.get(id)?.holder(step), some(@anyone())])
+    :hold | :sign | :done | :close => none
+  }
+
+  Request { by, card: id, act: :work(verb, step), last_word }
 }
 
 fn Shift.useful_request(edit self, id: Text) -> Request {
@@ -76,18 +86,18 @@ fn Shift.useful_request(edit self, id: Text) -> Request {
   remaining = card.remaining()
   if remaining.is_empty() {
     verb: Verb = if card.has_signature() or @one_in(2) { :close } else { :sign }
-    return Request { by: @anyone(), card: id, act: :work(verb, 1) }
+    return @work(@anyone(), id, verb, 1)
   }
 
   step = @pick(remaining)
   (by, verb): (Text, Verb) = match card.holder(step) {
-    some(holder) if @one_in(4) => (@pick([holder, @anyone()]), :release)
+    some(holder) if @one_in(4) => (@pick([holder, "sue", @anyone()]), :release)
     some(holder) => (holder, :done)
     none if card.is_done(step) => (if @one_in(4) { @anyone() } else { "lee" }, :sign)
     none => (@pick(["ann", "bob"]), :hold)
   }
 
-  Request { by: @prefer(by), card: id, act: :work(verb, step) }
+  @work(@prefer(by), id, verb, step)
 }
 
 // Sends one request, and compares its reply and then the listings with the model's. `send` takes a

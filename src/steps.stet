@@ -11,7 +11,11 @@ pub data Mark { by: Name, at: Moment }
 
 pub type Progress = free | held(by: Name) | done(work: Mark) | signed(work: Mark, stamp: Mark)
 
-pub type Action = hold | release | record_done | sign
+pub type Action =
+  | hold
+  | release(named: Name?)  // With no name, it names its sender.
+  | record_done
+  | sign
 
 pub type Step {
   pub readonly description: Description,
@@ -57,7 +61,7 @@ pub fn Step.signer(self) -> Name? {
 pub spec fn Step.allows(self, action: Action, person: Person) -> Bool {
   match action {
     :hold => @progress is :free or @progress == :held(person.name)
-    :release => @progress is :held(holder) and (holder == person.name or person.is_supervisor)
+    :release(_) => @progress is :held(holder) and (holder == person.name or person.is_supervisor)
     :record_done => @progress == :held(person.name)
     :sign =>
       @progress is :done(_) and person.authority is not none and not @workers.has(person.name)
@@ -69,7 +73,7 @@ pub spec fn Step.records(self, was: Step, action: Action, person: Person, now: M
   mark = Mark { by: person.name, at: now }
   has_progressed = match action {
     :hold => @progress == :held(person.name)
-    :release => @progress is :free
+    :release(_) => @progress is :free
     :record_done => @progress == :done(mark)
     :sign => was.progress is :done(work) and @progress == :signed(work, mark)
   }
@@ -88,7 +92,7 @@ pub fn Step.apply(edit self, action: Action, person: Person, now: Moment) {
 
   match action {
     :hold => @hold(person)
-    :release => @release(person)
+    :release(_) => @release(person)
     :record_done => @record_done(person, now)
     :sign => @sign(person, now)
   }
