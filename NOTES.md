@@ -5,8 +5,6 @@ Each says what the server does until the owner decides otherwise.
 
 - **Can an inspector reject work, or a supervisor withdraw a card?** No, as SPEC.md has neither. An
   inspector withholds the signature, and a card that was opened by mistake stays open.
-- **Should a supervisor's `RELEASE` name the holder?** It doesn't. One that's repeated after a lost
-  reply frees whoever has claimed the step since, and the card doesn't record who released it.
 
 ## Rules that must always hold
 1. No card closes until every step is done, and every step that needs a stamp has one.
@@ -20,7 +18,8 @@ Each says what the server does until the owner decides otherwise.
 8. What's recorded in my name is what I asked for, with the authority that the roster gave me.
 9. Signing in, or failing to, never puts my token in a reply, the log or the saved cards.
 10. Nothing is signed or closed while the server knows that the roster is bad.
-11. No claim or signature takes away a card's last possible closer, unless it says `ANYWAY`.
+11. A release frees my step only if I sent it, or a supervisor named me in it.
+12. No claim or signature takes away a card's last possible closer, unless it says `ANYWAY`.
 
 ## Other rules
 - The "second" inspector is one who signed none of the card's steps, so that every signature is
@@ -36,6 +35,8 @@ Each says what the server does until the owner decides otherwise.
   It doesn't ask whether anyone else is there to sign the steps.
 - Anyone on the roster may claim a step, including inspectors and supervisors.
 - A claim outlasts its tablet's connection and a restart, and never expires.
+- A card doesn't record who released a step.
+- A `RELEASE` may name 16 or more hex digits, since an older roster may have let such a name hold a step.
 - A step has one signature at most. Any step that's done may be signed, even if it needs no stamp.
 - Steps may be done in any order, and one person may hold several.
 - A signature stands if its inspector later loses their authority or leaves the roster.

@@ -74,7 +74,7 @@ then n lines. Here are four people's connections, each after its `LOGIN`:
 | `LOGIN token` | anyone | Must be the first line. Replies `OK name`. |
 | `OPEN card level title \| step \| *step …` | a supervisor | Opens a card. Steps are numbered from 1, and `*` marks one that needs a stamp. |
 | `CLAIM card step` | anyone | Holds a free step. Its holder may repeat this. |
-| `RELEASE card step` | its holder or a supervisor | Frees a held step. |
+| `RELEASE card step [holder]` | its holder or a supervisor | Frees the step if the named person holds it, whether or not they're still on the roster. With no name, it names its sender, even a supervisor. |
 | `DONE card step` | its holder | Records the step as done. |
 | `SIGN card step` | an inspector who never held the step | Stamps a step that's done. |
 | `CLOSE card` | an inspector of the card's level, who never held or signed any of its steps | Closes a card whose steps are all done, with every stamp that's needed, and at least one. |
@@ -109,7 +109,8 @@ The store also checks those five at run time, as it saves.
 
 Proved, for every command that's been read:
 - The rules accept it exactly when the table of requests allows it and a correction is within its
-  limit. Only a supervisor opens a card, or frees a step that someone else holds.
+  limit. Only a supervisor opens a card. A step that someone else holds is freed only by a supervisor
+  who names that holder.
 - It records just what was asked, in its sender's name, and a closing has the sender's own authority.
   No other step or card changes, and a command that the rules refuse changes nothing.
 - The rules refuse an inspector who signs a step that isn't done, and give that as the reason.

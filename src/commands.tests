@@ -19,17 +19,20 @@ test "a supervisor can release someone's step, but can't take it or finish it" {
   hangar.run(ann, ["CLAIM AD-1 1"])
   expect hangar.send(sue, "CLAIM AD-1 1") == "ERR held ann holds the step"
   expect hangar.send(sue, "DONE AD-1 1") == "ERR held ann holds the step"
-  hangar.run(sue, ["RELEASE AD-1 1"])
+  hangar.run(sue, ["RELEASE AD-1 1 ann"])
   expect hangar.send(ann, "DONE AD-1 1") == "ERR not-claimed nobody holds the step"
 }
 
 test "a supervisor's repeated release doesn't take the step from its next holder" {
   var hangar = with_spar_card()
   hangar.run(ann, ["CLAIM AD-1 1"])
-  _ = hangar.send(sue, "RELEASE AD-1 1")
-  _ = hangar.send(ann, "RELEASE AD-1 1")
+  expect hangar.send(sue, "RELEASE AD-1 1") == "ERR held ann holds the step"
+  hangar.run(sue, ["RELEASE AD-1 1 ann"])
+  expect hangar.send(sue, "RELEASE AD-1 1 ann") == "ERR not-claimed nobody holds the step"
   hangar.run(bob, ["CLAIM AD-1 1"])
-  expect hangar.send(sue, "RELEASE AD-1 1") == "ERR held bob holds the step"
+  expect hangar.send(sue, each("RELEASE AD-1 1", "RELEASE AD-1 1 ann"))
+    == "ERR held bob holds the step"
+  expect hangar.send(sue, "STEPS AD-1").contains("\n1 held bob Remove panel\n")
   hangar.run(bob, ["DONE AD-1 1"])
 }
 

@@ -126,6 +126,19 @@ test "a change to the roster applies to tablets that are already signed in" {
   })
 }
 
+test "a release has to name the step's holder, who needn't still be on the roster" {
+  with_card_a(() => {
+    send_all("ann", ["CLAIM A 1"])
+    expect send("bob", "RELEASE A 1 ann") == "ERR held ann holds the step"
+    expect send("ann", "RELEASE A 1 bob") == "ERR held ann holds the step"
+    expect send("ann", "RELEASE A 1 Ann").starts_with("ERR malformed ")
+    send_all("ann", ["RELEASE A 1 ann", "CLAIM A 1"])
+
+    reload_config([("roster", roster_of([("sue", 10)]).bytes)])
+    send_all("sue", ["RELEASE A 1 ann"])
+  })
+}
+
 test "the roster is read again with no signal, and may list a token by its hash" {
   hash = "e9ed6e79b15a4a21cb8e934f6407448a44a4ac94ad290966ddd14e41ecd90733"  // of Sue's token
   with_server(() => {
@@ -377,6 +390,8 @@ test "a token isn't repeated, logged or saved, wherever a tablet puts it" {
       send("sue", "BLOCKED"),
       send("sue", "CARD {token}"),
       send("sue", "CLAIM AD-1 {token}"),
+      send("sue", "RELEASE AD-1 1 {token}"),
+      send("sue", "RELEASE AD-1 1 {token}!"),
       send("sue", "CLOSE {token}!"),
       send("sue", "OPEN AD-2 {token} Title | Step"),
       send_last("ann", "LOGIN {token}"),
@@ -565,7 +580,7 @@ test "commands that wait for a slow disk are taken in the order that they arrive
     set_disk_fault(:slow(1s))
     requests = [
       ("ann", "CLAIM AD-1 1"),
-      ("sue", "RELEASE AD-1 1"),
+      ("sue", "RELEASE AD-1 1 ann"),
       ("bob", "CLAIM AD-1 1"),
       ("lee", "CLAIM AD-1 1"),
     ]

@@ -72,3 +72,16 @@ test "the largest card fits in a line, and anything larger is refused" {
   expect parse("{line} | x") fails Refusal.malformed(_)
   expect parse("OPEN {"c".repeat(65)} 1 Title | Step") fails Refusal.malformed(_)
 }
+
+test "a release may end with one name" {
+  expect parse("RELEASE a 1") == :command(:on_step("a", 1, :release(none)))
+  expect parse("RELEASE a 1  ann ") == :command(:on_step("a", 1, :release("ann")))
+  for line in [
+    "RELEASE a ann",
+    "RELEASE a 1 ann bob",
+    "RELEASE a 1 {"n".repeat(33)}",
+    "DONE a 1 ann",
+  ] {
+    expect parse(line) fails Refusal.malformed(_)
+  }
+}

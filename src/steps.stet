@@ -61,7 +61,9 @@ pub fn Step.signer(self) -> Name? {
 pub spec fn Step.allows(self, action: Action, person: Person) -> Bool {
   match action {
     :hold => @progress is :free or @progress == :held(person.name)
-    :release(_) => @progress is :held(holder) and (holder == person.name or person.is_supervisor)
+    :release(none) => @progress == :held(person.name)
+    :release(some(named)) =>
+      @progress == :held(named) and (named == person.name or person.is_supervisor)
     :record_done => @progress == :held(person.name)
     :sign =>
       @progress is :done(_) and person.authority is not none and not @workers.has(person.name)
@@ -92,7 +94,7 @@ pub fn Step.apply(edit self, action: Action, person: Person, now: Moment) {
 
   match action {
     :hold => @hold(person)
-    :release(_) => @release(person)
+    :release(named) => @release(named else person.name, person)
     :record_done => @record_done(person, now)
     :sign => @sign(person, now)
   }
@@ -113,14 +115,16 @@ fn Step.hold(edit self, person: Person) {
   @progress = :held(person.name)
 }
 
-// A supervisor may release anyone's step, or one whose holder had gone home would be stuck.
-fn Step.release(edit self, person: Person) {
+// A supervisor may release anyone's step, or one whose holder had gone home would be stuck. They
+// have to name the holder, so that a repeated request doesn't free whoever has claimed it since.
+fn Step.release(edit self, named: Name, person: Person) {
   claim succeeds
-    == (old @progress is :held(holder) and (holder == person.name or person.is_supervisor))
+    == (old @progress == :held(named) and (named == person.name or person.is_supervisor))
   claim if succeeds { @progress is :free }
 
   holder = @holder()
-  if holder != person.name and not person.is_supervisor { fail Refusal.held(holder) }
+  may_release = holder == person.name or person.is_supervisor
+  if holder != named or not may_release { fail Refusal.held(holder) }
   @progress = :free
 }
 
