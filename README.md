@@ -73,15 +73,19 @@ then n lines. Here are four people's connections, each after its `LOGIN`:
 |-|-|-|
 | `LOGIN token` | anyone | Must be the first line. Replies `OK name`. |
 | `OPEN card level title \| step \| *step …` | a supervisor | Opens a card. Steps are numbered from 1, and `*` marks one that needs a stamp. |
-| `CLAIM card step` | anyone | Holds a free step. Its holder may repeat this. |
+| `CLAIM card step [ANYWAY]` | anyone | Holds a free step. Its holder may repeat this. |
 | `RELEASE card step [holder]` | its holder or a supervisor | Frees the step if the named person holds it, whether or not they're still on the roster. With no name, it names its sender, even a supervisor. |
 | `DONE card step` | its holder | Records the step as done. |
-| `SIGN card step` | an inspector who never held the step | Stamps a step that's done. |
+| `SIGN card step [ANYWAY]` | an inspector who never held the step | Stamps a step that's done. |
 | `CLOSE card` | an inspector of the card's level, who never held or signed any of its steps | Closes a card whose steps are all done, with every stamp that's needed, and at least one. |
 | `CORRECT closed-card card level title \| step …` | a supervisor | Opens a card that's linked to a closed one. |
 | `STEPS card` | anyone | Lists the steps that remain, as `number status person description`. The status is `free`, `held`, or `done` if only the stamp is missing. |
 | `CARD card` | anyone | Lists the whole record, in lines that begin with `title`, `level`, `opened`, `corrects`, `step`, `workers`, `held`, `done`, `signed`, `closed` or `corrected-by`. Times are in UTC. |
 | `BLOCKED [after-card]` | a supervisor | Lists the open cards by id, each with its reasons. After `OK 100 more`, ask again with the last id. |
+
+Whoever claims or signs a step can't close that card. So a `CLAIM` or `SIGN` that would otherwise be
+accepted gets `last-closer` if its sender is the only one on the roster who still could. `ANYWAY` lifts
+that refusal and no other, and does no harm where it isn't needed.
 
 The reasons in `BLOCKED` are `unclaimed:STEP`, `held:STEP:NAME`, `unsigned:STEP`, `no-first-inspector`
 (no step needs a stamp, and none has one), `awaiting-second-inspector:LEVEL`, and

@@ -3,9 +3,9 @@ must not panic
 
 import server/store
 import ./refusal { Refusal }
-import ./roster { Person }
+import ./roster { People, Person }
 import ./steps { Action, Mark, Step }
-import ./values { CardId, Description, Level }
+import ./values { CardId, Description, Level, Name }
 
 pub data PlannedStep { description: Description, needs_stamp: Bool }
 
@@ -79,6 +79,20 @@ pub spec fn Card.allows_on_step(self, number: Int, action: Action, person: Perso
   @closing is none and @steps.get(number - 1) is some(step) and step.allows(action, person)
 }
 
+// It's a claim or a signature, without ANYWAY, by the only person who could still close the card.
+pub spec fn Card.would_lose_last_closer(
+  self,
+  action: Action,
+  person: Person,
+  people: People,
+) -> Bool {
+  action is :hold(false) | :sign(false)
+    and (any _, listed in people { @is_qualified_outsider(listed) })
+    and every _, listed in people {
+      if @is_qualified_outsider(listed) { listed.name == person.name }
+    }
+}
+
 // This is `was` with the action recorded on that step, and nothing else changed.
 pub spec fn Card.records_on_step(
   self,
@@ -107,9 +121,18 @@ spec fn Card.has_heading_of(self, was: Card) -> Bool {
     and @corrects == was.corrects
 }
 
-pub fn Card.apply_to_step(edit self, number: Int, action: Action, person: Person, now: Moment) {
+pub fn Card.apply_to_step(
+  edit self,
+  number: Int,
+  action: Action,
+  person: Person,
+  people: People,
+  now: Moment,
+) {
   claim never panics
-  claim succeeds == (old self).allows_on_step(number, action, person)
+  claim succeeds
+    == ((old self).allows_on_step(number, action, person)
+      and not (old self).would_lose_last_closer(action, person, people))
   claim if succeeds { @records_on_step(old self, number, action, person, now) }
   claim if fails { self == old self }
   claim if old @closing is not none { fails }
@@ -118,7 +141,21 @@ pub fn Card.apply_to_step(edit self, number: Int, action: Action, person: Person
 
   @check_open()
   if number < 1 or number > @steps.size { fail Refusal.no_step }
+
+  if action is :hold(false) | :sign(false) and @is_last_closer(person.name, people) {
+    // The step's own refusals come first.
+    var trial = copy @steps[number - 1]
+    trial.apply(action, person, now)
+    fail Refusal.last_closer
+  }
+
   @steps[number - 1].apply(action, person, now)
+}
+
+// This goes by the authority in `people`, which may have changed since the request arrived.
+fn Card.is_last_closer(self, name: Name, people: People) -> Bool {
+  people.any((_, listed) => listed.name == name and @accepts_as_second_inspector(listed))
+    and not people.any((_, listed) => listed.name != name and @accepts_as_second_inspector(listed))
 }
 
 // A finished card can always be closed by a qualified inspector who had no part in it.

@@ -2,13 +2,13 @@
 import ./cards { Card }
 import ./protocol { Command }
 import ./refusal { Refusal }
-import ./roster { Person }
+import ./roster { People, Person }
 import ./state { State }
 import ./values { CardId }
 
-pub fn run(edit state: State, command: Command, person: Person, now: Moment) {
+pub fn run(edit state: State, command: Command, person: Person, people: People, now: Moment) {
   // A command is carried out exactly when the rules allow it to the person who sent it.
-  claim succeeds == is_allowed(old state, command, person)
+  claim succeeds == is_allowed(old state, command, person, people)
 
   // It records what was asked, in that person's name, and touches no other card.
   claim if succeeds { is_recorded(old state, state, command, person, now) }
@@ -44,7 +44,7 @@ pub fn run(edit state: State, command: Command, person: Person, now: Moment) {
   match command {
     :open(id, plan, corrects) => state.open_card(id, plan, corrects, person, now)
     :on_step(id, number, action) =>
-      state.edit_card(id, card => card.apply_to_step(number, action, person, now))
+      state.edit_card(id, card => card.apply_to_step(number, action, person, people, now))
     :close(id) => state.edit_card(id, card => card.close(person, now))
   }
 }
@@ -55,13 +55,14 @@ spec fn card_of(command: Command) -> CardId {
   }
 }
 
-spec fn is_allowed(state: State, command: Command, person: Person) -> Bool {
+spec fn is_allowed(state: State, command: Command, person: Person, people: People) -> Bool {
   match command {
     :open(id, _, corrects) => person.is_supervisor
       and state.saved(id) is none
       and if corrects is some(original) { can_be_corrected(state, original) } else { true }
-    :on_step(id, number, action) =>
-      state.saved(id) is some(card) and card.allows_on_step(number, action, person)
+    :on_step(id, number, action) => state.saved(id) is some(card)
+      and card.allows_on_step(number, action, person)
+      and not card.would_lose_last_closer(action, person, people)
     :close(id) => state.saved(id) is some(card) and card.allows_closing(person)
   }
 }
@@ -88,7 +89,7 @@ spec fn is_recorded(
 
 spec fn is_signing_early(state: State, command: Command, person: Person) -> Bool {
   person.authority is not none
-    and command is :on_step(id, number, :sign)
+    and command is :on_step(id, number, :sign(_))
     and state.saved(id) is some(card)
     and card.steps.get(number - 1) is some(step)
     and step.progress is :free | :held(_)

@@ -74,7 +74,7 @@ test "a step is signed only once it's done, by one inspector of any level" {
 test "an inspector can't sign a step that they did, or began and then released" {
   var hangar = with_spar_card()
   hangar.run(ida, ["CLAIM AD-1 2", "RELEASE AD-1 2", "CLAIM AD-1 1", "DONE AD-1 1"])
-  hangar.run(joe, ["CLAIM AD-1 2", "DONE AD-1 2"])
+  hangar.run(joe, ["CLAIM AD-1 2 ANYWAY", "DONE AD-1 2"])
   expect hangar.send(each(ida, joe), "SIGN AD-1 2") == own_work
   hangar.run(joe, ["SIGN AD-1 1"])
 }
@@ -118,7 +118,7 @@ test "an inspector who signed any step can't close the card" {
 test "an inspector who did a step, or began one and released it, can't close the card" {
   var hangar = with_spar_card()
   hangar.run(ida, ["CLAIM AD-1 1", "RELEASE AD-1 1"])
-  hangar.run(joe, ["CLAIM AD-1 2", "DONE AD-1 2"])
+  hangar.run(joe, ["CLAIM AD-1 2 ANYWAY", "DONE AD-1 2"])
   hangar.run(ann, ["CLAIM AD-1 1", "DONE AD-1 1"])
   hangar.run(lee, ["SIGN AD-1 2"])
   expect hangar.send(each(ida, joe), "CLOSE AD-1") == own_work
@@ -139,6 +139,43 @@ test "a closed card refuses every command" {
   line = each("CLAIM AD-1 1", "RELEASE AD-1 1", "DONE AD-1 1", "SIGN AD-1 1", "CLOSE AD-1")
   expect hangar.send(joe, line) == "ERR closed ida has closed the card"
   expect hangar.send(sue, "OPEN AD-1 1 Again | Step").starts_with("ERR card-exists ")
+}
+
+// ## The last one who could close a card
+
+const last_closer = "ERR last-closer only you could still close the card, so add ANYWAY to go ahead"
+
+// Only Ida could close this card.
+fn with_one_closer() -> Hangar {
+  var hangar = Hangar()
+  hangar.people = [ann, bob, lee, ida, sue]
+  hangar.run(sue, ["OPEN A 2 Spar | *Inspect | *Refit"])
+  hangar
+}
+
+test "the last one who could close a card is stopped from claiming or signing its steps" {
+  var hangar = with_one_closer()
+  expect hangar.send(ida, "CLAIM A 1") == last_closer
+  expect not hangar.send(ida, "CARD A").contains("\nworkers ")
+  expect hangar.send(ida, "SIGN A 1").starts_with("ERR not-done ")
+  hangar.run(ann, ["CLAIM A 1", "DONE A 1", "CLAIM A 2", "DONE A 2"])
+  expect hangar.send(ida, "SIGN A 1") == last_closer
+  hangar.run(lee, ["SIGN A 1", "SIGN A 2"])
+  hangar.run(ida, ["CLOSE A"])
+}
+
+test "ANYWAY lifts that refusal and no other, and isn't needed once nobody could close the card" {
+  var hangar = with_one_closer()
+  hangar.run(ann, ["CLAIM A 1 ANYWAY"])
+  expect hangar.send(ida, "SIGN A 1 ANYWAY").starts_with("ERR not-done ")
+  expect hangar.send(ida, "CLAIM A 1 ANYWAY") == "ERR held ann holds the step"
+  hangar.run(ann, ["DONE A 1"])
+  hangar.run(ida, ["SIGN A 1 ANYWAY"])
+  expect hangar.send(sue, "BLOCKED") == "OK 1\nA unclaimed:2 nobody-can-close:2"
+  hangar.run(ann, ["CLAIM A 2", "DONE A 2"])
+  hangar.run(ida, ["SIGN A 2"])
+  expect hangar.send(ida, "CLOSE A").starts_with("ERR same-inspector ")
+  expect hangar.send(ida, "CLOSE A ANYWAY").starts_with("ERR malformed ")
 }
 
 // ## Corrections

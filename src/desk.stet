@@ -54,7 +54,7 @@ pub fn serve() {
 
 fn save(submission: Submission) -> Outcome {
   // The rules are given the command and the person that were submitted.
-  claim before commands.run(_, command, person, _) {
+  claim before commands.run(_, command, person, _, _) {
     command == submission.command and person == submission.sender.person
   }
 
@@ -84,10 +84,10 @@ fn save(submission: Submission) -> Outcome {
   }
 
   database.change(rules.no_caller(), (state, tx) => {
-    claim before commands.run(_, _, _, now) { now == old tx.now }
+    claim before commands.run(_, _, _, _, now) { now == old tx.now }
     claim succeeds == (commands.run returned _)
 
-    commands.run(edit state, command, sender.person, tx.now)
+    commands.run(edit state, command, sender.person, roster.people, tx.now)
   }) catch e {
     return match e {
       Refusal(refusal) => :refused(refusal)

@@ -42,7 +42,12 @@ fn is_open_or_has_two_inspectors(qualified: [Text]) -> Bool {
 // Each of them tries to see the whole card through alone.
 fn try_everything(person: Person) {
   for line in [
-    "CLAIM AD-1 1", "DONE AD-1 1", "CLOSE AD-1", "SIGN AD-1 1", "CLOSE AD-1", "CLOSE AD-1",
+    "CLAIM AD-1 1 ANYWAY",
+    "DONE AD-1 1",
+    "CLOSE AD-1",
+    "SIGN AD-1 1 ANYWAY",
+    "CLOSE AD-1",
+    "CLOSE AD-1",
   ] {
     _ = tasks.sleep(1ms * Sim.below(4))
 

@@ -55,7 +55,13 @@ fn Hangar.respond(edit self, person: Person, line: Str) -> Text {
     :query(query) => queries.run(@state, query, person, @people)
     :command(command) => {
       @now += 1m
-      commands.run(edit @state, command, person, @now)
+      commands.run(
+        edit @state,
+        command,
+        person,
+        Map.of(@people, listed => (Text(listed.name), listed)),
+        @now,
+      )
       "OK"
     }
   }

@@ -173,7 +173,7 @@ test "each role has just the authority that README.md gives it" {
     expect send("kim", open_spar) == if role >= 10 { "OK" } else { not_supervisor }
 
     do_one_step_card("S", 9)
-    expect send("kim", "SIGN S 1") == if level > 0 { "OK" } else { not_inspector }
+    expect send("kim", "SIGN S 1 ANYWAY") == if level > 0 { "OK" } else { not_inspector }
 
     // Kim tries the card that's one level too high, and the highest that isn't.
     for needed in max(level, 1)..=min(level + 1, 9) {
@@ -257,7 +257,7 @@ test "while the roster is missing, mechanics sign in and work, and nothing is si
     send_all("ann", ["CLAIM A 1", "DONE A 1"])
     scenarios.remove_file("roster")
     wait(10s)
-    expect send("lee", "SIGN A 1") == bad_roster
+    expect send("lee", "SIGN A 1") == bad_roster and send("lee", "SIGN A 1 ANYWAY") == bad_roster
     expect send("new-tablet", "LOGIN {token_of("bob")}") == "OK bob"
     send_all("new-tablet", ["CLAIM A 2", "DONE A 2"])
 
@@ -590,6 +590,35 @@ test "commands that wait for a slow disk are taken in the order that they arrive
     })
 
     expect replies == ["OK", "OK", "OK", "ERR held bob holds the step"]
+  })
+}
+
+const last_closer = "ERR last-closer only you could still close the card, so add ANYWAY to go ahead"
+
+test "when the last two who could close a card sign at once, one is stopped" {
+  with_card_a(() => {
+    reload_config([("roster", roster_of(hangar).bytes)])
+    do_both_steps()
+    requests = [("ida", "SIGN A 1"), ("joe", "SIGN A 2")]
+    replies = simulate(only: [], () => tasks.map(requests, ((name, line)) => send(name, line)))
+    expect replies.sorted() == [last_closer, "OK"]
+  })
+}
+
+test "who else could close a card goes by the roster at the command's turn" {
+  with_joe = roster_of(hangar)
+  (on_arrival, at_turn, expected) = each(
+    (with_joe, roster_of(small_crew), last_closer),
+    (roster_of(small_crew), with_joe, "OK"),
+    (roster_of(small_crew), roster_without_ida(), "OK"),
+    (roster_of([("ida", 1), ("sue", 10)]), roster_of(small_crew), last_closer),
+    (roster_of(small_crew), "{with_joe}typo\n", last_closer),
+  )
+  with_card_a(() => {
+    reload_config([("roster", on_arrival.bytes)])
+    reply =
+      send_behind_slow_change("ida", "CLAIM A 1", () => reload_config([("roster", at_turn.bytes)]))
+    expect reply == expected
   })
 }
 

@@ -15,7 +15,7 @@ pub data Plan { level: Int, stamps: List<Bool>, corrects: Text? = none }
 
 pub type Act = open(Plan) | work(verb: Verb, step: Int)
 
-// `last_word` is the holder whom a release names.
+// `last_word` is the holder whom a release names, or ANYWAY.
 pub data Request { by: Text, card: Text, act: Act, last_word: Text? = none }
 
 pub fn Request.line(self) -> Text {
@@ -139,6 +139,13 @@ pub type Model {
 
 pub fn Model.new(roles: [(Text, Int)]) -> Model { Model { roles: Map.of_pairs(roles) } }
 
+const last_closer = "last-closer only you could still close the card, so add ANYWAY to go ahead"
+
+// Returns those who could still be the card's second inspector.
+fn Model.closers(self, card: Card) -> List<Text> {
+  @roles.keys().filter(name => card.objections_to_closer(name, @roles[name]).is_empty())
+}
+
 // Returns every true reason to refuse the request. The spec doesn't say which of several is given.
 fn Model.objections(self, request: Request) -> List<Text> {
   role = @roles[request.by]
@@ -146,7 +153,10 @@ fn Model.objections(self, request: Request) -> List<Text> {
   match request.act {
     :work(verb, step) => {
       card = @cards.get(request.card) else return [no_card]
-      card.objections(Event { by: request.by, role, verb, step }, request.last_word)
+      found = card.objections(Event { by: request.by, role, verb, step }, request.last_word)
+      is_warned =
+        verb is :hold | :sign and request.last_word != "ANYWAY" and @closers(card) == [request.by]
+      if found.is_empty() and is_warned { [last_closer] } else { found }
     }
     :open(plan) => {
       var found = List<Text>()
@@ -253,7 +263,7 @@ fn Model.blockers(self, card: Card) -> List<Text> {
     found.push("no-first-inspector")
   }
 
-  if @roles.all((name, role) => not card.objections_to_closer(name, role).is_empty()) {
+  if @closers(card).is_empty() {
     found.push("nobody-can-close:{card.plan.level}")
   } else if card.objections_to_closing().is_empty() {
     found.push("awaiting-second-inspector:{card.plan.level}")

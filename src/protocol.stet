@@ -20,7 +20,7 @@ pub type Command =
   | close(id: CardId)
 
 // Returns true if the command signs a step or closes a card.
-pub fn Command.is_signature(self) -> Bool { self is :on_step(_, _, :sign) | :close(_) }
+pub fn Command.is_signature(self) -> Bool { self is :on_step(_, _, :sign(_)) | :close(_) }
 
 pub type Query = steps(id: CardId) | card(id: CardId) | blocked(after: CardId?)
 
@@ -35,10 +35,10 @@ pub fn parse(line: [u8]) -> Request {
       (original, rest) = first_word(arguments)
       :command(parse_open(rest, corrects: parse_card_id(original)))
     }
-    "CLAIM" => :command(parse_step_command(arguments, ending => parse_bare(ending, :hold)))
+    "CLAIM" => :command(parse_step_command(arguments, ending => :hold(parse_anyway(ending))))
     "RELEASE" => :command(parse_step_command(arguments, parse_release))
-    "DONE" => :command(parse_step_command(arguments, ending => parse_bare(ending, :record_done)))
-    "SIGN" => :command(parse_step_command(arguments, ending => parse_bare(ending, :sign)))
+    "DONE" => :command(parse_step_command(arguments, parse_done))
+    "SIGN" => :command(parse_step_command(arguments, ending => :sign(parse_anyway(ending))))
     "CLOSE" => :command(:close(parse_card_id(arguments)))
     "STEPS" => :query(:steps(parse_card_id(arguments)))
     "CARD" => :query(:card(parse_card_id(arguments)))
@@ -67,9 +67,14 @@ fn parse_step_command(arguments: Str, parse_action: fn(Str) -> Action fails Refu
   :on_step(parse_card_id(id), number, parse_action(ending))
 }
 
-fn parse_bare(ending: Str, action: Action) -> Action {
+fn parse_anyway(ending: Str) -> Bool {
+  if ending is not "" | "ANYWAY" { fail Refusal.malformed(card_and_step) }
+  ending == "ANYWAY"
+}
+
+fn parse_done(ending: Str) -> Action {
   if not ending.is_empty() { fail Refusal.malformed(card_and_step) }
-  action
+  :record_done
 }
 
 fn parse_release(holder: Str) -> Action {

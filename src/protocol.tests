@@ -85,3 +85,18 @@ test "a release may end with one name" {
     expect parse(line) fails Refusal.malformed(_)
   }
 }
+
+test "only a claim or a signature may end with ANYWAY, in capitals" {
+  expect parse("CLAIM ANYWAY 1") == :command(:on_step("ANYWAY", 1, :hold(false)))
+  expect parse("CLAIM a 1 ANYWAY") == :command(:on_step("a", 1, :hold(true)))
+  expect parse("SIGN a 1  ANYWAY ") == :command(:on_step("a", 1, :sign(true)))
+  for line in [
+    "SIGN a 1 anyway",
+    "SIGN a ANYWAY",
+    "CLAIM a 1 ANYWAY ANYWAY",
+    "DONE a 1 ANYWAY",
+    "RELEASE a 1 ANYWAY",
+  ] {
+    expect parse(line) fails Refusal.malformed(_)
+  }
+}

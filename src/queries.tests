@@ -59,7 +59,7 @@ test "BLOCKED says what each open card is waiting for" {
 test "BLOCKED warns as soon as nobody on the roster could close a card" {
   var hangar = with_finished_card()
   hangar.run(sue, ["OPEN AD-2 3 Placard | Fit placard", "OPEN AD-3 4 Engine | *Borescope"])
-  hangar.run(joe, ["CLAIM AD-2 1", "DONE AD-2 1"])
+  hangar.run(joe, ["CLAIM AD-2 1 ANYWAY", "DONE AD-2 1"])
   expect hangar.send(sue, "BLOCKED AD-1") == """
     OK 2
     AD-2 no-first-inspector nobody-can-close:3

@@ -23,6 +23,7 @@ pub type Refusal =
   | still_open
   | too_many_corrections
   | bad_roster
+  | last_closer
 
 // Returns a code for the tablet, and then a reason for the person who holds it.
 pub fn Refusal.explain(self) -> Text {
@@ -48,5 +49,6 @@ pub fn Refusal.explain(self) -> Text {
     :still_open => "still-open only a closed card can be corrected"
     :too_many_corrections => "too-many-corrections the card has as many corrections as it may"
     :bad_roster => "bad-roster nothing can be signed or closed until the roster is mended"
+    :last_closer => "last-closer only you could still close the card, so add ANYWAY to go ahead"
   }
 }

@@ -37,9 +37,12 @@ pub fn Person.new(name: Name, role: Role) -> Person {
   }
 }
 
+// Everyone on the roster, by name.
+pub type People = Map<Text, Person>
+
 pub type Roster {
   pub readonly tokens: config.Tokens,
-  pub readonly people: Map<Text, Person>,
+  pub readonly people: People,
 
   // The file has been found bad since this was loaded, so it may list someone who was removed.
   pub readonly is_stale: Bool = false,

@@ -71,11 +71,13 @@ fn Shift.stray_request(edit self, id: Text) -> Request {
   @work(@anyone(), id, @pick(Verb.all), step)
 }
 
-// A release may name nobody, the step's holder, or someone else.
+// A release may name nobody, the step's holder, or someone else. Some claims and signatures say
+// ANYWAY.
 fn Shift.work(edit self, by: Text, id: Text, verb: Verb, step: Int) -> Request {
   last_word: Text? = match verb {
     :release => @pick([none, @model.cards.get(id)?.holder(step), some(@anyone())])
-    :hold | :sign | :done | :close => none
+    :hold | :sign => if @one_in(4) { "ANYWAY" } else { none }
+    :done | :close => none
   }
 
   Request { by, card: id, act: :work(verb, step), last_word }
@@ -147,7 +149,7 @@ test "the server agrees with the model" {
   expect closed.count(card => card.plan.corrects is not none) >= 10
   expect closed.count(card => card.plan.level >= 7) >= 10
   expect Set.of(shifts.flat_map(shift => shift.codes.keys())).keys().sorted() == [
-    "already-done", "already-signed", "card-exists", "closed", "held", "incomplete",
+    "already-done", "already-signed", "card-exists", "closed", "held", "incomplete", "last-closer",
     "low-authority", "no-card", "no-first-inspector", "no-step", "not-claimed", "not-done",
     "not-inspector", "not-supervisor", "ok", "own-work", "same-inspector", "still-open",
   ]

@@ -11,11 +11,12 @@ pub data Mark { by: Name, at: Moment }
 
 pub type Progress = free | held(by: Name) | done(work: Mark) | signed(work: Mark, stamp: Mark)
 
+// `anyway` means that the sender knows they may be the last one who could close the card.
 pub type Action =
-  | hold
+  | hold(anyway: Bool)
   | release(named: Name?)  // With no name, it names its sender.
   | record_done
-  | sign
+  | sign(anyway: Bool)
 
 pub type Step {
   pub readonly description: Description,
@@ -60,12 +61,12 @@ pub fn Step.signer(self) -> Name? {
 // Who may do what to a step, as README.md's table of requests has it.
 pub spec fn Step.allows(self, action: Action, person: Person) -> Bool {
   match action {
-    :hold => @progress is :free or @progress == :held(person.name)
+    :hold(_) => @progress is :free or @progress == :held(person.name)
     :release(none) => @progress == :held(person.name)
     :release(some(named)) =>
       @progress == :held(named) and (named == person.name or person.is_supervisor)
     :record_done => @progress == :held(person.name)
-    :sign =>
+    :sign(_) =>
       @progress is :done(_) and person.authority is not none and not @workers.has(person.name)
   }
 }
@@ -74,13 +75,13 @@ pub spec fn Step.allows(self, action: Action, person: Person) -> Bool {
 pub spec fn Step.records(self, was: Step, action: Action, person: Person, now: Moment) -> Bool {
   mark = Mark { by: person.name, at: now }
   has_progressed = match action {
-    :hold => @progress == :held(person.name)
+    :hold(_) => @progress == :held(person.name)
     :release(_) => @progress is :free
     :record_done => @progress == :done(mark)
-    :sign => was.progress is :done(work) and @progress == :signed(work, mark)
+    :sign(_) => was.progress is :done(work) and @progress == :signed(work, mark)
   }
 
-  is_new_worker = action is :hold and not was.workers.has(person.name)
+  is_new_worker = action is :hold(_) and not was.workers.has(person.name)
   has_progressed
     and @workers == (if is_new_worker { was.workers + [person.name] } else { was.workers })
     and @description == was.description
@@ -93,10 +94,10 @@ pub fn Step.apply(edit self, action: Action, person: Person, now: Moment) {
   claim if fails { self == old self }
 
   match action {
-    :hold => @hold(person)
+    :hold(_) => @hold(person)
     :release(named) => @release(named else person.name, person)
     :record_done => @record_done(person, now)
-    :sign => @sign(person, now)
+    :sign(_) => @sign(person, now)
   }
 }
 
