@@ -112,12 +112,15 @@ Proved, for every card and every change that's saved:
 The store also checks those five at run time, as it saves.
 
 Proved, for every command that's been read:
-- The rules accept it exactly when the table of requests allows it and a correction is within its
-  limit. Only a supervisor opens a card. A step that someone else holds is freed only by a supervisor
-  who names that holder.
+- The rules accept it exactly when the table of requests allows it, a correction is within its limit,
+  and `last-closer` doesn't apply. Only a supervisor opens a card. A step that someone else holds is
+  freed only by a supervisor who names that holder.
+- Unless it says `ANYWAY`, it never takes away the last person on the roster who could close a card.
+  The rules give `last-closer` as the reason exactly when that's all that is wrong.
 - It records just what was asked, in its sender's name, and a closing has the sender's own authority.
   No other step or card changes, and a command that the rules refuse changes nothing.
 - The rules refuse an inspector who signs a step that isn't done, and give that as the reason.
+  While the roster is bad, they get `bad-roster` first.
 - It came from a whole line, and reaches the rules as it was parsed. Its sender is the person whom the
   roster had for the token, with the authority of a role that's listed for their name.
 - If the roster was marked as bad when it arrived or when it took its turn, it signs and closes nothing.
@@ -133,8 +136,8 @@ mailbox hands over each command and its own reply, and that a token is matched t
 role in the roster file.
 
 Only tested:
-- That a line is parsed into the command that it spells. That includes which steps need a stamp, and
-  the limits on ids, texts and steps.
+- That a line is parsed into the command that it spells. That includes which steps need a stamp, whom a
+  release names, `ANYWAY`, and the limits on ids, texts and steps.
 - That a reply is sent as it was made, and that a refusal reaches the tablet with the right reason.
 - Finding and counting a card's corrections.
 - What the listings say, including which cards and people `BLOCKED` looks at.

@@ -34,6 +34,17 @@ pub fn run(edit state: State, command: Command, person: Person, people: People, 
     }
   }
 
+  // Whatever the command, a card that someone could close still has such a person, unless the
+  // sender said ANYWAY.
+  claim every id: CardId {
+    if (old state).saved(id) is some(was) and has_closer(was, people) and not says_anyway(command) {
+      state.saved(id) is some(card) and has_closer(card, people)
+    }
+  }
+
+  // The last one who could close a card is told so, but only if nothing else is wrong.
+  claim (fails Refusal.last_closer) == is_last_closers_slip(old state, command, person, people)
+
   // No other command signs or closes anything, so these are all that a bad roster has to stop.
   claim every id: CardId {
     if not command.is_signature() and state.saved(id) is some(card) {
@@ -93,6 +104,26 @@ spec fn is_signing_early(state: State, command: Command, person: Person) -> Bool
     and state.saved(id) is some(card)
     and card.steps.get(number - 1) is some(step)
     and step.progress is :free | :held(_)
+}
+
+spec fn has_closer(card: Card, people: People) -> Bool {
+  any _, listed in people { card.is_qualified_outsider(listed) }
+}
+
+spec fn says_anyway(command: Command) -> Bool {
+  command is :on_step(_, _, :hold(true) | :sign(true))
+}
+
+spec fn is_last_closers_slip(
+  state: State,
+  command: Command,
+  person: Person,
+  people: People,
+) -> Bool {
+  command is :on_step(id, number, action)
+    and state.saved(id) is some(card)
+    and card.allows_on_step(number, action, person)
+    and card.would_lose_last_closer(action, person, people)
 }
 
 spec fn has_no_new_signature(before: Card?, card: Card) -> Bool {

@@ -58,6 +58,11 @@ fn save(submission: Submission) -> Outcome {
     command == submission.command and person == submission.sender.person
   }
 
+  // They're given the people who are on the roster at this turn.
+  claim before commands.run(_, _, _, people, _) {
+    any LiveRoster.current returned latest { identical(people, latest.people) }
+  }
+
   // Nothing is signed or closed while the roster is known to be bad, or on the word of a stale one.
   claim before saved_state.Database.change(_, _, _) {
     if submission.command.is_signature() {
