@@ -98,6 +98,34 @@ fn do_the_work(port: net.Port) {
   if has_won.count(won => won) != 1 { panic("the first step didn't go to exactly one mechanic") }
 }
 
+// Every mechanic takes the last step of a card in turn, and has it taken away.
+fn release_everyone(port: net.Port) {
+  var sue = sign_in(port, "sue")
+  for number in 0..mechanic_count {
+    var tablet = sign_in(port, mechanic(number))
+    tablet.demand("CLAIM C-1 {step_count}")
+    sue.demand("RELEASE C-1 {step_count} {mechanic(number)}")
+  }
+}
+
+// Repeats a request until it gets that refusal, for up to ten seconds.
+fn Tablet.await_refusal(edit self, request: Str, code: Str) {
+  for _ in 0..100 {
+    if @ask(request).starts_with("ERR {code} ") { return }
+    _ = tasks.sleep(100ms)
+  }
+
+  panic("{request} never got {code}")
+}
+
+fn empty_and_mend_roster(port: net.Port) {
+  var ida = sign_in(port, "ida")
+  io.save("roster", "")
+  ida.await_refusal("SIGN C-0 1", "bad-roster")
+  write_roster()
+  ida.await_refusal("SIGN C-0 1", "last-closer")
+}
+
 fn sign_and_close(port: net.Port) {
   var lee = sign_in(port, "lee"), ida = sign_in(port, "ida")
   for step in 1..=step_count { lee.demand("SIGN C-0 {step}") }
@@ -118,6 +146,8 @@ fn main() {
   first_run = start_server(port)
   open_largest_cards(port)
   do_the_work(port)
+  release_everyone(port)
+  empty_and_mend_roster(port)
   sign_and_close(port)
   _ = exec.stop(first_run, :kill, 10s)
 
