@@ -49,8 +49,7 @@ Each says what the server does until the owner decides otherwise.
 - A roster that has a bad line is ignored as a whole, and the last good one stays in use for all but
   `SIGN` and `CLOSE`. At startup, it stops the server with exit code 2. The complaint leaves out a name
   of 16 bytes or more, which may be a token in the wrong column.
-- An empty roster file is bad, even one that's about to be written in place. A roster that came from a
-  pipe can't be read again, so it's bad from the first SIGHUP on.
+- A roster that came from a pipe can't be read again, so it's bad from the first SIGHUP on.
 - A roster that lists a token under 16 bytes still loads, but that person can't sign in, since nothing
   slows guesses from the hangar's own network.
 - A token needn't be hex. A name of 16 or more hex digits makes the roster bad, which catches a line

@@ -338,6 +338,17 @@ test "whatever is wrong with the roster, only SIGN and CLOSE stop, and only unti
   })
 }
 
+test "a roster that's empty for just one check, as it's written in place, doesn't stop signing" {
+  with_card_a(() => {
+    do_both_steps()
+    wait(5s)
+    scenarios.write_file("roster", "")
+    wait(2s)
+    scenarios.write_file("roster", roster_of(small_crew))
+    send_all("lee", ["SIGN A 1"])
+  })
+}
+
 // Sends a request while the desk is busy with another, and calls `meanwhile` as it waits its turn.
 fn send_behind_slow_change(connection: Str, request: Str, meanwhile: concurrent fn()) -> Text {
   set_disk_fault(:slow(1s))

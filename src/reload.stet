@@ -31,15 +31,23 @@ fn load_or_mark_stale(file: Path) -> Roster {
 
 // `on_reload` turns down an empty file or a pipe without loading it, and tells only the log.
 fn watch_for_skipped_reads(file: Path) {
+  var latest = look_at(file), hangups = 0
+
   // A roster that came from a pipe stands until a SIGHUP asks for another.
-  interval = if look_at(file)?.kind is some(:pipe) { forever } else { check_interval }
-  var hangups = 0
+  interval = if latest?.kind is some(:pipe) { forever } else { check_interval }
   loop {
-    if tasks.limit_waits(interval, () => Reload.wait(hangups)) is :again(total) { hangups = total }
+    wakeup = tasks.limit_waits(interval, () => Reload.wait(hangups))
     if tasks.is_canceled() { return }
-    if look_at(file) is some(stat) and (stat.size == 0 or stat.kind is :pipe) {
-      LiveRoster.mark_stale()
-    }
+    if wakeup is :again(total) { hangups = total }
+
+    earlier = replace(edit latest, look_at(file))
+    stat = latest else continue
+
+    // Like `on_reload`, give a change in place one check to settle. It might not see an emptiness
+    // that's over sooner, and then nothing would load the roster again.
+    is_settling =
+      wakeup is not :again(_) and earlier is some(was) and was.is_same_file(stat) and was != stat
+    if stat.kind is :pipe or (stat.size == 0 and not is_settling) { LiveRoster.mark_stale() }
   }
 }
 
