@@ -23,10 +23,10 @@ A name is 1 to 32 of `a-z 0-9 - . _`, and has one role. Signatures are compared 
 person just one, and never reuse it. A token needs at least 16 bytes to sign in, and may be listed as
 `sha256:` and its hash in hex. A name can't be 16 or more hex digits, which would look like a token.
 
-Changes to the roster apply within seconds, or at SIGHUP, even to tablets that are signed in. Once the
-server finds that the roster has a bad line, or is empty, missing or unreadable, every `SIGN` and `CLOSE`
-gets `bad-roster` until a good one loads. All else goes on under the last good roster, and the log says
-what to mend.
+Changes to the roster apply within seconds, or at SIGHUP, even to tablets that are signed in. Once
+the server finds that the roster has a bad line, or is empty, missing or unreadable, every `SIGN` and
+`CLOSE` gets `bad-roster` until a good one loads. All else goes on under the last good roster, and the
+log says what to mend.
 
 Connections aren't encrypted, so keep the server on a trusted network or behind a TLS tunnel.
 
@@ -124,7 +124,7 @@ Proved, for every command that's been read:
 - It came from a whole line, and reaches the rules as it was parsed. Its sender is the person whom the
   roster had for the token, with the authority of a role that's listed for their name.
 - If the roster was marked as bad when it arrived or when it took its turn, it signs and closes nothing.
-  A bad roster keeps no other command from the rules.
+  A bad roster keeps only `SIGN` and `CLOSE` from the rules.
 - Its reply is `OK` only if the store said that it was saved.
 
 It's also proved that no token under 16 bytes signs in, that no line makes the parser panic, and that
@@ -141,7 +141,8 @@ Only tested:
 - That a reply is sent as it was made, and that a refusal reaches the tablet with the right reason.
 - Finding and counting a card's corrections.
 - What the listings say, including which cards and people `BLOCKED` looks at.
-- That a bad roster is noticed in time and marked as bad, and a good one applies from the next request on.
+- That a bad roster is noticed in time and marked as bad, and that a good one lifts the mark and
+  applies from the next request on.
 - That commands are taken in the order they arrive.
 - That confirmed changes survive a crash, a power failure or a bad disk. Each command is tried with a
   fault at each write.

@@ -72,10 +72,10 @@ fn save(submission: Submission) -> Outcome {
     }
   }
 
-  // Nothing else is kept from the rules.
+  // Only a SIGN or a CLOSE is ever kept from the rules, and only for that reason.
   claim (saved_state.Database.change called)
     or (result == :refused(:bad_roster)
-      and submission.command.is_signature()
+      and submission.command is :on_step(_, _, :sign(_)) | :close(_)
       and (submission.sender.is_from_stale_roster
         or any LiveRoster.current returned latest { latest.is_stale }))
 
