@@ -3,8 +3,8 @@
 ## Open questions
 Each says what the server does until the owner decides otherwise.
 
-- **Can an inspector reject work, or a supervisor withdraw a card?** No, as SPEC.md has neither. An
-  inspector withholds the signature, and a card that was opened by mistake stays open.
+- **Can a supervisor withdraw a card?** No, as SPEC.md doesn't have that. A card that was opened by
+  mistake stays open.
 
 ## Rules that must always hold
 1. No card closes until every step is done, and every step that needs a stamp has one.
@@ -20,6 +20,10 @@ Each says what the server does until the owner decides otherwise.
 10. Nothing is signed or closed while the server knows that the roster is bad.
 11. A release frees my step only if I sent it, or a supervisor named me in it.
 12. No claim or signature takes away a card's last possible closer, unless it says `ANYWAY`.
+13. Rejected work never counts. A card closes only if each rejected step was done again, and signed,
+    after its latest rejection.
+14. No record of work done, a signature or a rejection is ever lost or altered.
+15. Nobody closes a card on which they ever held or signed a step.
 
 ## Other rules
 - The "second" inspector is one who signed none of the card's steps, so that every signature is
@@ -37,13 +41,21 @@ Each says what the server does until the owner decides otherwise.
 - A claim outlasts its tablet's connection and a restart, and never expires.
 - A card doesn't record who released a step.
 - A `RELEASE` may name 16 or more hex digits, since an older roster may have let such a name hold a step.
-- A step has one signature at most. Any step that's done may be signed, even if it needs no stamp.
+- Each attempt at a step has one signature at most. Any step that's done may be signed, even if it
+  needs no stamp.
+- Only a step's present stamp decides who may reject it. Any inspector may reject rework that isn't
+  signed yet, whoever signed an earlier attempt.
+- A repeated `REJECT` is a new one, and rejects whatever is done by then.
+- A rejection isn't a signature. It doesn't stop its sender from signing the rework or closing the card.
+- Everyone who ever held a rejected step is still one of its workers, and can't sign the rework.
+- A card's 1,000 rejections are counted over all its steps. A card that has them all can still be
+  finished and closed.
 - Steps may be done in any order, and one person may hold several.
 - A signature stands if its inspector later loses their authority or leaves the roster.
 - A command that's waiting its turn keeps the authority that its sender had when it arrived. But a
   `SIGN` or `CLOSE` is refused if the roster was bad then, or is when its turn comes.
-- Spaces of any kind around a title or a step are dropped, and so are invisible characters before it
-  or its `*`. A star that comes after anything visible is just text.
+- Spaces of any kind around a title, a step or a reason are dropped, and so are invisible characters
+  before it or a step's `*`. A star that comes after anything visible is just text.
 - A correction has its own steps and authority level, and may itself be corrected once it's closed.
 - A connection belongs to one person. To hand a tablet over, connect again.
 - A roster that has a bad line is ignored as a whole, and the last good one stays in use for all but
