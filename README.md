@@ -77,22 +77,30 @@ then n lines. Here are four people's connections, each after its `LOGIN`:
 | `RELEASE card step [holder]` | its holder or a supervisor | Frees the step if the named person holds it, whether or not they're still on the roster. With no name, it names its sender, even a supervisor. |
 | `DONE card step` | its holder | Records the step as done. |
 | `SIGN card step [ANYWAY]` | an inspector who never held the step | Stamps a step that's done. |
+| `REJECT card step reason` | an inspector | Sends back a step that's done, signed or not. It's free again, any stamp on it is void, and from then on it needs a stamp. |
 | `CLOSE card` | an inspector of the card's level, who never held or signed any of its steps | Closes a card whose steps are all done, with every stamp that's needed, and at least one. |
 | `CORRECT closed-card card level title \| step …` | a supervisor | Opens a card that's linked to a closed one. |
 | `STEPS card` | anyone | Lists the steps that remain, as `number status person description`. The status is `free`, `held`, or `done` if only the stamp is missing. |
-| `CARD card` | anyone | Lists the whole record, in lines that begin with `title`, `level`, `opened`, `corrects`, `step`, `workers`, `held`, `done`, `signed`, `closed` or `corrected-by`. Times are in UTC. |
+| `CARD card` | anyone | Lists the whole record, in lines that begin with `title`, `level`, `opened`, `corrects`, `step`, `workers`, `was-done`, `was-signed`, `rejected`, `held`, `done`, `signed`, `closed` or `corrected-by`. Times are in UTC. |
 | `BLOCKED [after-card]` | a supervisor | Lists the open cards by id, each with its reasons. After `OK 100 more`, ask again with the last id. |
 
-Whoever claims or signs a step can't close that card. So a `CLAIM` or `SIGN` that would otherwise be
-accepted gets `last-closer` if its sender is the only one on the roster who still could. `ANYWAY` lifts
-that refusal and no other, and does no harm where it isn't needed.
+Whoever claims or signs a step can't close that card, even if that work is rejected. So a `CLAIM` or
+`SIGN` that would otherwise be accepted gets `last-closer` if its sender is the only one on the roster
+who still could. `ANYWAY` lifts that refusal and no other, and does no harm where it isn't needed.
+
+`CARD` shows each step as it was opened. Its rejected attempts follow its `workers` line, oldest first,
+and each has `was-signed` only if it was signed:
+
+    was-done STEP NAME TIME
+    was-signed STEP NAME TIME
+    rejected STEP NAME TIME REASON
 
 The reasons in `BLOCKED` are `unclaimed:STEP`, `held:STEP:NAME`, `unsigned:STEP`, `no-first-inspector`
 (no step needs a stamp, and none has one), `awaiting-second-inspector:LEVEL`, and
 `nobody-can-close:LEVEL` (everyone on the roster lacks the authority, or had a part in the card).
 
 A card's id is 1 to 64 of `A-Z a-z 0-9 - . _ /`, and case matters. A card has up to 500 steps and 1,000
-corrections. A title or a step is up to 250 bytes, with no `|` or control character.
+corrections. A title, a step or a reason is up to 250 bytes, with no `|` or control character.
 
 [src/refusal.stet](src/refusal.stet) lists the refusals, which change nothing. There are also:
 - `not-saved`: the disk or memory is full or failing, and nothing changed.

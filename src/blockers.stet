@@ -27,12 +27,12 @@ pub fn find(card: Card, people: [Person]) -> List<Blocker> {
     match step.progress {
       :free => found.push(:unclaimed(index + 1))
       :held(holder) => found.push(:held(index + 1, holder))
-      :done(_) => if step.needs_stamp { found.push(:unsigned(index + 1)) }
+      :done(_) => if step.needs_stamp() { found.push(:unsigned(index + 1)) }
       :signed(_, _) => {}
     }
   }
 
-  if not card.has_first_inspector() and not card.steps.any(step => step.needs_stamp) {
+  if not card.has_first_inspector() and not card.steps.any(step => step.needs_stamp()) {
     found.push(:no_first_inspector)
   }
 

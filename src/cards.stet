@@ -27,7 +27,7 @@ pub type Card {
   // Every step of a closed card is done, and has a stamp if it needs one.
   claim if @closing is not none {
     @steps.all(
-      step => step.progress is :signed(_, _) or (step.progress is :done(_) and not step.needs_stamp)
+      step => step.progress is :signed(_, _) or (step.progress is :done(_) and not step.is_starred)
     )
   }
 
@@ -57,8 +57,9 @@ pub spec fn Card.is_new(self, plan: Plan, corrects: CardId?, by: Person, now: Mo
     and every i, step in @steps {
       step.progress is :free
         and step.workers.is_empty()
+        and step.rejected.is_empty()
         and step.description == plan.steps[i].description
-        and step.needs_stamp == plan.steps[i].needs_stamp
+        and step.is_starred == plan.steps[i].needs_stamp
     }
 }
 
@@ -169,7 +170,9 @@ pub spec fn Card.allows_closing(self, person: Person) -> Bool {
 pub spec fn Card.is_qualified_outsider(self, person: Person) -> Bool {
   person.authority is some(level)
     and level >= @level
-    and @steps.all(step => not step.workers.has(person.name) and step.signer() != person.name)
+    and @steps.all(
+      step => not step.workers.has(person.name) and not step.was_ever_signed_by(person.name)
+    )
 }
 
 // This is `was` closed in that person's name and with their authority, and nothing else changed.
@@ -216,6 +219,6 @@ fn Card.check_second_inspector(self, person: Person) -> Level {
   authority = person.authority else fail Refusal.not_inspector
   if authority < @level { fail Refusal.low_authority(@level) }
   if @steps.any(step => step.workers.has(person.name)) { fail Refusal.own_work }
-  if @steps.any(step => step.signer() == person.name) { fail Refusal.same_inspector }
+  if @steps.any(step => step.was_ever_signed_by(person.name)) { fail Refusal.same_inspector }
   authority
 }

@@ -178,6 +178,53 @@ test "ANYWAY lifts that refusal and no other, and isn't needed once nobody could
   expect hangar.send(ida, "CLOSE A ANYWAY").starts_with("ERR malformed ")
 }
 
+// ## Rejecting work
+
+test "an inspector can reject a step only while it's done, and while its card is open" {
+  var hangar = with_spar_card()
+  (reject, not_done) = ("REJECT AD-1 1 Loose", "ERR not-done the step isn't recorded as done")
+  expect hangar.send(lee, reject) == not_done
+  hangar.run(ann, ["CLAIM AD-1 1"])
+  expect hangar.send(lee, reject) == not_done
+  hangar.run(ann, ["DONE AD-1 1"])
+  expect hangar.send(each(ann, sue), reject)
+    == "ERR not-inspector only an inspector may reject work"
+  hangar.run(lee, [reject])
+  expect hangar.send(lee, reject) == not_done
+
+  var closed = with_finished_card()
+  closed.run(ida, ["CLOSE AD-1"])
+  expect closed.send(joe, reject) == "ERR closed ida has closed the card"
+}
+
+test "a rejected step has to be done again and signed, even if it had no star" {
+  var hangar = with_finished_card()
+  hangar.run(ida, ["REJECT AD-1 1 Panel gap"])
+  expect hangar.send(ida, "CLOSE AD-1").starts_with("ERR incomplete step 1 ")
+  hangar.run(bob, ["CLAIM AD-1 1", "DONE AD-1 1"])
+  expect hangar.send(ida, "CLOSE AD-1").starts_with("ERR incomplete step 1 ")
+  hangar.run(lee, ["SIGN AD-1 1"])
+  hangar.run(ida, ["CLOSE AD-1"])
+}
+
+test "an inspector whose stamp is void may sign the rework, but can't close the card" {
+  var hangar = with_finished_card()
+  hangar.run(joe, ["SIGN AD-1 1", "REJECT AD-1 1 Stamped the wrong step"])
+  hangar.run(ann, ["CLAIM AD-1 1", "DONE AD-1 1"])
+  hangar.run(each(lee, joe), ["SIGN AD-1 1"])
+  expect hangar.send(joe, "CLOSE AD-1").starts_with("ERR same-inspector ")
+  hangar.run(ida, ["CLOSE AD-1"])
+}
+
+test "an inspector who rejects their own work can't sign the rework, or close the card" {
+  var hangar = with_spar_card()
+  hangar.run(ida, ["CLAIM AD-1 2", "DONE AD-1 2", "REJECT AD-1 2 My mistake"])
+  hangar.run(ann, ["CLAIM AD-1 1", "DONE AD-1 1", "CLAIM AD-1 2", "DONE AD-1 2"])
+  expect hangar.send(ida, "SIGN AD-1 2") == own_work
+  hangar.run(lee, ["SIGN AD-1 2"])
+  expect hangar.send(ida, "CLOSE AD-1") == own_work
+}
+
 // ## Corrections
 
 test "a supervisor corrects a closed card by opening a new one, and the old one stays as it was" {

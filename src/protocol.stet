@@ -39,6 +39,7 @@ pub fn parse(line: [u8]) -> Request {
     "RELEASE" => :command(parse_step_command(arguments, parse_release))
     "DONE" => :command(parse_step_command(arguments, parse_done))
     "SIGN" => :command(parse_step_command(arguments, ending => :sign(parse_anyway(ending))))
+    "REJECT" => :command(parse_step_command(arguments, parse_rejection))
     "CLOSE" => :command(:close(parse_card_id(arguments)))
     "STEPS" => :query(:steps(parse_card_id(arguments)))
     "CARD" => :query(:card(parse_card_id(arguments)))
@@ -80,6 +81,11 @@ fn parse_done(ending: Str) -> Action {
 fn parse_release(holder: Str) -> Action {
   if holder.is_empty() { return :release(none) }
   :release(Name.of(holder) else fail Refusal.malformed("a name of 1 to 32 of a-z, 0-9 and -._"))
+}
+
+fn parse_rejection(reason: Str) -> Action {
+  if reason.has('|') { fail Refusal.malformed("a reason with no |") }
+  :reject(parse_description(reason))
 }
 
 // Reads "LEVEL TITLE | STEP | *STEP", where a star marks a step that needs a stamp.

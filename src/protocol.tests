@@ -100,3 +100,21 @@ test "only a claim or a signature may end with ANYWAY, in capitals" {
     expect parse(line) fails Refusal.malformed(_)
   }
 }
+
+test "a rejection's reason is the rest of the line, and has a title's rules" {
+  longest = "ü".repeat(125)
+  for (written, reason) in [
+    (" \u{200b}Bolt  loose\u{a0} ", "Bolt  loose"),
+    ("*ANYWAY", "*ANYWAY"),
+    (longest, longest),
+  ] {
+    expect parse("REJECT a 1 {written}") is :command(:on_step("a", 1, :reject(parsed)))
+      and parsed == reason
+  }
+
+  for bad in ["", "\u{a0}\u{200b}", "a|b", "|", "Loose |", "Loose\rOK", "{longest}x"] {
+    expect parse("REJECT a 1 {bad}") fails Refusal.malformed(_)
+  }
+
+  expect parse("REJECT a Loose") fails Refusal.malformed(_)
+}

@@ -41,7 +41,9 @@ fn blocked_cards(state: State, after: CardId?, people: [Person]) -> Text {
 fn remaining_steps(card: Card) -> List<Text> {
   var lines = List<Text>()
   for index, step in card.steps {
-    if not step.is_complete() { lines.push("{index + 1} {status(step)} {label(step)}") }
+    if not step.is_complete() {
+      lines.push("{index + 1} {status(step)} {label(step.description, step.needs_stamp())}")
+    }
   }
 
   lines
@@ -75,8 +77,14 @@ fn record(card: Card, corrections: [CardId]) -> List<Text> {
 }
 
 fn step_record(number: Int, step: Step) -> List<Text> {
-  var lines: List<Text> = ["step {number} {label(step)}"]
+  var lines: List<Text> = ["step {number} {label(step.description, step.is_starred)}"]
   if not step.workers.is_empty() { lines.push("workers {number} {step.workers.join(" ")}") }
+  for attempt in step.rejected {
+    lines.push("was-done {number} {who_and_when(attempt.work)}")
+    if attempt.stamp is some(stamp) { lines.push("was-signed {number} {who_and_when(stamp)}") }
+    lines.push("rejected {number} {who_and_when(attempt.rejection)} {attempt.reason}")
+  }
+
   match step.progress {
     :free => {}
     :held(holder) => lines.push("held {number} {holder}")
@@ -93,6 +101,6 @@ fn step_record(number: Int, step: Step) -> List<Text> {
 fn who_and_when(mark: Mark) -> Text { "{mark.by} {mark.at}" }
 
 // A star marks a step that needs a stamp, as it does in OPEN.
-fn label(step: Step) -> Text {
-  "{if step.needs_stamp { "*" } else { "" }}{step.description}"
+fn label(description: Str, has_star: Bool) -> Text {
+  "{if has_star { "*" } else { "" }}{description}"
 }

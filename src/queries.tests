@@ -43,6 +43,26 @@ test "CARD shows who did what and when, and links a correction both ways" {
     """
 }
 
+test "CARD shows each rejected attempt with its own times, and the step as it was opened" {
+  var hangar = with_finished_card()
+  hangar.run(lee, ["SIGN AD-1 1"])
+  hangar.run(ida, ["REJECT AD-1 1 No lockwire"])
+  hangar.run(bob, ["CLAIM AD-1 1", "DONE AD-1 1"])
+  hangar.run(lee, ["REJECT AD-1 1 Wrong gauge"])
+  hangar.run(ann, ["CLAIM AD-1 1"])
+  expect hangar.send(bob, "CARD AD-1").contains("""
+    step 1 Remove panel
+    workers 1 ann bob
+    was-done 1 ann 1970-01-01T00:03:00.000Z
+    was-signed 1 lee 1970-01-01T00:07:00.000Z
+    rejected 1 ida 1970-01-01T00:08:00.000Z No lockwire
+    was-done 1 bob 1970-01-01T00:10:00.000Z
+    rejected 1 lee 1970-01-01T00:11:00.000Z Wrong gauge
+    held 1 ann
+    step 2 *Inspect spar
+    """)
+}
+
 test "BLOCKED says what each open card is waiting for" {
   var hangar = with_spar_card()
   expect hangar.send(joe, "BLOCKED").starts_with("ERR not-supervisor ")

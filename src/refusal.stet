@@ -24,6 +24,7 @@ pub type Refusal =
   | too_many_corrections
   | bad_roster
   | last_closer
+  | may_not_reject
 
 // Returns a code for the tablet, and then a reason for the person who holds it.
 pub fn Refusal.explain(self) -> Text {
@@ -50,5 +51,6 @@ pub fn Refusal.explain(self) -> Text {
     :too_many_corrections => "too-many-corrections the card has as many corrections as it may"
     :bad_roster => "bad-roster nothing can be signed or closed until the roster is mended"
     :last_closer => "last-closer only you could still close the card, so add ANYWAY to go ahead"
+    :may_not_reject => "not-inspector only an inspector may reject work"
   }
 }

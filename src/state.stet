@@ -64,17 +64,37 @@ fn card_may_become(was: Card, now: Card) -> Bool {
 }
 
 fn step_may_become(was: Step, now: Step) -> Bool {
-  is_in_order = match (was.progress, now.progress) {
+  is_in_order = if now.rejected == was.rejected {
+    may_progress(was, now)
+  } else {
+    is_sent_back(was, now)
+  }
+
+  is_in_order
+    and now.description == was.description
+    and now.is_starred == was.is_starred
+    and was.workers.all(name => now.workers.has(name))
+}
+
+fn may_progress(was: Step, now: Step) -> Bool {
+  match (was.progress, now.progress) {
     (:free, :held(_)) | (:held(_), :free) => true
     (:held(holder), :done(work)) => work.by == holder
     (:done(work), :signed(signed_work, _)) => signed_work == work
     else => now.progress == was.progress
   }
+}
 
-  is_in_order
-    and now.description == was.description
-    and now.needs_stamp == was.needs_stamp
-    and was.workers.all(name => now.workers.has(name))
+// The step starts afresh, and its work and any stamp are added to the earlier attempts.
+fn is_sent_back(was: Step, now: Step) -> Bool {
+  latest = now.rejected.last() else return false
+  is_kept = match was.progress {
+    :free | :held(_) => false
+    :done(work) => latest.work == work and latest.stamp is none
+    :signed(work, stamp) => latest.work == work and latest.stamp == stamp
+  }
+
+  is_kept and now.progress is :free and now.rejected[..now.rejected.size - 1] == was.rejected
 }
 
 pub fn new() -> State { State {} }

@@ -14,6 +14,8 @@ fn may_jump(from: Hangar, to: Hangar) -> Bool {
   is_allowed(from.state, after)
 }
 
+type Requests = List<(Person, Str)>
+
 fn after_requests(requests: [(Person, Str)]) -> Hangar {
   var hangar = with_spar_card()
   for (person, line) in requests { hangar.run(person, [line]) }
@@ -56,6 +58,32 @@ test "a step can't change hands without a release, be signed before it's done, o
   expect not may_jump(held, after_requests([(ann, hold), (ann, release), (bob, hold), (bob, done)]))
   expect not may_jump(held, after_requests([(ann, hold), (ann, done), (lee, "SIGN AD-1 1")]))
   expect not may_jump(held, with_spar_card())
+}
+
+test "a rejection has to free the step, and keep its work, its stamp and its earlier attempts" {
+  hold: Requests = [(ann, "CLAIM AD-1 1")]
+  release: Requests = [(ann, "RELEASE AD-1 1")]
+  by_ann: Requests = [(ann, "CLAIM AD-1 1"), (ann, "DONE AD-1 1")]
+  by_bob: Requests = [(bob, "CLAIM AD-1 1"), (bob, "DONE AD-1 1")]
+  sign: Requests = [(lee, "SIGN AD-1 1")]
+  loose: Requests = [(ida, "REJECT AD-1 1 Loose")]
+  bent: Requests = [(ida, "REJECT AD-1 1 Bent")]
+  for done in [by_ann, by_ann + sign, by_ann + loose + by_bob] {
+    expect may_jump(after_requests(done), after_requests(done + loose))
+  }
+
+  for (from, to) in [
+    (by_ann, hold + release),                                   // The work is lost.
+    (by_ann, hold + by_ann + loose),                            // It gets another time.
+    (by_ann + sign, by_ann + loose),                            // The stamp is lost.
+    (by_ann, by_ann + sign + loose),                            // One is made up.
+    (by_ann + loose, by_ann + sign),                            // The rejection is undone.
+    (by_ann + loose, by_ann + bent),                            // Its reason changes.
+    (by_ann + loose + by_bob, by_ann + bent + by_bob + loose),  // So does an earlier one's.
+    (by_ann, by_ann + loose + by_bob),                          // The step stays done.
+  ] {
+    expect not may_jump(after_requests(from), after_requests(to))
+  }
 }
 
 test "a correction can't be linked to a card that's open or missing" {

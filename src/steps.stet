@@ -11,20 +11,27 @@ pub data Mark { by: Name, at: Moment }
 
 pub type Progress = free | held(by: Name) | done(work: Mark) | signed(work: Mark, stamp: Mark)
 
+// Work that an inspector sent back. Its stamp is void.
+pub data Attempt { work: Mark, stamp: Mark?, rejection: Mark, reason: Description }
+
 // `anyway` means that the sender knows they may be the last one who could close the card.
 pub type Action =
   | hold(anyway: Bool)
   | release(named: Name?)  // With no name, it names its sender.
   | record_done
   | sign(anyway: Bool)
+  | reject(reason: Description)
 
 pub type Step {
   pub readonly description: Description,
-  pub readonly needs_stamp: Bool,
+  pub readonly is_starred: Bool,  // as it was opened
   pub readonly progress: Progress = :free,
 
   // Everyone who has ever held the step. One who released it may still have done some of the work.
   pub readonly workers: List<Name> = [],
+
+  // Oldest first. `progress` is about the attempt that comes after these.
+  pub readonly rejected: List<Attempt> = [],
 }
   claim match @progress {
     :free => true
@@ -34,19 +41,23 @@ pub type Step {
     :signed(work, stamp) => @workers.has(work.by) and not @workers.has(stamp.by)
   }
 
-pub Step is store.Row
+pub Step is store.Row { is_starred as "needs_stamp" }
 
-pub fn Step.new(description: Description, needs_stamp: Bool) -> Step {
-  Step { description, needs_stamp }
+pub fn Step.new(description: Description, is_starred: Bool) -> Step {
+  Step { description, is_starred }
 }
+
+pub fn Step.needs_stamp(self) -> Bool { @is_starred or not @rejected.is_empty() }
 
 // Returns true if the step needs nothing more.
 pub fn Step.is_complete(self) -> Bool {
-  claim result == (@progress is :signed(_, _) or (@progress is :done(_) and not @needs_stamp))
+  claim result
+    == (@progress is :signed(_, _)
+      or (@progress is :done(_) and not @is_starred and @rejected.is_empty()))
 
   match @progress {
     :free | :held(_) => false
-    :done(_) => not @needs_stamp
+    :done(_) => not @needs_stamp()
     :signed(_, _) => true
   }
 }
@@ -56,6 +67,11 @@ pub fn Step.signer(self) -> Name? {
   claim if @progress is :signed(_, stamp) { result == stamp.by }
 
   if @progress is :signed(_, stamp) { stamp.by } else { none }
+}
+
+// A void stamp counts too.
+pub fn Step.was_ever_signed_by(self, name: Name) -> Bool {
+  @signer() == name or @rejected.any(attempt => attempt.stamp is some(stamp) and stamp.by == name)
 }
 
 // Who may do what to a step, as README.md's table of requests has it.
@@ -68,6 +84,7 @@ pub spec fn Step.allows(self, action: Action, person: Person) -> Bool {
     :record_done => @progress == :held(person.name)
     :sign(_) =>
       @progress is :done(_) and person.authority is not none and not @workers.has(person.name)
+    :reject(_) => @progress is :done(_) | :signed(_, _) and person.authority is not none
   }
 }
 
@@ -76,16 +93,23 @@ pub spec fn Step.records(self, was: Step, action: Action, person: Person, now: M
   mark = Mark { by: person.name, at: now }
   has_progressed = match action {
     :hold(_) => @progress == :held(person.name)
-    :release(_) => @progress is :free
+    :release(_) | :reject(_) => @progress is :free
     :record_done => @progress == :done(mark)
     :sign(_) => was.progress is :done(work) and @progress == :signed(work, mark)
+  }
+
+  sent_back: [Attempt] = match (action, was.progress) {
+    (:reject(reason), :done(work)) => [Attempt { work, stamp: none, rejection: mark, reason }]
+    (:reject(reason), :signed(work, stamp)) => [Attempt { work, stamp, rejection: mark, reason }]
+    else => []
   }
 
   is_new_worker = action is :hold(_) and not was.workers.has(person.name)
   has_progressed
     and @workers == (if is_new_worker { was.workers + [person.name] } else { was.workers })
+    and @rejected == was.rejected + sent_back
     and @description == was.description
-    and @needs_stamp == was.needs_stamp
+    and @is_starred == was.is_starred
 }
 
 pub fn Step.apply(edit self, action: Action, person: Person, now: Moment) {
@@ -98,6 +122,7 @@ pub fn Step.apply(edit self, action: Action, person: Person, now: Moment) {
     :release(named) => @release(named else person.name, person)
     :record_done => @record_done(person, now)
     :sign(_) => @sign(person, now)
+    :reject(reason) => @reject(reason, person, now)
   }
 }
 
@@ -161,6 +186,18 @@ fn Step.sign(edit self, person: Person, now: Moment) {
 
   if @workers.has(person.name) { fail Refusal.own_work }
   @progress = :signed(work, Mark { by: person.name, at: now })
+}
+
+fn Step.reject(edit self, reason: Description, person: Person, now: Moment) {
+  if person.authority is none { fail Refusal.may_not_reject }
+  rejection = Mark { by: person.name, at: now }
+  @rejected.push(match @progress {
+    :free | :held(_) => fail Refusal.not_done
+    :done(work) => Attempt { work, stamp: none, rejection, reason }
+    :signed(work, stamp) => Attempt { work, stamp, rejection, reason }
+  })
+
+  @progress = :free
 }
 
 fn Step.holder(self) -> Name {

@@ -11,7 +11,7 @@ pub type Level = Int where 1 <= it <= max_level
 pub type Name = Text where is_name(it)
 pub type CardId = Text where is_card_id(it)
 
-// The title of a card or of a step.
+// The title of a card or of a step, or the reason for a rejection.
 pub type Description = Text where is_description(it)
 
 fn is_card_id(text: Str) -> Bool {
