@@ -77,7 +77,7 @@ then n lines. Here are four people's connections, each after its `LOGIN`:
 | `RELEASE card step [holder]` | its holder or a supervisor | Frees the step if the named person holds it, whether or not they're still on the roster. With no name, it names its sender, even a supervisor. |
 | `DONE card step` | its holder | Records the step as done. |
 | `SIGN card step [ANYWAY]` | an inspector who never held the step | Stamps a step that's done. |
-| `REJECT card step reason` | an inspector | Sends back a step that's done, signed or not. It's free again, any stamp on it is void, and from then on it needs a stamp. |
+| `REJECT card step reason` | an inspector, who needs the card's level if somebody else signed the step | Sends back a step that's done, signed or not. It's free again, any stamp on it is void, and from then on it needs a stamp. |
 | `CLOSE card` | an inspector of the card's level, who never held or signed any of its steps | Closes a card whose steps are all done, with every stamp that's needed, and at least one. |
 | `CORRECT closed-card card level title \| step …` | a supervisor | Opens a card that's linked to a closed one. |
 | `STEPS card` | anyone | Lists the steps that remain, as `number status person description`. The status is `free`, `held`, or `done` if only the stamp is missing. |
@@ -99,8 +99,9 @@ The reasons in `BLOCKED` are `unclaimed:STEP`, `held:STEP:NAME`, `unsigned:STEP`
 (no step needs a stamp, and none has one), `awaiting-second-inspector:LEVEL`, and
 `nobody-can-close:LEVEL` (everyone on the roster lacks the authority, or had a part in the card).
 
-A card's id is 1 to 64 of `A-Z a-z 0-9 - . _ /`, and case matters. A card has up to 500 steps and 1,000
-corrections. A title, a step or a reason is up to 250 bytes, with no `|` or control character.
+A card's id is 1 to 64 of `A-Z a-z 0-9 - . _ /`, and case matters. A card has up to 500 steps, 1,000
+rejections and 1,000 corrections. A title, a step or a reason is up to 250 bytes, with no `|` or control
+character.
 
 [src/refusal.stet](src/refusal.stet) lists the refusals, which change nothing. There are also:
 - `not-saved`: the disk or memory is full or failing, and nothing changed.

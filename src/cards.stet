@@ -7,6 +7,9 @@ import ./roster { People, Person }
 import ./steps { Action, Mark, Step }
 import ./values { CardId, Description, Level, Name }
 
+// This keeps a card's record to a size that one reply can hold.
+const max_rejections = 1_000
+
 pub data PlannedStep { description: Description, needs_stamp: Bool }
 
 // What a card asks for. `level` is the authority that it takes to close the card.
@@ -77,7 +80,20 @@ pub fn Card.new(plan: Plan, corrects: CardId?, supervisor: Person, now: Moment) 
 
 // Steps are numbered from 1.
 pub spec fn Card.allows_on_step(self, number: Int, action: Action, person: Person) -> Bool {
-  @closing is none and @steps.get(number - 1) is some(step) and step.allows(action, person)
+  @closing is none
+    and @steps.get(number - 1) is some(step)
+    and step.allows(action, person)
+    and if action is :reject(_) { @allows_rejecting(step, person) } else { true }
+}
+
+// A card holds 1,000 rejections, and it takes the card's level to void somebody else's stamp.
+spec fn Card.allows_rejecting(self, step: Step, person: Person) -> Bool {
+  @steps.sum(it => it.rejected.size) < 1_000
+    and if step.progress is :signed(_, stamp) and stamp.by != person.name {
+      person.authority is some(level) and level >= @level
+    } else {
+      true
+    }
 }
 
 // It's a claim or a signature, without ANYWAY, by the only person who could still close the card.
@@ -143,15 +159,32 @@ pub fn Card.apply_to_step(
   @check_open()
   if number < 1 or number > @steps.size { fail Refusal.no_step }
 
-  if action is :hold(false) | :sign(false) and @is_last_closer(person.name, people) {
+  if @objection(@steps[number - 1], action, person, people) is some(refusal) {
     // The step's own refusals come first.
     var trial = copy @steps[number - 1]
     trial.apply(action, person, now)
-    fail Refusal.last_closer
+    fail refusal
   }
 
   @steps[number - 1].apply(action, person, now)
 }
+
+// Returns a reason to refuse the action that the step can't see for itself.
+fn Card.objection(self, step: Step, action: Action, person: Person, people: People) -> Refusal? {
+  match action {
+    :hold(false) | :sign(false) if @is_last_closer(person.name, people) => :last_closer
+    :reject(_) if not @may_void_stamp(step, person) => :low_authority(@level)
+    :reject(_) if @rejection_count() >= max_rejections => :too_many_rejections
+    else => none
+  }
+}
+
+fn Card.may_void_stamp(self, step: Step, person: Person) -> Bool {
+  signer = step.signer() else return true
+  signer == person.name or (person.authority is some(level) and level >= @level)
+}
+
+fn Card.rejection_count(self) -> i128 { @steps.sum(step => i128(step.rejected.size)) }
 
 // This goes by the authority in `people`, which may have changed since the request arrived.
 fn Card.is_last_closer(self, name: Name, people: People) -> Bool {

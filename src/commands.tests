@@ -197,6 +197,36 @@ test "an inspector can reject a step only while it's done, and while its card is
   expect closed.send(joe, reject) == "ERR closed ida has closed the card"
 }
 
+test "it takes the card's level to reject a step that somebody else has signed" {
+  kim = Person("kim", 1)
+  var hangar = with_finished_card()
+  expect hangar.send(kim, "REJECT AD-1 2 Loose") == "ERR low-authority the card requires level 2"
+  expect hangar.send(ann, "REJECT AD-1 2 Loose").starts_with("ERR not-inspector ")
+  hangar.run(each(lee, ida, joe), ["REJECT AD-1 2 Loose"])
+
+  // A void stamp doesn't protect the rework.
+  hangar.run(bob, ["CLAIM AD-1 2", "DONE AD-1 2"])
+  hangar.run(kim, ["REJECT AD-1 2 Still loose"])
+}
+
+test "a card has 1,000 rejections at most, over all its steps, and can then still close" {
+  var hangar = with_finished_card()
+  on_first_step = each(1_000, 400)
+  for count in 0..1_000 {
+    step = if count < on_first_step { 1 } else { 2 }
+    hangar.run(lee, ["REJECT AD-1 {step} Loose"])
+    hangar.run(ann, ["CLAIM AD-1 {step}", "DONE AD-1 {step}"])
+  }
+
+  for step in [1, 2] {
+    expect hangar.send(ida, "REJECT AD-1 {step} Panel gap").starts_with("ERR too-many-rejections ")
+  }
+
+  hangar.run(lee, ["SIGN AD-1 1"])
+  if on_first_step < 1_000 { hangar.run(lee, ["SIGN AD-1 2"]) }
+  hangar.run(ida, ["CLOSE AD-1"])
+}
+
 test "a rejected step has to be done again and signed, even if it had no star" {
   var hangar = with_finished_card()
   hangar.run(ida, ["REJECT AD-1 1 Panel gap"])

@@ -25,6 +25,7 @@ pub type Refusal =
   | bad_roster
   | last_closer
   | may_not_reject
+  | too_many_rejections
 
 // Returns a code for the tablet, and then a reason for the person who holds it.
 pub fn Refusal.explain(self) -> Text {
@@ -52,5 +53,6 @@ pub fn Refusal.explain(self) -> Text {
     :bad_roster => "bad-roster nothing can be signed or closed until the roster is mended"
     :last_closer => "last-closer only you could still close the card, so add ANYWAY to go ahead"
     :may_not_reject => "not-inspector only an inspector may reject work"
+    :too_many_rejections => "too-many-rejections the card has as many rejections as it may"
   }
 }
