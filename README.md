@@ -80,7 +80,7 @@ then n lines. Here are four people's connections, each after its `LOGIN`:
 | `REJECT card step reason` | an inspector, who needs the card's level if somebody else signed the step | Sends back a step that's done, signed or not. It's free again, any stamp on it is void, and from then on it needs a stamp. |
 | `CLOSE card` | an inspector of the card's level, who never held or signed any of its steps | Closes a card whose steps are all done, with every stamp that's needed, and at least one. |
 | `CORRECT closed-card card level title \| step …` | a supervisor | Opens a card that's linked to a closed one. |
-| `STEPS card` | anyone | Lists the steps that remain, as `number status person description`. The status is `free`, `held`, or `done` if only the stamp is missing. |
+| `STEPS card` | anyone | Lists the steps that remain, as `number status person description`. The status is `free`, `rejected`, `held`, or `done` if only the stamp is missing. |
 | `CARD card` | anyone | Lists the whole record, in lines that begin with `title`, `level`, `opened`, `corrects`, `step`, `workers`, `was-done`, `was-signed`, `rejected`, `held`, `done`, `signed`, `closed` or `corrected-by`. Times are in UTC. |
 | `BLOCKED [after-card]` | a supervisor | Lists the open cards by id, each with its reasons. After `OK 100 more`, ask again with the last id. |
 
@@ -98,6 +98,10 @@ and each has `was-signed` only if it was signed:
 The reasons in `BLOCKED` are `unclaimed:STEP`, `held:STEP:NAME`, `unsigned:STEP`, `no-first-inspector`
 (no step needs a stamp, and none has one), `awaiting-second-inspector:LEVEL`, and
 `nobody-can-close:LEVEL` (everyone on the roster lacks the authority, or had a part in the card).
+
+Until a rejected step is signed again, `STEPS` stars it, and adds ` | ` and its latest reason. While
+nobody holds it and it isn't done, its status is `rejected`, and `BLOCKED` gives `rejected:STEP:NAME` in
+place of `unclaimed:STEP`. Both name the latest inspector to reject it.
 
 A card's id is 1 to 64 of `A-Z a-z 0-9 - . _ /`, and case matters. A card has up to 500 steps, 1,000
 rejections and 1,000 corrections. A title, a step or a reason is up to 250 bytes, with no `|` or control

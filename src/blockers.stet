@@ -1,10 +1,12 @@
 // Why an open card hasn't closed.
 import ./cards { Card }
 import ./roster { Person }
+import ./steps { Step }
 import ./values { Level, Name }
 
 pub type Blocker =
   | unclaimed(step_number: Int)
+  | rejected(step_number: Int, by: Name)
   | held(step_number: Int, by: Name)
   | unsigned(step_number: Int)
   | no_first_inspector       // No step has a stamp, and none needs one.
@@ -24,12 +26,7 @@ pub fn find(card: Card, people: [Person]) -> List<Blocker> {
   for index, step in card.steps {
     invariant found.is_empty() == card.steps[..index].all(earlier => earlier.is_complete())
 
-    match step.progress {
-      :free => found.push(:unclaimed(index + 1))
-      :held(holder) => found.push(:held(index + 1, holder))
-      :done(_) => if step.needs_stamp() { found.push(:unsigned(index + 1)) }
-      :signed(_, _) => {}
-    }
+    if of_step(index + 1, step) is some(blocker) { found.push(blocker) }
   }
 
   if not card.has_first_inspector() and not card.steps.any(step => step.needs_stamp()) {
@@ -45,9 +42,20 @@ pub fn find(card: Card, people: [Person]) -> List<Blocker> {
   found
 }
 
+fn of_step(number: Int, step: Step) -> Blocker? {
+  match step.progress {
+    :free if step.sent_back() is some(attempt) => :rejected(number, attempt.rejection.by)
+    :free => :unclaimed(number)
+    :held(holder) => :held(number, holder)
+    :done(_) => if step.needs_stamp() { :unsigned(number) } else { none }
+    :signed(_, _) => none
+  }
+}
+
 pub fn Blocker.word(self) -> Text {
   match self {
     :unclaimed(number) => "unclaimed:{number}"
+    :rejected(number, inspector) => "rejected:{number}:{inspector}"
     :held(number, holder) => "held:{number}:{holder}"
     :unsigned(number) => "unsigned:{number}"
     :no_first_inspector => "no-first-inspector"

@@ -41,9 +41,10 @@ fn blocked_cards(state: State, after: CardId?, people: [Person]) -> Text {
 fn remaining_steps(card: Card) -> List<Text> {
   var lines = List<Text>()
   for index, step in card.steps {
-    if not step.is_complete() {
-      lines.push("{index + 1} {status(step)} {label(step.description, step.needs_stamp())}")
-    }
+    if step.is_complete() { continue }
+    var line = "{index + 1} {status(step)} {label(step.description, step.needs_stamp())}"
+    if step.sent_back() is some(attempt) { line.add(" | {attempt.reason}") }
+    lines.push(line)
   }
 
   lines
@@ -51,6 +52,7 @@ fn remaining_steps(card: Card) -> List<Text> {
 
 fn status(step: Step) -> Text {
   match step.progress {
+    :free if step.sent_back() is some(attempt) => "rejected {attempt.rejection.by}"
     :free => "free -"
     :held(holder) => "held {holder}"
     :done(work) => "done {work.by}"

@@ -76,6 +76,35 @@ test "BLOCKED says what each open card is waiting for" {
   expect hangar.send(sue, "BLOCKED") == "OK 0"
 }
 
+test "STEPS and BLOCKED show a step's latest rejection until it's signed again" {
+  var hangar = with_finished_card()
+  hangar.run(ida, ["REJECT AD-1 1 Panel gap"])
+  hangar.run(ann, ["CLAIM AD-1 1", "DONE AD-1 1"])
+  hangar.run(lee, ["REJECT AD-1 1 Paint"])
+  for (request, status, reason) in [
+    ("CLAIM", "held bob", "held:1:bob"),
+    ("RELEASE", "rejected lee", "rejected:1:lee"),
+    ("CLAIM", "held bob", "held:1:bob"),
+    ("DONE", "done bob", "unsigned:1"),
+  ] {
+    hangar.run(bob, ["{request} AD-1 1"])
+    expect hangar.send(ann, "STEPS AD-1") == "OK 1\n1 {status} *Remove panel | Paint"
+    expect hangar.send(sue, "BLOCKED") == "OK 1\nAD-1 {reason}"
+  }
+
+  hangar.run(lee, ["SIGN AD-1 1"])
+  expect hangar.send(ann, "STEPS AD-1") == "OK 0"
+}
+
+test "BLOCKED doesn't say that no step needs a stamp once one has been rejected" {
+  var hangar = with_spar_card()
+  hangar.run(sue, ["OPEN AD-2 1 Placard | Fit placard"])
+  hangar.run(ann, ["CLAIM AD-2 1", "DONE AD-2 1"])
+  expect hangar.send(sue, "BLOCKED AD-1") == "OK 1\nAD-2 no-first-inspector"
+  hangar.run(lee, ["REJECT AD-2 1 Upside down"])
+  expect hangar.send(sue, "BLOCKED AD-1") == "OK 1\nAD-2 rejected:1:lee"
+}
+
 test "BLOCKED warns as soon as nobody on the roster could close a card" {
   var hangar = with_finished_card()
   hangar.run(sue, ["OPEN AD-2 3 Placard | Fit placard", "OPEN AD-3 4 Engine | *Borescope"])

@@ -69,6 +69,11 @@ pub fn Step.signer(self) -> Name? {
   if @progress is :signed(_, stamp) { stamp.by } else { none }
 }
 
+// Returns the latest rejected attempt, until the step is signed again.
+pub fn Step.sent_back(self) -> read Attempt? {
+  if @progress is :signed(_, _) { none } else { @rejected.last() }
+}
+
 // A void stamp counts too.
 pub fn Step.was_ever_signed_by(self, name: Name) -> Bool {
   @signer() == name or @rejected.any(attempt => attempt.stamp is some(stamp) and stamp.by == name)
@@ -98,7 +103,7 @@ pub spec fn Step.records(self, was: Step, action: Action, person: Person, now: M
     :sign(_) => was.progress is :done(work) and @progress == :signed(work, mark)
   }
 
-  sent_back: [Attempt] = match (action, was.progress) {
+  newly_rejected: [Attempt] = match (action, was.progress) {
     (:reject(reason), :done(work)) => [Attempt { work, stamp: none, rejection: mark, reason }]
     (:reject(reason), :signed(work, stamp)) => [Attempt { work, stamp, rejection: mark, reason }]
     else => []
@@ -107,7 +112,7 @@ pub spec fn Step.records(self, was: Step, action: Action, person: Person, now: M
   is_new_worker = action is :hold(_) and not was.workers.has(person.name)
   has_progressed
     and @workers == (if is_new_worker { was.workers + [person.name] } else { was.workers })
-    and @rejected == was.rejected + sent_back
+    and @rejected == was.rejected + newly_rejected
     and @description == was.description
     and @is_starred == was.is_starred
 }
