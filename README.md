@@ -83,6 +83,7 @@ then n lines. Here are four people's connections, each after its `LOGIN`:
 | `STEPS card` | anyone | Lists the steps that remain, as `number status person description`. The status is `free`, `rejected`, `held`, or `done` if only the stamp is missing. |
 | `CARD card` | anyone | Lists the whole record, in lines that begin with `title`, `level`, `opened`, `corrects`, `step`, `workers`, `was-done`, `was-signed`, `rejected`, `held`, `done`, `signed`, `closed` or `corrected-by`. Times are in UTC. |
 | `BLOCKED [after-card]` | a supervisor | Lists the open cards by id, each with its reasons. After `OK 100 more`, ask again with the last id. |
+| `REWORK [after-card]` | anyone | Lists the open cards that have a rejected step that isn't signed again, each with `BLOCKED`'s reasons for just those steps. It's ordered and paged in the same way. |
 
 Whoever claims or signs a step can't close that card, even if that work is rejected. So a `CLAIM` or
 `SIGN` that would otherwise be accepted gets `last-closer` if its sender is the only one on the roster

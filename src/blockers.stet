@@ -42,6 +42,18 @@ pub fn find(card: Card, people: [Person]) -> List<Blocker> {
   found
 }
 
+// Returns the blockers of just the steps that were rejected, and aren't signed again.
+pub fn find_rework(card: Card) -> List<Blocker> {
+  var found = List<Blocker>()
+  for index, step in card.steps {
+    if step.sent_back() is not none and of_step(index + 1, step) is some(blocker) {
+      found.push(blocker)
+    }
+  }
+
+  found
+}
+
 fn of_step(number: Int, step: Step) -> Blocker? {
   match step.progress {
     :free if step.sent_back() is some(attempt) => :rejected(number, attempt.rejection.by)

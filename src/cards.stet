@@ -240,6 +240,8 @@ fn Card.check_open(self) {
 
 pub fn Card.has_first_inspector(self) -> Bool { @steps.any(step => step.signer() is not none) }
 
+pub fn Card.has_rework(self) -> Bool { @steps.any(step => step.sent_back() is not none) }
+
 pub fn Card.accepts_as_second_inspector(self, person: Person) -> Bool {
   claim result == @is_qualified_outsider(person)
 

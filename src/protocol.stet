@@ -22,7 +22,11 @@ pub type Command =
 // Returns true if the command signs a step or closes a card.
 pub fn Command.is_signature(self) -> Bool { self is :on_step(_, _, :sign(_)) | :close(_) }
 
-pub type Query = steps(id: CardId) | card(id: CardId) | blocked(after: CardId?)
+pub type Query =
+  | steps(id: CardId)
+  | card(id: CardId)
+  | blocked(after: CardId?)
+  | rework(after: CardId?)
 
 pub fn parse(line: [u8]) -> Request {
   claim never panics
@@ -45,6 +49,8 @@ pub fn parse(line: [u8]) -> Request {
     "CARD" => :query(:card(parse_card_id(arguments)))
     "BLOCKED" if arguments.is_empty() => :query(:blocked(none))
     "BLOCKED" => :query(:blocked(parse_card_id(arguments)))
+    "REWORK" if arguments.is_empty() => :query(:rework(none))
+    "REWORK" => :query(:rework(parse_card_id(arguments)))
     else => fail Refusal.unknown_command
   }
 }

@@ -1,5 +1,5 @@
 // The commands that only read. Each returns its whole reply.
-import ./blockers
+import ./blockers { Blocker }
 import ./cards { Card }
 import ./protocol { Query }
 import ./refusal { Refusal }
@@ -17,8 +17,9 @@ pub fn run(state: State, query: Query, person: Person, people: [Person]) -> Text
     :card(id) => listing(record(state.card(id), state.corrections_of(id)))
     :blocked(after) => {
       if not person.is_supervisor { fail Refusal.not_supervisor }
-      blocked_cards(state, after, people)
+      page(state, state.open_ids(after, cards_per_page + 1), card => blockers.find(card, people))
     }
+    :rework(after) => page(state, state.rework_ids(after, cards_per_page + 1), blockers.find_rework)
   }
 }
 
@@ -28,10 +29,10 @@ fn listing(lines: [Text], has_more: Bool = false) -> Text {
   reply
 }
 
-fn blocked_cards(state: State, after: CardId?, people: [Person]) -> Text {
-  ids = state.open_ids(after, cards_per_page + 1)
+// `ids` has one more card than a page holds, if there are more.
+fn page(state: State, ids: [CardId], find_blockers: fn(Card) -> List<Blocker>) -> Text {
   lines = ids.first_items(cards_per_page).map(id => {
-    reasons = blockers.find(state.card(id), people).map(blocker => blocker.word())
+    reasons = find_blockers(state.card(id)).map(blocker => blocker.word())
     "{id} {reasons.join(" ")}"
   })
 

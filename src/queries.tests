@@ -126,3 +126,37 @@ test "BLOCKED lists 100 cards at a time" {
   expect hangar.send(sue, "BLOCKED C-198") == "OK 1\nC-199 unclaimed:1"
   expect hangar.send(sue, "BLOCKED AD-1").starts_with("OK 100\nC-100 ")
 }
+
+test "REWORK tells anyone of the steps that were sent back, and of nothing else" {
+  var hangar = with_finished_card()
+  hangar.run(sue, ["OPEN AD-0 9 Engine | Drain | *Borescope | Refill"])
+  expect hangar.send(ann, "REWORK") == "OK 0"
+  hangar.run(ann, ["CLAIM AD-0 2", "DONE AD-0 2"])
+  hangar.run(ida, ["REJECT AD-1 1 Panel gap", "REJECT AD-1 2 Crack", "REJECT AD-0 2 Blurred"])
+  hangar.run(bob, ["CLAIM AD-1 1"])
+  expect hangar.send(each(ann, lee, sue), "REWORK")
+    == "OK 2\nAD-0 rejected:2:ida\nAD-1 held:1:bob rejected:2:ida"
+
+  hangar.run(bob, ["DONE AD-1 1", "CLAIM AD-1 2", "DONE AD-1 2"])
+  hangar.run(lee, ["SIGN AD-1 2"])
+  expect hangar.send(ann, "REWORK AD-0") == "OK 1\nAD-1 unsigned:1"
+  hangar.run(lee, ["SIGN AD-1 1"])
+  expect hangar.send(ann, "REWORK AD-0") == "OK 0"
+  expect hangar.send(ann, "REWORK AD-0 AD-1").starts_with("ERR malformed ")
+}
+
+test "REWORK has 100 cards to a page, and doesn't count the cards between them" {
+  var hangar = with_spar_card()
+  for number in 0..=201 {
+    id = "B{number.zero_pad(3)}"
+    hangar.run(sue, ["OPEN {id} 1 Title | Step"])
+    if number % 2 == 1 { continue }
+    hangar.run(ann, ["CLAIM {id} 1", "DONE {id} 1"])
+    hangar.run(lee, ["REJECT {id} 1 Loose"])
+  }
+
+  first_page = List.filled_by(100, i => "B{(2 * i).zero_pad(3)} rejected:1:lee").join("\n")
+  expect hangar.send(ann, "REWORK") == "OK 100 more\n{first_page}"
+  expect hangar.send(ann, each("REWORK B198", "REWORK B199")) == "OK 1\nB200 rejected:1:lee"
+  expect hangar.send(ann, "REWORK B000").starts_with("OK 100\nB002 ")
+}

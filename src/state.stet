@@ -10,11 +10,16 @@ import ./values { CardId }
 // This keeps the list in a card's record to a size that one reply can hold.
 const max_corrections = 1_000
 
-data CardIndexes { open: store.Index<CardId>, corrects: store.Index<CardId> }
+data CardIndexes {
+  open: store.Index<CardId>,
+  rework: store.Index<CardId>,
+  corrects: store.Index<CardId>,
+}
 
 CardIndexes is store.Indexes<CardId, Card> {
   fn add_keys(edit self, id: CardId, card: Card) {
     if card.closing is none { @open.add(id) }
+    if card.has_rework() { @rework.add(id) }
     if card.corrects is some(original) { @corrects.add(original) }
   }
 }
@@ -115,6 +120,13 @@ pub fn State.corrections_of(self, id: CardId) -> List<CardId> {
 // Returns the first ids of open cards that sort after `after`.
 pub fn State.open_ids(self, after: CardId?, limit: Size) -> List<CardId> {
   var walk = @cards.all_by(it => it.open)
+  if after is some(id) { walk = walk.after(id) }
+  walk.limit(limit).keys()
+}
+
+// The same, for cards with a rejected step that isn't signed again. No closed card has one.
+pub fn State.rework_ids(self, after: CardId?, limit: Size) -> List<CardId> {
+  var walk = @cards.all_by(it => it.rework)
   if after is some(id) { walk = walk.after(id) }
   walk.limit(limit).keys()
 }
