@@ -7,6 +7,7 @@ pub table Verb | word: Str {
   release      | "RELEASE"
   done         | "DONE"
   sign         | "SIGN"
+  reject       | "REJECT"
   close        | "CLOSE"
 }
 
@@ -15,7 +16,7 @@ pub data Plan { level: Int, stamps: List<Bool>, corrects: Text? = none }
 
 pub type Act = open(Plan) | work(verb: Verb, step: Int)
 
-// `last_word` is the holder whom a release names, or ANYWAY.
+// `last_word` is the holder whom a release names, the reason for a rejection, or ANYWAY.
 pub data Request { by: Text, card: Text, act: Act, last_word: Text? = none }
 
 pub fn Request.line(self) -> Text {
@@ -40,12 +41,24 @@ fn level_of(role: Int) -> Int {
 
 // ## One card
 
-data Event { by: Text, role: Int, verb: Verb, step: Int }
+data Event { by: Text, role: Int, verb: Verb, step: Int, last_word: Text? }
 
 pub type Card { pub readonly plan: Plan, opened_by: Text, events: List<Event> = [] }
 
+// Only what has happened since the step's latest rejection counts.
 fn Card.who(self, verb: Verb, step: Int) -> Text? {
-  @events.first_where(event => event.verb == verb and event.step == step)?.by
+  latest = try @events.last_where(it => it.step == step and (it.verb == verb or it.verb == :reject))
+  if latest.verb == verb { latest.by } else { none }
+}
+
+fn Card.latest_rejection(self, step: Int) -> Event? {
+  @events.last_where(event => event.step == step and event.verb == :reject)
+}
+
+pub fn Card.rejection_count(self) -> Int { @events.count(event => event.verb == :reject) }
+
+fn Card.needs_stamp(self, step: Int) -> Bool {
+  @plan.stamps[step - 1] or @latest_rejection(step) is not none
 }
 
 fn Card.has_done(self, name: Str, verb: Verb) -> Bool {
@@ -63,19 +76,24 @@ pub fn Card.holder(self, step: Int) -> Text? {
 }
 
 pub fn Card.is_done(self, step: Int) -> Bool { @who(:done, step) is not none }
-pub fn Card.has_signature(self) -> Bool { @events.any(event => event.verb == :sign) }
+
+pub fn Card.has_signature(self) -> Bool {
+  @plan.numbers().any(step => @who(:sign, step) is not none)
+}
+
 pub fn Card.is_closed(self) -> Bool { @events.any(event => event.verb == :close) }
 
 pub fn Card.remaining(self) -> List<Int> {
   @plan.numbers()
-    .filter(step => not @is_done(step) or (@plan.stamps[step - 1] and @who(:sign, step) is none))
+    .filter(step => not @is_done(step) or (@needs_stamp(step) and @who(:sign, step) is none))
 }
 
 const not_inspector = "not-inspector only an inspector may sign"
 const own_work = "own-work you can't sign for work that you took part in"
+const not_done = "not-done the step isn't recorded as done"
 
-fn Card.objections(self, event: Event, last_word: Text?) -> List<Text> {
-  Event { by, role, verb, step } = event
+fn Card.objections(self, event: Event) -> List<Text> {
+  Event { by, role, verb, step, last_word } = event
   if @events.first_where(past => past.verb == :close) is some(closing) {
     return ["closed {closing.by} has closed the card"]
   }
@@ -86,6 +104,7 @@ fn Card.objections(self, event: Event, last_word: Text?) -> List<Text> {
 
   if not @plan.numbers().has(step) { return ["no-step the card has no step with that number"] }
   if verb == :sign { return @objections_to_signing(step, by, role) }
+  if verb == :reject { return @objections_to_rejecting(step, by, role) }
 
   if @who(:done, step) is some(worker) { return ["already-done {worker} has done the step"] }
   match @holder(step) {
@@ -100,9 +119,27 @@ fn Card.objections(self, event: Event, last_word: Text?) -> List<Text> {
 fn Card.objections_to_signing(self, step: Int, name: Text, role: Int) -> List<Text> {
   var found = List<Text>()
   if level_of(role) == 0 { found.push(not_inspector) }
-  if not @is_done(step) { return found + ["not-done the step isn't recorded as done"] }
+  if not @is_done(step) { return found + [not_done] }
   if @who(:sign, step) is some(signer) { found.push("already-signed {signer} has signed the step") }
   if @workers(step).has(name) { found.push(own_work) }
+  found
+}
+
+fn Card.objections_to_rejecting(self, step: Int, name: Text, role: Int) -> List<Text> {
+  var found = List<Text>()
+  if level_of(role) == 0 {
+    found.push("not-inspector only an inspector may reject work")
+  }
+
+  if not @is_done(step) { found.push(not_done) }
+  if (@who(:sign, step) else name) != name and 0 < level_of(role) < @plan.level {
+    found.push("low-authority the card requires level {@plan.level}")
+  }
+
+  if @rejection_count() == 1_000 {
+    found.push("too-many-rejections the card has as many rejections as it may")
+  }
+
   found
 }
 
@@ -153,7 +190,8 @@ fn Model.objections(self, request: Request) -> List<Text> {
   match request.act {
     :work(verb, step) => {
       card = @cards.get(request.card) else return [no_card]
-      found = card.objections(Event { by: request.by, role, verb, step }, request.last_word)
+      found =
+        card.objections(Event { by: request.by, role, verb, step, last_word: request.last_word })
       is_warned =
         verb is :hold | :sign and request.last_word != "ANYWAY" and @closers(card) == [request.by]
       if found.is_empty() and is_warned { [last_closer] } else { found }
@@ -181,8 +219,13 @@ pub fn Model.run(edit self, request: Request) -> List<Text> {
   role = @roles[request.by]
   match request.act {
     :open(plan) => @cards[request.card] = Card { plan, opened_by: request.by }
-    :work(verb, step) =>
-      @cards[request.card].events.push(Event { by: request.by, role, verb, step })
+    :work(verb, step) => @cards[request.card].events.push(Event {
+      by: request.by,
+      role,
+      verb,
+      step,
+      last_word: request.last_word,
+    })
   }
 
   ["OK"]
@@ -192,9 +235,9 @@ pub fn Model.run(edit self, request: Request) -> List<Text> {
 
 // Returns what a supervisor can ask about the card and the hangar, each with its reply.
 pub fn Model.listings(self, id: Str) -> List<(Text, Text)> {
-  blocked: List<(Text, Text)> = [("BLOCKED", listing(@blocked()))]
-  card = @cards.get(id) else return blocked + [("CARD {id}", "ERR no-card no card has that id")]
-  blocked + [("STEPS {id}", listing(card.steps())), ("CARD {id}", listing(@record(id, card)))]
+  overall: List<(Text, Text)> = [("BLOCKED", listing(@blocked())), ("REWORK", listing(@rework()))]
+  card = @cards.get(id) else return overall + [("CARD {id}", "ERR no-card no card has that id")]
+  overall + [("STEPS {id}", listing(card.steps())), ("CARD {id}", listing(@record(id, card)))]
 }
 
 // The model has no clock, so a reply is compared without its times.
@@ -213,11 +256,28 @@ fn Card.steps(self) -> List<Text> {
       "held {name}"
     } else if @who(:done, step) is some(name) {
       "done {name}"
+    } else if @latest_rejection(step) is some(rejection) {
+      "rejected {rejection.by}"
     } else {
       "free -"
     }
 
-    "{step} {status} {@plan.label(step)}"
+    match @latest_rejection(step) {
+      some(rejection) => "{step} {status} *Job {step} | {rejection.last_word else ""}"
+      none => "{step} {status} {@plan.label(step)}"
+    }
+  })
+}
+
+// Whatever was recorded up to a step's latest rejection is in the past.
+fn Card.rejected_attempts(self, step: Int) -> List<Text> {
+  own = @events.filter(event => event.step == step)
+  end = own.find_last_where(event => event.verb == :reject) else return []
+  own[..end + 1].filter_map(event => match event.verb {
+    :done => some("was-done {step} {event.by}")
+    :sign => some("was-signed {step} {event.by}")
+    :reject => some("rejected {step} {event.by} {event.last_word else ""}")
+    :hold | :release | :close => none
   })
 }
 
@@ -232,6 +292,7 @@ fn Model.record(self, id: Str, card: Card) -> List<Text> {
     lines.push("step {step} {card.plan.label(step)}")
     workers = card.workers(step)
     if not workers.is_empty() { lines.push("workers {step} {workers.join(" ")}") }
+    lines.append(card.rejected_attempts(step))
     if card.holder(step) is some(name) { lines.push("held {step} {name}") }
     if card.who(:done, step) is some(name) { lines.push("done {step} {name}") }
     if card.who(:sign, step) is some(name) { lines.push("signed {step} {name}") }
@@ -253,13 +314,25 @@ fn Model.blocked(self) -> List<Text> {
   open.map(id => "{id} {@blockers(@cards[id]).join(" ")}")
 }
 
-fn Model.blockers(self, card: Card) -> List<Text> {
-  var found = card.remaining().map(step => match card.holder(step) {
-    some(name) => "held:{step}:{name}"
-    none => if card.is_done(step) { "unsigned:{step}" } else { "unclaimed:{step}" }
+fn Model.rework(self) -> List<Text> {
+  @cards.keys().sorted().filter_map(id => {
+    card = @cards[id]
+    steps = card.remaining().filter(step => card.latest_rejection(step) is not none)
+    if card.is_closed() or steps.is_empty() { return none }
+    some("{id} {steps.map(step => card.blocker(step)).join(" ")}")
   })
+}
 
-  if not card.has_signature() and not card.plan.stamps.has(true) {
+fn Card.blocker(self, step: Int) -> Text {
+  if @holder(step) is some(name) { return "held:{step}:{name}" }
+  if @is_done(step) { return "unsigned:{step}" }
+  if @latest_rejection(step) is some(rejection) { return "rejected:{step}:{rejection.by}" }
+  "unclaimed:{step}"
+}
+
+fn Model.blockers(self, card: Card) -> List<Text> {
+  var found = card.remaining().map(step => card.blocker(step))
+  if not card.has_signature() and not card.plan.numbers().any(step => card.needs_stamp(step)) {
     found.push("no-first-inspector")
   }
 

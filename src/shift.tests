@@ -77,6 +77,7 @@ fn Shift.work(edit self, by: Text, id: Text, verb: Verb, step: Int) -> Request {
   last_word: Text? = match verb {
     :release => @pick([none, @model.cards.get(id)?.holder(step), some(@anyone())])
     :hold | :sign => if @one_in(4) { "ANYWAY" } else { none }
+    :reject => "Fault {@rng.below(100)}"
     :done | :close => none
   }
 
@@ -148,6 +149,7 @@ test "the server agrees with the model" {
   expect closed.count(card => card.plan.stamps.size >= 10) >= 10
   expect closed.count(card => card.plan.corrects is not none) >= 10
   expect closed.count(card => card.plan.level >= 7) >= 10
+  expect closed.count(card => card.rejection_count() >= 2) >= 10
   expect Set.of(shifts.flat_map(shift => shift.codes.keys())).keys().sorted() == [
     "already-done", "already-signed", "card-exists", "closed", "held", "incomplete", "last-closer",
     "low-authority", "no-card", "no-first-inspector", "no-step", "not-claimed", "not-done",
