@@ -37,6 +37,7 @@ fn is_open_or_has_two_inspectors(qualified: [Text]) -> Bool {
   inspectors.size >= 2
     and qualified.has(closer)
     and card.steps.all(step => step.workers.all(worker => worker != closer))
+    and card.steps.all(step => step.rejected.all(attempt => attempt.stamp?.by != closer))
 }
 
 // Each of them tries to see the whole card through alone.
@@ -116,6 +117,8 @@ const meddlers: List<Routine> = [
   Routine { person: ida, verbs: [:hold, :release, :sign, :close] },
 ]
 
+const rejecters: List<Routine> = [Routine { person: ida, verbs: [:sign, :reject, :close] }]
+
 const signers: List<Routine> = [
   Routine { person: lee, verbs: [:sign, :close] },
   Routine { person: joe, verbs: [:close] },
@@ -127,7 +130,10 @@ fn Routine.follow(self) -> List<Exchange> {
   var exchanges = List<Exchange>()
   for step in 1..=plan.stamps.size {
     _ = tasks.sleep(1ms * Sim.below(4))
-    for verb in @verbs { exchanges.push(ask(@person, :work(verb, step))) }
+    for verb in @verbs {
+      exchanges.push(ask(@person, :work(verb, step), if verb == :reject { "Loose" } else { none }))
+    }
+
     for holder in @holders { exchanges.push(ask(@person, :work(:release, step), holder)) }
   }
 
@@ -158,7 +164,8 @@ fn look_up(line: Str) -> Text {
   queries.run(database.state(), query, sue, [ann, bob, lee, ida, joe, sue]).trim_end()
 }
 
-test "in any race, each gets the answer that's right for their place in line" {
+// `others` join the first round of the work.
+fn compare_race_with_model(others: [Routine]) {
   with LiveRoster = live_roster(),
       saved_state.Store = database.open_in("data"),
       Desk = mailbox.new() {
@@ -167,7 +174,7 @@ test "in any race, each gets the answer that's right for their place in line" {
         () => is_open_or_has_two_inspectors(qualified: ["lee", "ida", "joe"]),
         () => {
           var exchanges: List<Exchange> = [ask(sue, :open(plan))]
-          exchanges.append(race(workers + meddlers + signers))
+          exchanges.append(race(workers + others + signers))
           exchanges.append(race(workers + signers))
 
           // The work is done by now, and Joe has had no part in it.
@@ -180,3 +187,9 @@ test "in any race, each gets the answer that's right for their place in line" {
     )
   }
 }
+
+test "in any race, each gets the answer that's right for their place in line" {
+  compare_race_with_model(meddlers)
+}
+
+test "and so they do while an inspector sends work back" { compare_race_with_model(rejecters) }

@@ -382,6 +382,165 @@ test "a signature is refused if the roster is bad when it arrives, or when it ta
   })
 }
 
+// ## Rejecting work
+
+const crew_with_kim: List<(Text, Int)> = small_crew + [("kim", 1)]
+
+// Starts the server with a level 2 card, of which only the first step has a star. Ann has done
+// both.
+fn with_work_to_inspect(scenario: fn()) {
+  with_server(() => {
+    reload_config([("roster", roster_of(crew_with_kim).bytes)])
+    expect send("kim", "LOGIN {token_of("kim")}") == "OK kim"
+    send_all("sue", ["OPEN A 2 Spar | *Inspect | Refit"])
+    do_both_steps()
+    scenario()
+  })
+}
+
+fn redo(connection: Str, step: Int) { send_all(connection, ["CLAIM A {step}", "DONE A {step}"]) }
+
+// Returns the refusal's code, or else the whole reply.
+fn code_for(connection: Str, request: Str) -> Text {
+  reply = send(connection, request)
+  if reply.words().list() is ["ERR", code, ..] { code } else { reply }
+}
+
+fn record_has(lines: [Str]) -> Bool {
+  model.without_times(send("sue", "CARD A")).contains("\n{lines.join("\n")}\n")
+}
+
+test "a rejected step goes back to the floor, and is listed until it's signed again" {
+  with_work_to_inspect(() => {
+    send_all("lee", ["REJECT A 1 Bolt loose"])
+    expect code_for("lee", "REJECT A 1 Bolt loose") == "not-done"
+    expect code_for("lee", "SIGN A 1") == "not-done"
+    expect code_for("ann", "DONE A 1") == "not-claimed"
+
+    send_all("bob", ["CLAIM A 1", "RELEASE A 1"])
+    expect send("bob", "STEPS A") == "OK 1\n1 rejected lee *Inspect | Bolt loose"
+    expect send("sue", "BLOCKED") == "OK 1\nA rejected:1:lee"
+    expect send("ann", "REWORK") == "OK 1\nA rejected:1:lee"
+
+    send_all("bob", ["CLAIM A 1"])
+    expect send("bob", "STEPS A") == "OK 1\n1 held bob *Inspect | Bolt loose"
+    expect send("ann", "REWORK") == "OK 1\nA held:1:bob"
+
+    send_all("bob", ["DONE A 1"])
+    send_all("lee", ["SIGN A 1"])
+    expect send("ann", "REWORK") == "OK 0"
+    send_all("ida", ["CLOSE A"])
+  })
+}
+
+test "the second inspector sends back a step with no star, and closes once it has a stamp" {
+  with_work_to_inspect(() => {
+    send_all("ida", ["REJECT A 2 Panel gap"])
+    expect send("sue", "BLOCKED") == "OK 1\nA unsigned:1 rejected:2:ida"
+    expect send("ann", "REWORK") == "OK 1\nA rejected:2:ida"
+
+    send_all("lee", ["SIGN A 1"])
+    redo("bob", 2)
+    expect send("bob", "STEPS A") == "OK 1\n2 done bob *Refit | Panel gap"
+    expect send("ann", "REWORK") == "OK 1\nA unsigned:2"
+    expect code_for("ida", "CLOSE A") == "incomplete"
+    expect code_for("ida", "SIGN A 2") == "last-closer"
+
+    send_all("lee", ["SIGN A 2"])
+    send_all("ida", ["CLOSE A"])
+    expect record_has(["step 2 Refit"])
+  })
+}
+
+test "a void stamp stays on record with its time, even after a power failure" {
+  with_work_to_inspect(() => {
+    send_all("lee", ["SIGN A 1"])
+    [.., done, signed, _, _, _] =
+      send("sue", "CARD A").lines().map(line => Text(line)) else panic("the record is too short")
+
+    wait(1m)
+    expect code_for("kim", "REJECT A 1 No lockwire") == "low-authority"
+    send_all("ida", ["REJECT A 1 No lockwire"])
+    redo("bob", 1)
+    send_all("kim", ["SIGN A 1"])
+
+    scenarios.write_file("roster", roster_of(hangar))
+    cut_power()
+    expect record_has([
+      "step 1 *Inspect",
+      "workers 1 ann bob",
+      "was-done 1 ann",
+      "was-signed 1 lee",
+      "rejected 1 ida No lockwire",
+      "done 1 bob",
+      "signed 1 kim",
+    ])
+    expect send("sue", "CARD A").contains("\nwas-{done}\nwas-{signed}\n")
+    send_all("ida", ["CLOSE A"])
+    expect code_for("ida", "REJECT A 1 Too late") == "closed"
+  })
+}
+
+test "an inspector whose stamp is void isn't counted as one who could close the card" {
+  with_joe = crew_with_kim + [("joe", 3)]
+  with_work_to_inspect(() => {
+    reload_config([("roster", roster_of(with_joe).bytes)])
+    send_all("joe", ["SIGN A 1", "REJECT A 1 Stamped the wrong step"])
+    redo("ann", 1)
+    expect code_for("ida", "SIGN A 1") == "last-closer"
+    send_all("lee", ["SIGN A 1"])
+    expect code_for("joe", "CLOSE A") == "same-inspector"
+
+    reload_config([("roster", roster_of(with_joe.filter(((name, _)) => name != "ida")).bytes)])
+    expect send("sue", "BLOCKED") == "OK 1\nA nobody-can-close:2"
+  })
+}
+
+test "an inspector who redoes a step can reject it again, but can no longer sign it" {
+  with_work_to_inspect(() => {
+    send_all("lee", ["SIGN A 1", "REJECT A 1 Loose"])
+    redo("lee", 1)
+    send_all("lee", ["REJECT A 1 Still loose"])
+    redo("bob", 1)
+    expect code_for("lee", "SIGN A 1") == "own-work"
+    expect send("bob", "STEPS A") == "OK 1\n1 done bob *Inspect | Still loose"
+    expect record_has([
+      "workers 1 ann lee bob",
+      "was-done 1 ann",
+      "was-signed 1 lee",
+      "rejected 1 lee Loose",
+      "was-done 1 lee",
+      "rejected 1 lee Still loose",
+      "done 1 bob",
+    ])
+  })
+}
+
+test "a rejection takes an inspector, a step and a reason, but not a good roster" {
+  with_work_to_inspect(() => {
+    for name in ["ann", "sue"] { expect code_for(name, "REJECT A 1 Loose") == "not-inspector" }
+    for ending in ["", " a|b", " {"x".repeat(251)}"] {
+      expect code_for("lee", "REJECT A 1{ending}") == "malformed"
+    }
+
+    expect code_for("lee", "REJECT A 3 Loose") == "no-step"
+
+    reload_config([("roster", "{roster_of(crew_with_kim)}typo\n".bytes)])
+    send_all("lee", ["REJECT A 1 Loose"])
+    redo("bob", 1)
+    expect send("lee", "SIGN A 1") == bad_roster
+  })
+}
+
+test "when a closing and a rejection come at once, just one of them is accepted" {
+  with_work_to_inspect(() => {
+    send_all("lee", ["SIGN A 1"])
+    requests = [("ida", "CLOSE A"), ("kim", "REJECT A 2 Panel gap")]
+    codes = simulate(only: [], () => tasks.map(requests, ((name, line)) => code_for(name, line)))
+    expect codes == ["OK", "closed"] or codes == ["incomplete", "OK"]
+  })
+}
+
 // ## Keeping tokens secret
 
 // Every test token has these words, so this also finds one that's been cut short.
@@ -403,6 +562,9 @@ test "a token isn't repeated, logged or saved, wherever a tablet puts it" {
       send("sue", "CLAIM AD-1 {token}"),
       send("sue", "RELEASE AD-1 1 {token}"),
       send("sue", "RELEASE AD-1 1 {token}!"),
+      send("sue", "REJECT AD-1 {token} Loose"),
+      send("sue", "REJECT AD-1 1 {token}|"),
+      send("sue", "REWORK {token}!"),
       send("sue", "CLOSE {token}!"),
       send("sue", "OPEN AD-2 {token} Title | Step"),
       send_last("ann", "LOGIN {token}"),
@@ -790,6 +952,10 @@ const life: List<Request> = [
   Request { by: "ann", card: "AD-1", act: :work(:hold, 1) },
   Request { by: "ann", card: "AD-1", act: :work(:done, 1) },
   Request { by: "lee", card: "AD-1", act: :work(:sign, 1) },
+  Request { by: "ida", card: "AD-1", act: :work(:reject, 1), last_word: "Bolt loose" },
+  Request { by: "bob", card: "AD-1", act: :work(:hold, 1) },
+  Request { by: "bob", card: "AD-1", act: :work(:done, 1) },
+  Request { by: "lee", card: "AD-1", act: :work(:sign, 1) },
   Request { by: "ida", card: "AD-1", act: :work(:close, 1) },
   Request {
     by: "sue",
@@ -839,5 +1005,6 @@ test "whatever fails, CLAIM is saved in full or not at all" { try_with_faults(1)
 test "whatever fails, RELEASE is saved in full or not at all" { try_with_faults(2) }
 test "whatever fails, DONE is saved in full or not at all" { try_with_faults(4) }
 test "whatever fails, SIGN is saved in full or not at all" { try_with_faults(5) }
-test "whatever fails, CLOSE is saved in full or not at all" { try_with_faults(6) }
-test "whatever fails, CORRECT is saved in full or not at all" { try_with_faults(7) }
+test "whatever fails, REJECT is saved in full or not at all" { try_with_faults(6) }
+test "whatever fails, CLOSE is saved in full or not at all" { try_with_faults(10) }
+test "whatever fails, CORRECT is saved in full or not at all" { try_with_faults(11) }
