@@ -10,6 +10,7 @@ import server/listener
 
 const mechanic_count = 100
 const step_count = 500
+const rejection_count = 1_000
 const card_count = 100  // A whole page of BLOCKED.
 
 type Tablet { socket: net.Conn, connection: listener.Connection }
@@ -126,6 +127,23 @@ fn empty_and_mend_roster(port: net.Port) {
   ida.await_refusal("SIGN C-0 1", "last-closer")
 }
 
+// The card gets as many rejections as it may, each of a signed step and with the longest reason.
+fn reject_and_redo(port: net.Port) {
+  var lee = sign_in(port, "lee"), worker = sign_in(port, mechanic(0))
+  for count in 0..rejection_count {
+    step = 1 + count % step_count
+    lee.demand("SIGN C-0 {step}")
+    lee.demand("REJECT C-0 {step} {"y".repeat(250)}")
+    worker.demand("CLAIM C-0 {step}")
+    worker.demand("DONE C-0 {step}")
+  }
+
+  lee.await_refusal("REJECT C-0 1 One more", "too-many-rejections")
+  _ = worker.demand_listing("STEPS C-0", step_count)
+  line = worker.demand_listing("REWORK", 1)
+  if line.words().count() != 1 + step_count { panic("REWORK doesn't list every step") }
+}
+
 fn sign_and_close(port: net.Port) {
   var lee = sign_in(port, "lee"), ida = sign_in(port, "ida")
   for step in 1..=step_count { lee.demand("SIGN C-0 {step}") }
@@ -134,9 +152,10 @@ fn sign_and_close(port: net.Port) {
 
 fn check_what_was_kept(port: net.Port) {
   var sue = sign_in(port, "sue")
-  last = sue.demand_listing("CARD C-0", 3 + 4 * step_count + 1)
+  last = sue.demand_listing("CARD C-0", 3 + 4 * step_count + 3 * rejection_count + 1)
   if not last.starts_with("closed ida ") { panic("the card's record ends with {last}") }
   _ = sue.demand_listing("BLOCKED", card_count - 1)
+  _ = sue.demand_listing("REWORK", 0)
 }
 
 fn main() {
@@ -148,6 +167,7 @@ fn main() {
   do_the_work(port)
   release_everyone(port)
   empty_and_mend_roster(port)
+  reject_and_redo(port)
   sign_and_close(port)
   _ = exec.stop(first_run, :kill, 10s)
 
