@@ -117,18 +117,21 @@ character.
 ## What's proved, and what's tested
 Proved, for every card and every change that's saved:
 - A closed card has every step done, and a stamp on each that needs one.
-- It took two inspectors. The one who closed it had the card's authority level, and neither held nor
-  signed any of its steps, and somebody else signed at least one.
-- A step is signed only after it's done, and never by someone who held it.
+- It took two inspectors. The one who closed it had the card's authority level, and never held or
+  signed any of its steps, even in a rejected attempt. Somebody else signed at least one.
+- A step is signed only after it's done, and never by someone who has held it.
+- Rejected work never counts. Each rejected step of a closed card was done again, and signed, after
+  its latest rejection.
+- No record of work done, a signature or a rejection is lost or altered.
 - A held step stays with its holder until it's released, or they record it done.
 - A closed card never changes, no card is removed, and a correction is linked to a closed card.
 
-The store also checks those five at run time, as it saves.
+The store also checks those seven at run time, as it saves.
 
 Proved, for every command that's been read:
-- The rules accept it exactly when the table of requests allows it, a correction is within its limit,
-  and `last-closer` doesn't apply. Only a supervisor opens a card. A step that someone else holds is
-  freed only by a supervisor who names that holder.
+- The rules accept it exactly when the table of requests allows it, a correction or a rejection is
+  within its limit, and `last-closer` doesn't apply. Only a supervisor opens a card. A step that someone
+  else holds is freed only by a supervisor who names that holder.
 - Unless it says `ANYWAY`, it never takes away the last person on the roster who could close a card.
   The rules give `last-closer` as the reason exactly when that's all that is wrong.
 - It records just what was asked, in its sender's name, and a closing has the sender's own authority.
@@ -151,10 +154,11 @@ role in the roster file.
 
 Only tested:
 - That a line is parsed into the command that it spells. That includes which steps need a stamp, whom a
-  release names, `ANYWAY`, and the limits on ids, texts and steps.
+  release names, `ANYWAY`, a rejection's reason, and the limits on ids, texts and steps.
 - That a reply is sent as it was made, and that a refusal reaches the tablet with the right reason.
 - Finding and counting a card's corrections.
-- What the listings say, including which cards and people `BLOCKED` looks at.
+- What the listings say, including how `CARD` shows rejected attempts, which cards `REWORK` lists, and
+  which cards and people `BLOCKED` looks at.
 - That a bad roster is noticed in time and marked as bad, and that a good one lifts the mark and
   applies from the next request on.
 - That commands are taken in the order they arrive.
@@ -163,5 +167,5 @@ Only tested:
 - That tokens stay out of replies, the log and the disk. One that's typed as a card's id or text is
   saved like any other.
 
-The tests include a comparison with a plain model over many cards, corrections and roster changes,
-simulated races, and the built server with 100 tablets and the largest cards.
+The tests include a comparison with a plain model over many cards, rejections, corrections and roster
+changes, simulated races, and the built server with 100 tablets and the largest cards.

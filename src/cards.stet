@@ -47,6 +47,16 @@ pub type Card {
       )
   }
 
+  // Each step that was ever rejected has a new stamp, and the closer gave none of the void ones.
+  claim if @closing is some(closing) {
+    @steps.all(step => step.rejected.is_empty() or step.progress is :signed(_, _))
+      and @steps.all(
+        step => step.rejected.all(
+          attempt => not (attempt.stamp is some(stamp) and stamp.by == closing.stamp.by)
+        )
+      )
+  }
+
 pub Card is store.Row
 
 // A card starts with nothing done, and asks for all that its plan does.

@@ -4,7 +4,8 @@ import ./protocol { Command }
 import ./refusal { Refusal }
 import ./roster { People, Person }
 import ./state { State }
-import ./values { CardId }
+import ./steps { Mark, Step }
+import ./values { CardId, Name }
 
 pub fn run(edit state: State, command: Command, person: Person, people: People, now: Moment) {
   // A command is carried out exactly when the rules allow it to the person who sent it.
@@ -49,6 +50,29 @@ pub fn run(edit state: State, command: Command, person: Person, people: People, 
   claim every id: CardId {
     if not command.is_signature() and state.saved(id) is some(card) {
       has_no_new_signature((old state).saved(id), card)
+    }
+  }
+
+  // Whatever the command, all the work, signatures and rejections on record stay there.
+  claim every id: CardId {
+    if (old state).saved(id) is some(was) {
+      state.saved(id) is some(card) and keeps_records(was, card)
+    }
+  }
+
+  // Whatever the command, a step counts as done only by a DONE since its latest rejection.
+  claim every id: CardId {
+    if (old state).saved(id) is some(was) and state.saved(id) is some(card) {
+      counts_only_new_work(was, card, command, person, now)
+    }
+  }
+
+  // Whatever the command, someone who has held or signed a step never gets to close that card.
+  claim every id: CardId {
+    if (old state).saved(id) is some(was) and state.saved(id) is some(card) {
+      every name: Name {
+        if has_had_part(was, name) { has_had_part(card, name) and card.closing?.stamp.by != name }
+      }
     }
   }
 
@@ -141,5 +165,58 @@ spec fn keeps_other_holders(was: Card, card: Card, command: Command, person: Per
           and number == i + 1
           and named == holder)
     }
+  }
+}
+
+spec fn keeps_records(was: Card, card: Card) -> Bool {
+  card.steps.size == was.steps.size and every i, earlier in was.steps {
+    step = card.steps[i]
+    keeps_attempts = every n, attempt in earlier.rejected { step.rejected.get(n) == attempt }
+    keeps_attempts and match earlier.progress {
+      :free | :held(_) => true
+      :done(work) => shows_work(step, work)
+      :signed(work, stamp) => shows_work(step, work) and shows_stamp(step, stamp)
+    }
+  }
+}
+
+// A record is either the step's present one, or has just become its latest rejected attempt.
+spec fn shows_work(step: Step, work: Mark) -> Bool {
+  (step.progress is :done(present) | :signed(present, _) and present == work)
+    or step.rejected.last()?.work == work
+}
+
+spec fn shows_stamp(step: Step, stamp: Mark) -> Bool {
+  (step.progress is :signed(_, present) and present == stamp)
+    or step.rejected.last()?.stamp == stamp
+}
+
+spec fn counts_only_new_work(
+  was: Card,
+  card: Card,
+  command: Command,
+  person: Person,
+  now: Moment,
+) -> Bool {
+  every i, step in card.steps {
+    if step.progress is :done(work) | :signed(work, _) {
+      was.steps.get(i) is some(earlier)
+        and earlier.rejected == step.rejected
+        and match earlier.progress {
+          :free => false
+          :held(holder) => holder == person.name
+            and command is :on_step(_, _, :record_done)
+            and step.progress == :done(Mark { by: holder, at: now })
+          :done(same) | :signed(same, _) => same == work
+        }
+    }
+  }
+}
+
+spec fn has_had_part(card: Card, name: Name) -> Bool {
+  any step in card.steps {
+    step.workers.has(name)
+      or (step.progress is :signed(_, stamp) and stamp.by == name)
+      or any attempt in step.rejected { attempt.stamp?.by == name }
   }
 }

@@ -76,6 +76,11 @@ pub fn Step.sent_back(self) -> read Attempt? {
 
 // A void stamp counts too.
 pub fn Step.was_ever_signed_by(self, name: Name) -> Bool {
+  // Only a stamp counts, and a rejection doesn't.
+  claim result
+    == ((@progress is :signed(_, present) and present.by == name)
+      or any attempt in @rejected { attempt.stamp?.by == name })
+
   @signer() == name or @rejected.any(attempt => attempt.stamp is some(stamp) and stamp.by == name)
 }
 
