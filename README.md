@@ -36,7 +36,8 @@ If you run the server:
 - **Set `DATA_THERE=1` after the first start.** The server then refuses to start if its cards are
   missing. Otherwise a wrong `--data` starts it with none, and a closed card's id can be opened again.
 - **Closed cards stay in memory** for good. Once that's three quarters full, even a `CLAIM` gets
-  `not-saved`. With 100 MB, that takes about 390 of the largest cards.
+  `not-saved`. With 100 MB, that takes about 360 of the largest cards, or fewer if they have rejections.
+- **A release from before `REJECT` won't start** on cards that have a rejection, as it would lose that.
 - **Only the ASCII `*` asks for a stamp,** at the start of a step. A look-alike such as `＊` is just text.
 
 ## The protocol
