@@ -3,8 +3,13 @@
 ## Open questions
 Each says what the server does until the owner decides otherwise.
 
-- **Can a supervisor withdraw a card?** No, as SPEC.md doesn't have that. A card that was opened by
-  mistake stays open.
+- **What should become of a mistaken card that has work on record?** `WITHDRAW` was asked for on any
+  open card, but it would erase that work, against rule 14. So a card with a step that's done, signed
+  or rejected gets `has-work`. It keeps its id, and stays in `BLOCKED` until it's closed. Getting rid of
+  it would take a way to set a card aside with its record, or an exception to rule 14.
+- **May a withdrawal take a step from its holder?** No, by rules 4 and 11, since they may be at work on
+  it. While anyone but the sender holds a step, `WITHDRAW` gets `held`. The supervisor can release the
+  step by name, and then withdraw the card.
 
 ## Rules that must always hold
 1. No card closes until every step is done, and every step that needs a stamp has one.
@@ -24,6 +29,8 @@ Each says what the server does until the owner decides otherwise.
     after its latest rejection.
 14. No record of work done, a signature or a rejection is ever lost or altered.
 15. Nobody closes a card on which they ever held or signed a step.
+16. Only a supervisor withdraws a card, and only the card that they named.
+17. A withdrawal that got `OK` stays, even if the power fails.
 
 ## Other rules
 - The "second" inspector is one who signed none of the card's steps, so that every signature is
@@ -50,6 +57,11 @@ Each says what the server does until the owner decides otherwise.
 - Everyone who ever held a rejected step is still one of its workers, and can't sign the rework.
 - A card's 1,000 rejections are counted over all its steps. A card that has them all can still be
   finished and closed.
+- A claim that never led to `DONE` isn't a record of work done, so it goes with a withdrawn card. Whoever
+  made it may sign or close a new card that has the same id.
+- Nothing records that a card was withdrawn, or by whom.
+- Any request, even a repeated `WITHDRAW`, is about whichever card has the id when it takes its turn.
+- A withdrawn correction doesn't count towards its original's 1,000.
 - Steps may be done in any order, and one person may hold several.
 - A signature stands if its inspector later loses their authority or leaves the roster.
 - A command that's waiting its turn keeps the authority that its sender had when it arrived. But a
