@@ -81,6 +81,7 @@ then n lines. Here are four people's connections, each after its `LOGIN`:
 | `REJECT card step reason` | an inspector, who needs the card's level if somebody else signed the step | Sends back a step that's done, signed or not. It's free again, any stamp on it is void, and from then on it needs a stamp. |
 | `CLOSE card` | an inspector of the card's level, who never held or signed any of its steps | Closes a card whose steps are all done, with every stamp that's needed, and at least one. |
 | `CORRECT closed-card card level title \| step …` | a supervisor | Opens a card that's linked to a closed one. |
+| `WITHDRAW card` | a supervisor | Takes away an open card, as if it had never been opened, so its id can be used again. It gets `has-work` if any step was ever done, and `held` until every step that somebody else holds is released. |
 | `STEPS card` | anyone | Lists the steps that remain, as `number status person description`. The status is `free`, `rejected`, `held`, or `done` if only the stamp is missing. |
 | `CARD card` | anyone | Lists the whole record, in lines that begin with `title`, `level`, `opened`, `corrects`, `step`, `workers`, `was-done`, `was-signed`, `rejected`, `held`, `done`, `signed`, `closed` or `corrected-by`. Times are in UTC. |
 | `BLOCKED [after-card]` | a supervisor | Lists the open cards by id, each with its reasons. After `OK 100 more`, ask again with the last id. |

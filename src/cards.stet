@@ -244,6 +244,30 @@ pub fn Card.close(edit self, person: Person, now: Moment) {
   @closing = Closing { stamp: Mark { by: person.name, at: now }, authority }
 }
 
+// Nothing on the card was ever done, and nobody else is at work on it.
+pub spec fn Card.allows_withdrawing(self, person: Person) -> Bool {
+  person.is_supervisor and @closing is none and every step in @steps {
+    step.rejected.is_empty() and (step.progress is :free or step.progress == :held(person.name))
+  }
+}
+
+// A withdrawal erases the card, so it mustn't take a record or somebody else's step with it.
+pub fn Card.check_withdrawal(self, person: Person) {
+  claim succeeds == @allows_withdrawing(person)
+
+  if not person.is_supervisor { fail Refusal.not_supervisor }
+  @check_open()
+
+  // This comes before `held`, so that nobody is released for a withdrawal that can't happen.
+  if @steps.find_where(step => step.was_ever_done()) is some(index) {
+    fail Refusal.has_work(index + 1)
+  }
+
+  for step in @steps {
+    if step.progress is :held(holder) and holder != person.name { fail Refusal.held(holder) }
+  }
+}
+
 fn Card.check_open(self) {
   if @closing is some(closing) { fail Refusal.closed(closing.stamp.by) }
 }

@@ -81,12 +81,13 @@ pub fn run(edit state: State, command: Command, person: Person, people: People, 
     :on_step(id, number, action) =>
       state.edit_card(id, card => card.apply_to_step(number, action, person, people, now))
     :close(id) => state.edit_card(id, card => card.close(person, now))
+    :withdraw(id) => state.withdraw_card(id, person)
   }
 }
 
 spec fn card_of(command: Command) -> CardId {
   match command {
-    :open(id, _, _) | :on_step(id, _, _) | :close(id) => id
+    :open(id, _, _) | :on_step(id, _, _) | :close(id) | :withdraw(id) => id
   }
 }
 
@@ -99,6 +100,7 @@ spec fn is_allowed(state: State, command: Command, person: Person, people: Peopl
       and card.allows_on_step(number, action, person)
       and not card.would_lose_last_closer(action, person, people)
     :close(id) => state.saved(id) is some(card) and card.allows_closing(person)
+    :withdraw(id) => state.saved(id) is some(card) and card.allows_withdrawing(person)
   }
 }
 
@@ -113,12 +115,13 @@ spec fn is_recorded(
   person: Person,
   now: Moment,
 ) -> Bool {
-  card = after.saved(card_of(command)) else return false
+  card = after.saved(card_of(command)) else return command is :withdraw(_)
   match command {
     :open(_, plan, corrects) => card.is_new(plan, corrects, person, now)
     :on_step(id, number, action) =>
       before.saved(id) is some(was) and card.records_on_step(was, number, action, person, now)
     :close(id) => before.saved(id) is some(was) and card.records_closing(was, person, now)
+    :withdraw(_) => false
   }
 }
 

@@ -278,3 +278,62 @@ test "a card has 1,000 corrections at most" {
   for number in 0..1_000 { hangar.run(sue, ["CORRECT AD-1 C-{number} 1 Title | Step"]) }
   expect hangar.send(sue, "CORRECT AD-1 C 1 Title | Step").starts_with("ERR too-many-corrections ")
 }
+
+test "a withdrawn correction makes room for another" {
+  var hangar = with_finished_card()
+  hangar.run(ida, ["CLOSE AD-1"])
+  for number in 0..1_000 { hangar.run(sue, ["CORRECT AD-1 C-{number} 1 Title | Step"]) }
+  hangar.run(sue, ["WITHDRAW C-7", "OPEN C-7 1 Title | Step", "CORRECT AD-1 C 1 Title | Step"])
+  expect not hangar.send(sue, "CARD AD-1").contains("\ncorrected-by C-7\n")
+  expect hangar.send(sue, "CORRECT AD-1 D 1 Title | Step").starts_with("ERR too-many-corrections ")
+}
+
+// ## Withdrawing a card
+
+test "only a supervisor withdraws a card, and its id is then unknown" {
+  var hangar = with_spar_card()
+  expect hangar.send(each(ann, joe), "WITHDRAW AD-1").starts_with("ERR not-supervisor ")
+  hangar.run(sue, ["WITHDRAW AD-1"])
+  for line in ["WITHDRAW AD-1", "CARD AD-1", "CLAIM AD-1 1", "CORRECT AD-1 B 1 Title | Step"] {
+    expect hangar.send(sue, line) == "ERR no-card no card has that id"
+  }
+}
+
+test "a card isn't withdrawn once a step has been done, even if that work was rejected" {
+  var hangar = with_spar_card()
+  hangar.run(bob, ["CLAIM AD-1 1"])
+  hangar.run(ann, ["CLAIM AD-1 2"])
+  for (person, line) in [
+    (ann, "DONE AD-1 2"),
+    (lee, "SIGN AD-1 2"),
+    (lee, "REJECT AD-1 2 Wrong card"),
+    (bob, "RELEASE AD-1 1"),
+    (sue, "CLAIM AD-1 2"),
+  ] {
+    hangar.run(person, [line])
+    record = hangar.send(sue, "CARD AD-1")
+    expect hangar.send(sue, "WITHDRAW AD-1")
+      == "ERR has-work step 2 has work on record, which has to be kept"
+    expect hangar.send(sue, "CARD AD-1") == record
+  }
+}
+
+test "a card isn't withdrawn until every step that somebody else holds is released" {
+  var hangar = with_spar_card()
+  hangar.run(sue, ["CLAIM AD-1 1"])
+  hangar.run(ann, ["CLAIM AD-1 2"])
+  expect hangar.send(sue, "WITHDRAW AD-1") == "ERR held ann holds the step"
+  hangar.run(sue, ["RELEASE AD-1 2 ann"])
+  expect hangar.send(Person("tom", 12), "WITHDRAW AD-1") == "ERR held sue holds the step"
+  hangar.run(sue, ["WITHDRAW AD-1"])
+}
+
+test "a card that takes a withdrawn one's id has none of its claims" {
+  var hangar = with_spar_card()
+  hangar.run(ida, ["CLAIM AD-1 1", "RELEASE AD-1 1"])
+  hangar.run(sue, ["CLAIM AD-1 1", "WITHDRAW AD-1", "OPEN AD-1 2 Rib | *Measure"])
+  expect not hangar.send(sue, "CARD AD-1").contains("\nworkers ")
+  hangar.run(ann, ["CLAIM AD-1 1", "DONE AD-1 1"])
+  hangar.run(lee, ["SIGN AD-1 1"])
+  hangar.run(ida, ["CLOSE AD-1"])
+}

@@ -21,6 +21,7 @@ claim never uses mailbox.call except [desk.submit]
 claim never uses saved_state.Database.change except [desk.save]
 claim never uses state.State.edit_card except [commands.run]
 claim never uses state.State.open_card except [commands.run]
+claim never uses state.State.withdraw_card except [commands.run]
 
 // Only a reload of the file ends a spell of bad-roster.
 claim never uses LiveRoster.replace except [reload.follow]

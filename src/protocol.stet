@@ -18,6 +18,7 @@ pub type Command =
   | open(id: CardId, plan: Plan, corrects: CardId?)
   | on_step(id: CardId, number: Int, action: Action)
   | close(id: CardId)
+  | withdraw(id: CardId)
 
 // Returns true if the command signs a step or closes a card.
 pub fn Command.is_signature(self) -> Bool { self is :on_step(_, _, :sign(_)) | :close(_) }
@@ -45,6 +46,7 @@ pub fn parse(line: [u8]) -> Request {
     "SIGN" => :command(parse_step_command(arguments, ending => :sign(parse_anyway(ending))))
     "REJECT" => :command(parse_step_command(arguments, parse_rejection))
     "CLOSE" => :command(:close(parse_card_id(arguments)))
+    "WITHDRAW" => :command(:withdraw(parse_card_id(arguments)))
     "STEPS" => :query(:steps(parse_card_id(arguments)))
     "CARD" => :query(:card(parse_card_id(arguments)))
     "BLOCKED" if arguments.is_empty() => :query(:blocked(none))

@@ -118,3 +118,10 @@ test "a rejection's reason is the rest of the line, and has a title's rules" {
 
   expect parse("REJECT a Loose") fails Refusal.malformed(_)
 }
+
+test "a withdrawal names one card, and nothing else" {
+  expect parse("WITHDRAW  AD-1 ") == :command(:withdraw("AD-1"))
+  for bad in ["", "a b", "a ANYWAY", "a!", "c".repeat(65)] {
+    expect parse("WITHDRAW {bad}") fails Refusal.malformed(_)
+  }
+}

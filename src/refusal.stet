@@ -26,6 +26,7 @@ pub type Refusal =
   | last_closer
   | may_not_reject
   | too_many_rejections
+  | has_work(step_number: Int)
 
 // Returns a code for the tablet, and then a reason for the person who holds it.
 pub fn Refusal.explain(self) -> Text {
@@ -54,5 +55,6 @@ pub fn Refusal.explain(self) -> Text {
     :last_closer => "last-closer only you could still close the card, so add ANYWAY to go ahead"
     :may_not_reject => "not-inspector only an inspector may reject work"
     :too_many_rejections => "too-many-rejections the card has as many rejections as it may"
+    :has_work(number) => "has-work step {number} has work on record, which has to be kept"
   }
 }

@@ -39,7 +39,7 @@ pub State is saved_state.Stored {
 
     nothing_is_undone = after.cards.all_changes(before.cards, (_, old_card, new_card) => {
       was = old_card else return true
-      new_card is some(now) and card_may_become(was, now)
+      if new_card is some(now) { card_may_become(was, now) } else { has_no_history(was) }
     })
 
     kept_nothing_is_undone =
@@ -57,6 +57,10 @@ pub State is saved_state.Stored {
     kept_links_are_sound = tx.keeps_rule("a correction is linked to a closed card", links_are_sound)
     proved require kept_links_are_sound
   }
+}
+
+fn has_no_history(card: Card) -> Bool {
+  card.steps.all(step => step.progress is :free | :held(_) and step.rejected.is_empty())
 }
 
 fn card_may_become(was: Card, now: Card) -> Bool {
@@ -153,4 +157,9 @@ pub fn State.open_card(
   }
 
   @cards.insert(id, Card(plan, corrects, person, now))
+}
+
+pub fn State.withdraw_card(edit self, id: CardId, person: Person) {
+  @card(id).check_withdrawal(person)
+  @cards.remove(id)
 }

@@ -29,9 +29,7 @@ test "a closed card can't reopen" {
   expect not may_jump(closed, with_finished_card())
 }
 
-test "a card can't be removed, or have its plan changed" {
-  expect not is_allowed(with_spar_card().state, without_spar_card())
-
+test "a card can't have its plan changed" {
   var easier = Hangar()
   easier.run(sue, [
     each(
@@ -43,10 +41,25 @@ test "a card can't be removed, or have its plan changed" {
   expect not may_jump(with_spar_card(), easier)
 }
 
-fn without_spar_card() -> State {
-  var state = with_spar_card().state
-  state.cards.remove("AD-1")
-  state
+fn may_remove(hangar: Hangar) -> Bool {
+  var after = copy hangar.state
+  after.cards.remove("AD-1")
+  is_allowed(hangar.state, after)
+}
+
+test "a card can't be removed once it has work, a signature or a rejection on record" {
+  hold: Requests = [(ann, "CLAIM AD-1 2")]
+  done: Requests = [(ann, "CLAIM AD-1 2"), (ann, "DONE AD-1 2")]
+  sign: Requests = [(lee, "SIGN AD-1 2")]
+  reject: Requests = [(lee, "REJECT AD-1 2 Loose")]
+  expect may_remove(with_spar_card()) and may_remove(after_requests(hold))
+  for requests in [done, done + sign, done + reject, done + reject + hold] {
+    expect not may_remove(after_requests(requests))
+  }
+
+  var closed = with_finished_card()
+  closed.run(ida, ["CLOSE AD-1"])
+  expect not may_remove(closed)
 }
 
 test "a step can't change hands without a release, be signed before it's done, or forget a worker" {

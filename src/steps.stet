@@ -69,6 +69,11 @@ pub fn Step.signer(self) -> Name? {
   if @progress is :signed(_, stamp) { stamp.by } else { none }
 }
 
+// Rejected work counts too.
+pub fn Step.was_ever_done(self) -> Bool {
+  @progress is :done(_) | :signed(_, _) or not @rejected.is_empty()
+}
+
 // Returns the latest rejected attempt, until the step is signed again.
 pub fn Step.sent_back(self) -> read Attempt? {
   if @progress is :signed(_, _) { none } else { @rejected.last() }
