@@ -14,7 +14,7 @@ pub table Verb | word: Str {
 // `stamps` says for each step whether it needs one.
 pub data Plan { level: Int, stamps: List<Bool>, corrects: Text? = none }
 
-pub type Act = open(Plan) | work(verb: Verb, step: Int)
+pub type Act = open(Plan) | work(verb: Verb, step: Int) | withdraw
 
 // `last_word` is the holder whom a release names, the reason for a rejection, or ANYWAY.
 pub data Request { by: Text, card: Text, act: Act, last_word: Text? = none }
@@ -28,6 +28,7 @@ pub fn Request.line(self) -> Text {
     }
     :work(:close, _) => "CLOSE {@card}"
     :work(verb, step) => "{verb.word} {@card} {step} {@last_word else ""}".trim_end()
+    :withdraw => "WITHDRAW {@card}"
   }
 }
 
@@ -76,6 +77,8 @@ pub fn Card.holder(self, step: Int) -> Text? {
 }
 
 pub fn Card.is_done(self, step: Int) -> Bool { @who(:done, step) is not none }
+
+pub fn Card.has_work(self) -> Bool { @events.any(event => event.verb == :done) }
 
 pub fn Card.has_signature(self) -> Bool {
   @plan.numbers().any(step => @who(:sign, step) is not none)
@@ -166,6 +169,17 @@ fn Card.objections_to_closing(self) -> List<Text> {
   @remaining().map(step => "incomplete step {step} isn't done, or still needs its stamp")
 }
 
+fn Card.objections_to_withdrawing(self, name: Str) -> List<Text> {
+  if @events.first_where(past => past.verb == :close) is some(closing) {
+    return ["closed {closing.by} has closed the card"]
+  }
+
+  records = @events.filter(event => event.verb is :done | :sign | :reject)
+  holders = @plan.numbers().filter_map(step => @holder(step)).filter(holder => holder != name)
+  records.map(event => "has-work step {event.step} has work on record, which has to be kept")
+    + holders.map(holder => "held {holder} holds the step")
+}
+
 // ## The hangar
 
 pub type Model {
@@ -187,6 +201,7 @@ fn Model.closers(self, card: Card) -> List<Text> {
 fn Model.objections(self, request: Request) -> List<Text> {
   role = @roles[request.by]
   no_card = "no-card no card has that id"
+  not_supervisor = "not-supervisor only a supervisor may do that"
   match request.act {
     :work(verb, step) => {
       card = @cards.get(request.card) else return [no_card]
@@ -198,11 +213,17 @@ fn Model.objections(self, request: Request) -> List<Text> {
     }
     :open(plan) => {
       var found = List<Text>()
-      if role < 10 { found.push("not-supervisor only a supervisor may do that") }
+      if role < 10 { found.push(not_supervisor) }
       if @cards.has(request.card) { found.push("card-exists a card already has that id") }
       original = @cards.get(plan.corrects else return found) else return found + [no_card]
       if not original.is_closed() { found.push("still-open only a closed card can be corrected") }
       found
+    }
+    :withdraw => {
+      var found = List<Text>()
+      if role < 10 { found.push(not_supervisor) }
+      card = @cards.get(request.card) else return found + [no_card]
+      found + card.objections_to_withdrawing(request.by)
     }
   }
 }
@@ -226,6 +247,7 @@ pub fn Model.run(edit self, request: Request) -> List<Text> {
       step,
       last_word: request.last_word,
     })
+    :withdraw => @cards.retain((id, _) => id != request.card)
   }
 
   ["OK"]

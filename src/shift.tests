@@ -14,7 +14,12 @@ pub const first_roles: List<(Text, Int)> = [
   ("sue", 10),
 ]
 
-pub type Shift { rng: random.Rng, pub readonly model: Model, pub readonly codes: Set<Text> = Set() }
+pub type Shift {
+  rng: random.Rng,
+  pub readonly model: Model,
+  pub readonly codes: Set<Text> = Set(),
+  withdrawn: List<model.Card> = [],
+}
 
 pub fn Shift.new(seed: Int) -> Shift { Shift { rng: random.new(seed), model: Model(first_roles) } }
 
@@ -43,13 +48,27 @@ fn Shift.next_request(edit self) -> Request {
   open = @model.cards.keys().filter(id => not @model.cards[id].is_closed())
   if open.is_empty() or @one_in(40) { return @opening() }
   if @one_in(10) { return @stray_request(@any_id()) }
+  if @one_in(40) { return @withdrawal(@any_id()) }
 
+  // A card can only be withdrawn early in its life, so that's tried more often.
   id = @pick(open.last_items(2))
+  if not @model.cards[id].has_work() and @one_in(12) { return @withdrawal(id) }
   if @one_in(3) { @stray_request(id) } else { @useful_request(id) }
 }
 
 // This may be the id of a card that isn't open yet.
-fn Shift.any_id(edit self) -> Text { "C-{@rng.below(@model.cards.size + 1)}" }
+fn Shift.any_id(edit self) -> Text { @pick(@model.cards.keys() + [@unused_id()]) }
+
+// A withdrawn card's id is soon used again.
+fn Shift.unused_id(self) -> Text {
+  var number = 0
+  while @model.cards.has("C-{number}") { number += 1 }
+  "C-{number}"
+}
+
+fn Shift.withdrawal(edit self, id: Text) -> Request {
+  Request { by: if @one_in(3) { @anyone() } else { "sue" }, card: id, act: :withdraw }
+}
 
 fn Shift.opening(edit self) -> Request {
   size = 1 + @rng.below(@pick([3, 12]))
@@ -60,7 +79,7 @@ fn Shift.opening(edit self) -> Request {
   }
 
   by: Text = if @one_in(4) { @anyone() } else { "sue" }
-  card = if @one_in(8) { @any_id() } else { "C-{@model.cards.size}" }
+  card = if @one_in(8) { @any_id() } else { @unused_id() }
   Request { by, card, act: :open(plan) }
 }
 
@@ -108,6 +127,7 @@ fn Shift.useful_request(edit self, id: Text) -> Request {
 pub fn Shift.compare_next(edit self, send: fn(Str, Str) -> Text) {
   request = @next_request()
   reply = send(request.by, request.line())
+  if request.act is :withdraw and reply == "OK" { @withdrawn.push(@model.cards[request.card]) }
   expect @model.run(request).has(reply)
   @codes.add(reply.words().get(1) else "ok")
   expect_listings(@model, request.card, send)
@@ -150,10 +170,12 @@ test "the server agrees with the model" {
   expect closed.count(card => card.plan.corrects is not none) >= 10
   expect closed.count(card => card.plan.level >= 7) >= 10
   expect closed.count(card => card.rejection_count() >= 2) >= 10
+  withdrawn = shifts.flat_map(shift => shift.withdrawn)
+  expect withdrawn.size >= 100 and withdrawn.count(card => card.plan.corrects is not none) >= 10
   expect Set.of(shifts.flat_map(shift => shift.codes.keys())).keys().sorted() == [
-    "already-done", "already-signed", "card-exists", "closed", "held", "incomplete", "last-closer",
-    "low-authority", "no-card", "no-first-inspector", "no-step", "not-claimed", "not-done",
-    "not-inspector", "not-supervisor", "ok", "own-work", "same-inspector", "still-open",
+    "already-done", "already-signed", "card-exists", "closed", "has-work", "held", "incomplete",
+    "last-closer", "low-authority", "no-card", "no-first-inspector", "no-step", "not-claimed",
+    "not-done", "not-inspector", "not-supervisor", "ok", "own-work", "same-inspector", "still-open",
   ]
 }
 
