@@ -535,9 +535,118 @@ test "a rejection takes an inspector, a step and a reason, but not a good roster
 test "when a closing and a rejection come at once, just one of them is accepted" {
   with_work_to_inspect(() => {
     send_all("lee", ["SIGN A 1"])
-    requests = [("ida", "CLOSE A"), ("kim", "REJECT A 2 Panel gap")]
-    codes = simulate(only: [], () => tasks.map(requests, ((name, line)) => code_for(name, line)))
+    codes = codes_at_once([("ida", "CLOSE A"), ("kim", "REJECT A 2 Panel gap")])
     expect codes == ["OK", "closed"] or codes == ["incomplete", "OK"]
+  })
+}
+
+// ## Withdrawing a card
+
+const crew_with_tom: List<(Text, Int)> = small_crew + [("tom", 12)]
+
+// Starts the server with a second supervisor, and two cards that nobody has touched.
+fn with_two_cards(scenario: fn()) {
+  with_server(() => {
+    reload_config([("roster", roster_of(crew_with_tom).bytes)])
+    expect send("tom", "LOGIN {token_of("tom")}") == "OK tom"
+    send_all("sue", ["OPEN A 2 Spar | *Inspect | Refit", "OPEN B 1 Flap | *Lubricate"])
+    scenario()
+  })
+}
+
+fn see_one_step_card_through(id: Str) {
+  send_all("ann", ["CLAIM {id} 1", "DONE {id} 1"])
+  send_all("lee", ["SIGN {id} 1"])
+  send_all("ida", ["CLOSE {id}"])
+}
+
+const only_b = "OK 1\nB unclaimed:1"
+
+test "any supervisor may withdraw a card, and it's then as if it had never been opened" {
+  with_two_cards(() => {
+    send_all("tom", ["WITHDRAW A"])
+    expect send("sue", "BLOCKED") == only_b and send("sue", "BLOCKED A") == only_b
+    expect code_for("tom", "WITHDRAW A") == "no-card"
+    for request in ["STEPS A", "CARD A", "CLAIM A 1"] {
+      expect code_for("ann", request) == "no-card"
+    }
+  })
+}
+
+test "a withdrawn card's id can be used for the right card" {
+  with_two_cards(() => {
+    send_all("sue", ["WITHDRAW A"])
+    send_all("tom", ["OPEN A 1 Rib | *Measure"])
+    expect model.without_times(send("ann", "CARD A"))
+      == "OK 4\ntitle Rib\nlevel 1\nopened tom\nstep 1 *Measure"
+    see_one_step_card_through("A")
+  })
+}
+
+test "a withdrawal takes a supervisor, and exactly one card's id" {
+  with_two_cards(() => {
+    for name in ["ann", "ida"] { expect send(name, "WITHDRAW A") == not_supervisor }
+    expect code_for("sue", "WITHDRAW a") == "no-card"
+    for request in ["WITHDRAW", "WITHDRAW A B"] { expect code_for("sue", request) == "malformed" }
+    expect send("sue", "BLOCKED") == "OK 2\nA unclaimed:1 unclaimed:2\nB unclaimed:1"
+  })
+}
+
+test "a closed card can't be withdrawn, but its correction can" {
+  correct = "CORRECT B B2 1 Wrong grease | *Redo"
+  with_two_cards(() => {
+    see_one_step_card_through("B")
+    record = send("sue", "CARD B")
+    expect code_for("sue", "WITHDRAW B") == "closed"
+    send_all("sue", [correct, "WITHDRAW B2"])
+    expect send("sue", "CARD B") == record
+
+    send_all("sue", [correct])
+    expect send("sue", "CARD B").lines()[1..] == record.lines()[1..] + ["corrected-by B2"]
+  })
+}
+
+test "a card can be withdrawn while the roster is bad, and stays so after a power failure" {
+  with_two_cards(() => {
+    reload_config([("roster", "{roster_of(crew_with_tom)}typo\n".bytes)])
+    expect send("lee", "SIGN B 1") == bad_roster
+    send_all("sue", ["WITHDRAW A"])
+
+    scenarios.write_file("roster", roster_of(hangar))
+    cut_power()
+    expect code_for("sue", "CARD A") == "no-card" and send("sue", "BLOCKED") == only_b
+  })
+}
+
+fn codes_at_once(requests: [(Str, Str)]) -> List<Text> {
+  simulate(only: [], () => tasks.map(requests, ((name, line)) => code_for(name, line)))
+}
+
+test "when two supervisors withdraw a card at once, the second finds no card" {
+  with_two_cards(() => {
+    expect codes_at_once([("sue", "WITHDRAW A"), ("tom", "WITHDRAW A")]).sorted()
+      == ["OK", "no-card"]
+  })
+}
+
+test "when a withdrawal and a claim come at once, just one of them is accepted" {
+  with_two_cards(() => {
+    codes = codes_at_once([("sue", "WITHDRAW A"), ("ann", "CLAIM A 1")])
+    expect codes == ["OK", "no-card"] or codes == ["held", "OK"]
+  })
+}
+
+test "work that's recorded while a withdrawal waits its turn is kept" {
+  with_two_cards(() => {
+    set_disk_fault(:slow(1s))
+    requests = [("tom", "CLAIM A 1"), ("tom-again", "DONE A 1"), ("sue", "WITHDRAW A")]
+    expect send("tom-again", "LOGIN {token_of("tom")}") == "OK tom"
+    codes = tasks.map_index(requests.size, turn => {
+      wait(100ms * turn)
+      code_for(requests[turn].0, requests[turn].1)
+    })
+
+    expect codes == ["OK", "OK", "has-work"] and record_has(["done 1 tom"])
   })
 }
 
@@ -566,6 +675,7 @@ test "a token isn't repeated, logged or saved, wherever a tablet puts it" {
       send("sue", "REJECT AD-1 1 {token}|"),
       send("sue", "REWORK {token}!"),
       send("sue", "CLOSE {token}!"),
+      send("sue", "WITHDRAW {token}"),
       send("sue", "OPEN AD-2 {token} Title | Step"),
       send_last("ann", "LOGIN {token}"),
       send_last("bob", token),
@@ -962,6 +1072,12 @@ const life: List<Request> = [
     card: "AD-1a",
     act: :open(Plan { level: 3, stamps: [false], corrects: "AD-1" }),
   },
+  Request {
+    by: "sue",
+    card: "AD-1b",
+    act: :open(Plan { level: 1, stamps: [true], corrects: "AD-1" }),
+  },
+  Request { by: "sue", card: "AD-1b", act: :withdraw },
 ]
 
 fn run_in_both(edit expected: Model, request: Request) {
@@ -969,7 +1085,7 @@ fn run_in_both(edit expected: Model, request: Request) {
 }
 
 fn is_as_listed_in(expected: Model) -> Bool {
-  ["AD-1", "AD-1a"].all(id => {
+  ["AD-1", "AD-1a", "AD-1b"].all(id => {
     expected.listings(id).all(((query, reply)) => model.without_times(send("sue", query)) == reply)
   })
 }
@@ -1008,3 +1124,4 @@ test "whatever fails, SIGN is saved in full or not at all" { try_with_faults(5) 
 test "whatever fails, REJECT is saved in full or not at all" { try_with_faults(6) }
 test "whatever fails, CLOSE is saved in full or not at all" { try_with_faults(10) }
 test "whatever fails, CORRECT is saved in full or not at all" { try_with_faults(11) }
+test "whatever fails, WITHDRAW is saved in full or not at all" { try_with_faults(13) }
