@@ -145,16 +145,30 @@ fn reject_and_redo(port: net.Port) {
 }
 
 fn sign_and_close(port: net.Port) {
-  var lee = sign_in(port, "lee"), ida = sign_in(port, "ida")
+  var lee = sign_in(port, "lee"), ida = sign_in(port, "ida"), sue = sign_in(port, "sue")
   for step in 1..=step_count { lee.demand("SIGN C-0 {step}") }
+  sue.demand("WITHDRAW C-0", "ERR has-work step 1 has work on record, which has to be kept")
   ida.demand("CLOSE C-0")
+}
+
+// One of the largest cards can't go until its last step is released. Another's id is used again.
+fn withdraw_cards(port: net.Port) {
+  var sue = sign_in(port, "sue"), worker = sign_in(port, mechanic(0))
+  worker.demand("CLAIM C-1 {step_count}")
+  sue.demand("WITHDRAW C-1", "ERR held {mechanic(0)} holds the step")
+  sue.demand("RELEASE C-1 {step_count} {mechanic(0)}")
+  sue.demand("WITHDRAW C-1")
+  sue.demand("WITHDRAW C-2")
+  sue.demand("OPEN C-2 1 Rib | *Measure")
 }
 
 fn check_what_was_kept(port: net.Port) {
   var sue = sign_in(port, "sue")
   last = sue.demand_listing("CARD C-0", 3 + 4 * step_count + 3 * rejection_count + 1)
   if not last.starts_with("closed ida ") { panic("the card's record ends with {last}") }
-  _ = sue.demand_listing("BLOCKED", card_count - 1)
+  _ = sue.demand_listing("BLOCKED", card_count - 2)
+  sue.demand("CARD C-1", "ERR no-card no card has that id")
+  _ = sue.demand_listing("CARD C-2", 4)
   _ = sue.demand_listing("REWORK", 0)
 }
 
@@ -169,6 +183,7 @@ fn main() {
   empty_and_mend_roster(port)
   reject_and_redo(port)
   sign_and_close(port)
+  withdraw_cards(port)
   _ = exec.stop(first_run, :kill, 10s)
 
   second_run = start_server(port)
