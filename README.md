@@ -125,19 +125,22 @@ Proved, for every card and every change that's saved:
 - Rejected work never counts. Each rejected step of a closed card was done again, and signed, after
   its latest rejection.
 - No record of work done, a signature or a rejection is lost or altered.
-- A held step stays with its holder until it's released, or they record it done.
-- A closed card never changes, no card is removed, and a correction is linked to a closed card.
+- A held step stays with its holder until it's released, they record it done, or its card is withdrawn.
+- A closed card never changes, and a correction is linked to a closed card. A card is removed only if
+  it's open, and none of its steps was ever done.
 
 The store also checks those seven at run time, as it saves.
 
 Proved, for every command that's been read:
 - The rules accept it exactly when the table of requests allows it, a correction or a rejection is
   within its limit, and `last-closer` doesn't apply. Only a supervisor opens a card. A step that someone
-  else holds is freed only by a supervisor who names that holder.
-- Unless it says `ANYWAY`, it never takes away the last person on the roster who could close a card.
-  The rules give `last-closer` as the reason exactly when that's all that is wrong.
-- It records just what was asked, in its sender's name, and a closing has the sender's own authority.
-  No other step or card changes, and a command that the rules refuse changes nothing.
+  else holds is freed only by a supervisor who names that holder, and never goes with a withdrawn card.
+- It removes a card only if it's a supervisor's `WITHDRAW` of that very card. Once that's accepted, no
+  card has the id, and one that's opened with it starts with just its own plan.
+- Unless it says `ANYWAY` or withdraws the card, it never takes away the last person on the roster who
+  could close a card. The rules give `last-closer` as the reason exactly when that's all that is wrong.
+- It does just what was asked. What it records is in its sender's name, and a closing has the sender's
+  own authority. No other step or card changes, and a command that the rules refuse changes nothing.
 - The rules refuse an inspector who signs a step that isn't done, and give that as the reason.
   While the roster is bad, they get `bad-roster` first.
 - It came from a whole line, and reaches the rules as it was parsed. Its sender is the person whom the
@@ -158,16 +161,16 @@ Only tested:
 - That a line is parsed into the command that it spells. That includes which steps need a stamp, whom a
   release names, `ANYWAY`, a rejection's reason, and the limits on ids, texts and steps.
 - That a reply is sent as it was made, and that a refusal reaches the tablet with the right reason.
-- Finding and counting a card's corrections.
+- Finding and counting a card's corrections, which leaves out those that were withdrawn.
 - What the listings say, including how `CARD` shows rejected attempts, which cards `REWORK` lists, and
-  which cards and people `BLOCKED` looks at.
+  which cards and people `BLOCKED` looks at. That no listing shows a withdrawn card.
 - That a bad roster is noticed in time and marked as bad, and that a good one lifts the mark and
   applies from the next request on.
 - That commands are taken in the order they arrive.
-- That confirmed changes survive a crash, a power failure or a bad disk. Each command is tried with a
-  fault at each write.
+- That confirmed changes, including withdrawals, survive a crash, a power failure or a bad disk. Each
+  command is tried with a fault at each write.
 - That tokens stay out of replies, the log and the disk. One that's typed as a card's id or text is
   saved like any other.
 
-The tests include a comparison with a plain model over many cards, rejections, corrections and roster
-changes, simulated races, and the built server with 100 tablets and the largest cards.
+The tests include a comparison with a plain model over many cards, rejections, corrections, withdrawals
+and roster changes, simulated races, and the built server with 100 tablets and the largest cards.

@@ -17,13 +17,20 @@ pub fn run(edit state: State, command: Command, person: Person, people: People, 
     if fails or id != card_of(command) { state.saved(id) == (old state).saved(id) }
   }
 
+  // Whatever the command, a card goes only if it's open, and a supervisor withdraws that very card.
+  claim every id: CardId {
+    if (old state).saved(id) is some(was) and state.saved(id) is none {
+      person.is_supervisor and command == :withdraw(id) and was.closing is none
+    }
+  }
+
   // An inspector who signs a step too early is told so.
   claim if is_signing_early(old state, command, person) { fails Refusal.not_done }
 
   // Whatever the command, nobody disturbs a step that I hold, unless a supervisor names me.
   claim every id: CardId {
     if (old state).saved(id) is some(was) {
-      state.saved(id) is some(card) and keeps_other_holders(was, card, command, person)
+      keeps_other_holders(was, state.saved(id), command, person)
     }
   }
 
@@ -36,10 +43,11 @@ pub fn run(edit state: State, command: Command, person: Person, people: People, 
   }
 
   // Whatever the command, a card that someone could close still has such a person, unless the
-  // sender said ANYWAY.
+  // sender said ANYWAY or withdrew it.
   claim every id: CardId {
     if (old state).saved(id) is some(was) and has_closer(was, people) and not says_anyway(command) {
-      state.saved(id) is some(card) and has_closer(card, people)
+      (succeeds and command == :withdraw(id))
+        or (state.saved(id) is some(card) and has_closer(card, people))
     }
   }
 
@@ -56,7 +64,7 @@ pub fn run(edit state: State, command: Command, person: Person, people: People, 
   // Whatever the command, all the work, signatures and rejections on record stay there.
   claim every id: CardId {
     if (old state).saved(id) is some(was) {
-      state.saved(id) is some(card) and keeps_records(was, card)
+      if state.saved(id) is some(card) { keeps_records(was, card) } else { has_no_records(was) }
     }
   }
 
@@ -159,10 +167,10 @@ spec fn has_no_new_signature(before: Card?, card: Card) -> Bool {
   }
 }
 
-spec fn keeps_other_holders(was: Card, card: Card, command: Command, person: Person) -> Bool {
+spec fn keeps_other_holders(was: Card, after: Card?, command: Command, person: Person) -> Bool {
   every i, step in was.steps {
     if step.progress is :held(holder) and holder != person.name {
-      card.steps.get(i) == step
+      (after is some(card) and card.steps.get(i) == step)
         or (person.is_supervisor
           and command is :on_step(_, number, :release(some(named)))
           and number == i + 1
@@ -180,6 +188,12 @@ spec fn keeps_records(was: Card, card: Card) -> Bool {
       :done(work) => shows_work(step, work)
       :signed(work, stamp) => shows_work(step, work) and shows_stamp(step, stamp)
     }
+  }
+}
+
+spec fn has_no_records(card: Card) -> Bool {
+  every step in card.steps {
+    step.progress is not :done(_) | :signed(_, _) and step.rejected.is_empty()
   }
 }
 
