@@ -119,56 +119,65 @@ character.
 ## What's proved, and what's tested
 Proved, for every card and every change that's saved:
 - A closed card has every step done, and a stamp on each that needs one.
-- It took two inspectors. The one who closed it had the card's authority level, and never held or
-  signed any of its steps, even in a rejected attempt. Somebody else signed at least one.
+- Closing it took two inspectors. The one who closed it had the card's authority level, and never held
+  or signed any of its steps, even in a rejected attempt. Somebody else signed at least one.
 - A step is signed only after it's done, and never by someone who has held it.
 - Rejected work never counts. Each rejected step of a closed card was done again, and signed, after
   its latest rejection.
-- No record of work done, a signature or a rejection is lost or altered.
+- No change removes or alters a record of work done, a signature or a rejection.
 - A held step stays with its holder until it's released, they record it done, or its card is withdrawn.
 - A closed card never changes, and a correction is linked to a closed card. A card is removed only if
   it's open, and none of its steps was ever done.
 
 The store also checks those seven at run time, as it saves.
 
-Proved, for every command that's been read:
-- The rules accept it exactly when the table of requests allows it, a correction or a rejection is
-  within its limit, and `last-closer` doesn't apply. Only a supervisor opens a card. A step that someone
-  else holds is freed only by a supervisor who names that holder, and never goes with a withdrawn card.
-- It removes a card only if it's a supervisor's `WITHDRAW` of that very card. Once that's accepted, no
-  card has the id, and one that's opened with it starts with just its own plan.
+A command is a request to change a card, so `LOGIN` and the listings aren't commands. Proved, for every
+command:
+- It comes from a whole line, and reaches the rules as it was parsed.
+- Its sender is the person whom the roster has for the token, with a role that's listed for their name.
+- While the roster is marked as bad, nothing is signed or closed, whether the mark was there when the
+  command arrived or when it took its turn. The mark stops only `SIGN` and `CLOSE`.
+- Apart from that, the rules accept it exactly when the table of requests allows it, a correction or a
+  rejection is within its limit, and `last-closer` doesn't apply. One that they refuse changes nothing.
+- It does just what was asked, and no other step or card changes. What it records is in its sender's
+  name, and a closing has the sender's own authority.
+- Only a supervisor opens or withdraws a card, and a withdrawal removes only the card that it names. A
+  new card with that id has nothing of the old one.
+- A step that someone else holds is freed only by a supervisor who names that holder. Until it's free,
+  its card can't be withdrawn by anyone else.
+- An inspector who signs a step that isn't done is refused with `not-done`, unless the roster is bad.
 - Unless it says `ANYWAY` or withdraws the card, it never takes away the last person on the roster who
-  could close a card. The rules give `last-closer` as the reason exactly when that's all that is wrong.
-- It does just what was asked. What it records is in its sender's name, and a closing has the sender's
-  own authority. No other step or card changes, and a command that the rules refuse changes nothing.
-- The rules refuse an inspector who signs a step that isn't done, and give that as the reason.
-  While the roster is bad, they get `bad-roster` first.
-- It came from a whole line, and reaches the rules as it was parsed. Its sender is the person whom the
-  roster had for the token, with the authority of a role that's listed for their name.
-- If the roster was marked as bad when it arrived or when it took its turn, it signs and closes nothing.
-  A bad roster keeps only `SIGN` and `CLOSE` from the rules.
+  could close a card. The reason is `last-closer` exactly when nothing else is wrong. A card can still
+  get stuck, if that person can't sign in or nobody else can sign its steps.
 - Its reply is `OK` only if the store said that it was saved.
 
-It's also proved that no token under 16 bytes signs in, that no line makes the parser panic, and that
-there's always a reason why an open card is blocked, which is `awaiting-second-inspector` exactly when
-one of the given people could close it.
+Also proved:
+- No token under 16 bytes signs in, and no line crashes the parser.
+- A reason is found for every open card that `BLOCKED` looks at. It's `awaiting-second-inspector`
+  exactly when one of the people that it looks at could close the card now.
+
+In all of these, people are told apart by name, and a sender's authority comes from the last roster that
+had loaded when their request arrived. Someone who's taken off the file keeps their authority until that
+change loads. So while the roster is bad, they can still reject work or withdraw a card.
 
 The proofs stop at the libraries. They take on trust that the store saves what it's given, that the
 mailbox hands over each command and its own reply, and that a token is matched to the right name and
 role in the roster file.
 
 Only tested:
-- That a line is parsed into the command that it spells. That includes which steps need a stamp, whom a
-  release names, `ANYWAY`, a rejection's reason, and the limits on ids, texts and steps.
-- That a reply is sent as it was made, and that a refusal reaches the tablet with the right reason.
+- That a line is parsed into the request that it spells. That includes the token in `LOGIN`, which steps
+  need a stamp, whom a release names, `ANYWAY`, a rejection's reason, and the limits on ids, texts and
+  steps.
+- Which reason is given for any other refusal, and that each reply and reason reaches the tablet.
 - Finding and counting a card's corrections, which leaves out those that were withdrawn.
+- That only a supervisor may ask for `BLOCKED`.
 - What the listings say, including how `CARD` shows rejected attempts, which cards `REWORK` lists, and
   which cards and people `BLOCKED` looks at. That no listing shows a withdrawn card.
-- That a bad roster is noticed in time and marked as bad, and that a good one lifts the mark and
-  applies from the next request on.
+- That a change to the roster is noticed in time, that a bad one is marked as bad, and that a good one
+  lifts the mark. [REVIEWS.md](REVIEWS.md) has two kinds of change that are missed until SIGHUP.
 - That commands are taken in the order they arrive.
-- That confirmed changes, including withdrawals, survive a crash, a power failure or a bad disk. Each
-  command is tried with a fault at each write.
+- That confirmed changes, including withdrawals, survive a crash, a power failure or a failed write. Each
+  command is tried with a fault at each write. A data file that's cut short later can still lose them.
 - That tokens stay out of replies, the log and the disk. One that's typed as a card's id or text is
   saved like any other.
 
