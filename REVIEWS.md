@@ -57,3 +57,51 @@ Each of these was seen. Most are deliberate, but could hurt someone.
   signs in by `LOGIN christopher.robinson`.
 - **Full memory stops work.** With 100 MB, a `CLAIM` got `not-saved` after 359 of the largest cards.
   Listings, a restart and `WITHDRAW` still worked.
+
+## 2027-01-07, at fafb195
+One new bug, in reading the roster, which needs a name on two lines and a wrong role on one of them.
+None in the rules for cards or in saving them. The code is as the last review saw it, so its two bugs
+still stand.
+
+Tried on the built server, where that review didn't look: 40 odd rosters; one that's unreadable, half
+written, removed just after the start, or in a folder that's swapped; 840 random runs of roster edits and
+SIGHUPs; data from two older releases, and going back to them; two servers on one folder or port; 14 kills
+as the log was being rewritten; data files removed or replaced while in use; a file that can't grow; few
+file descriptors; 200 tablets that stop reading; 50,500 rejections, 1,000 corrections and 50,000 people;
+3,000 requests sent at once; and 30 minutes of silence. Not tried: a real power cut, or a clock set back.
+
+### Bugs
+**1. A roster line with an unknown role loads if its name is on another line, and gets that line's
+authority.**
+- Input: the roster has ann 0, lee 1, sue 10, and these two lines, as when a mechanic who is also called
+  ida is added with 20 for 0:
+
+      ida 2 11111111111111111111111111111111
+      ida 20 22222222222222222222222222222222
+
+  sue sends `OPEN A 2 Spar | *Inspect`, ann claims and does step 1, and lee signs it. Then somebody signs
+  in with the second token, and sends `CLOSE A`.
+- Right answer: exit code 2 at startup, or on a reload `bad-token` for that token and `bad-roster` for
+  every `CLOSE`. README.md says that a name has one role, from 0 to 19, and NOTES.md that a roster with a
+  bad line is ignored as a whole. A second line of `ida 0` or `zed 20` is refused in that way.
+- What it did: it loaded the roster with no complaint, at startup and on a reload. The token got `OK ida`
+  and then `OK`, and `CARD A` ends with `closed ida T 2` for good. Likewise, if ida gets a line with a new
+  token, and her lost one is switched off by giving it role 99, the lost one still closes cards.
+
+### For the owner to decide
+Each of these was seen, and none is in the list above.
+- **When memory is full, bad work can be closed but not sent back.** With 100 MB and 359 of the largest
+  cards, an inspector's `REJECT A 1 Crack missed` got `not-saved`. ida's `CLOSE A` then got `OK`, and the
+  `CORRECT` for it got `not-saved`. `DONE` and `SIGN` worked too.
+- **A renamed inspector can close her own work.** ida does a step, and her line is changed to `ida.k` with
+  the same token. Her `CLOSE` gets `OK`. README.md says to give each person one name, but nothing warns.
+- **A half-written roster passes for a good one.** A writer stalled for 8 s, 16 bytes into a token. Those
+  16 bytes signed in and closed a card, everyone from there on got `bad-token`, and the log said only
+  `reload: done`.
+- **With `--roster /dev/stdin < roster`, a new file that's renamed over it never applies.** SIGHUP logs
+  `reload: done`, and a removed inspector still closes a card. NOTES.md covers only a pipe.
+- **A star that was hidden on an old card stays hidden.** A card opened before 09a6091, with a no-break
+  space before `*Inspect`, still shows that star in `STEPS`, and closes with no stamp on the step.
+- **A token that an old roster took for a name stays on the card.** After a swapped line was used with the
+  first release, `CARD` shows that token to everyone under `workers`. If the line is mended by swapping it
+  back, that is still the person's token.
