@@ -211,6 +211,29 @@ test "a roster that's unclear about who is who is never used" {
   })
 }
 
+test "a line with an unknown role is bad, even if its name is on a good line too" {
+  (role, comes_first) = (each(20, 99), each(true, false))
+  (good, line) = (roster_of(crew_with_tom), "ida {role} {token_of("ida-too")}\n")
+  with_card_to_close(() => {
+    since = checkpoint()
+    reload_config([("roster", (if comes_first { line + good } else { good + line }).bytes)])
+    expect send_last("second", "LOGIN {token_of("ida-too")}") == bad_token
+    expect send("ida", "CLOSE A") == bad_roster
+    expect since.was_logged("ida has an unknown role")
+    expect_no_token_in_log(since)
+    expect run_command("--listen 127.0.0.1:8091 --roster roster --data other").exit_code == 2
+  })
+}
+
+test "a name may have several tokens with the same role" {
+  with_card_to_close(() => {
+    reload_config([("roster", "{roster_of(crew_with_tom)}ida 2 {token_of("ida-too")}\n".bytes)])
+    expect send("first", "LOGIN {token_of("ida")}") == "OK ida"
+    expect send("second", "LOGIN {token_of("ida-too")}") == "OK ida"
+    send_all("second", ["CLOSE A"])
+  })
+}
+
 // ## While the roster is bad
 
 // Ida is the only one here who has level 2.
@@ -221,6 +244,21 @@ fn with_card_a(scenario: fn()) {
   with_server(() => {
     reload_config([("roster", roster_of(small_crew).bytes)])
     send_all("sue", ["OPEN A 2 Spar | *Inspect | *Refit"])
+    scenario()
+  })
+}
+
+const crew_with_tom: List<(Text, Int)> = small_crew + [("tom", 12)]
+
+// Starts the server with a card A that Ida or Tom could close, and an untouched card B.
+fn with_card_to_close(scenario: fn()) {
+  with_server(() => {
+    reload_config([("roster", roster_of(crew_with_tom).bytes)])
+    expect send("tom", "LOGIN {token_of("tom")}") == "OK tom"
+    send_all("sue", ["OPEN A 2 Spar | *Inspect", "OPEN B 1 Flap | *Lubricate"])
+    send_all("ann", ["CLAIM A 1", "DONE A 1"])
+    send_all("lee", ["SIGN A 1"])
+    wait(5s)
     scenario()
   })
 }
@@ -541,8 +579,6 @@ test "when a closing and a rejection come at once, just one of them is accepted"
 }
 
 // ## Withdrawing a card
-
-const crew_with_tom: List<(Text, Int)> = small_crew + [("tom", 12)]
 
 // Starts the server with a second supervisor, and two cards that nobody has touched.
 fn with_two_cards(scenario: fn()) {
