@@ -31,6 +31,7 @@ Each says what the server does until the owner decides otherwise.
 15. Nobody closes a card on which they ever held or signed a step.
 16. Only a supervisor withdraws a card, and only the card that they named.
 17. A withdrawal that got `OK` stays, even if the power fails.
+18. Nobody gets authority from a roster that has a bad line.
 
 ## Other rules
 - The "second" inspector is one who signed none of the card's steps, so that every signature is

@@ -19,9 +19,12 @@ Make a roster, with a name, a role and a random token on each line, and start th
 | 10 | a supervisor |
 | 11 to 19 | a supervisor who is also an inspector, at level 1 to 9 |
 
-A name is 1 to 32 of `a-z 0-9 - . _`, and has one role. Signatures are compared by name, so give each
-person just one, and never reuse it. A token needs at least 16 bytes to sign in, and may be listed as
-`sha256:` and its hash in hex. A name can't be 16 or more hex digits, which would look like a token.
+A line with any other role is a bad line, so to switch a token off, remove its line.
+
+A name is 1 to 32 of `a-z 0-9 - . _`, and has one role, though it may have several tokens. Signatures
+are compared by name, so give each person just one name, and never reuse it. A token needs at least 16
+bytes to sign in, and may be listed as `sha256:` and its hash in hex. A name can't be 16 or more hex
+digits, which would look like a token.
 
 Changes to the roster apply within seconds, or at SIGHUP, even to tablets that are signed in. Once
 the server finds that the roster has a bad line, or is empty, missing or unreadable, every `SIGN` and

@@ -219,7 +219,7 @@ test "a line with an unknown role is bad, even if its name is on a good line too
     reload_config([("roster", (if comes_first { line + good } else { good + line }).bytes)])
     expect send_last("second", "LOGIN {token_of("ida-too")}") == bad_token
     expect send("ida", "CLOSE A") == bad_roster
-    expect since.was_logged("ida has an unknown role")
+    expect since.was_logged(`"ida" has an unknown role`)
     expect_no_token_in_log(since)
     expect run_command("--listen 127.0.0.1:8091 --roster roster --data other").exit_code == 2
   })

@@ -1,5 +1,7 @@
 // Who may sign in, and with what authority. README.md describes the file.
 import error
+import io
+import system
 import server/config
 import ./tokens { min_token_size }
 import ./values { Level, Name }
@@ -67,8 +69,38 @@ pub fn Latest.mark_stale(edit self) {
   @roster.edit_value(roster => roster.is_stale = true)
 }
 
-pub fn load(file: Path) -> Roster {
-  tokens = config.tokens_from_file(file)
+pub fn load(file: Path) -> Roster { parse(file, read_text(file)) }
+
+fn read_text(file: Path) -> Text {
+  io.read_text(file) catch problem { fail invalid("{problem}") }
+}
+
+// Answers every read with this text. The library only takes tokens from a file, but they have to
+// come from the text that's checked here. By a second read, a file may differ and a pipe is empty.
+data AlreadyRead { text: Text }
+
+AlreadyRead is Fs {
+  forward begin,
+    write,
+    list,
+    list_with_stat,
+    stat_path,
+    prefetch,
+    mkdir,
+    mkdir_above,
+    rename,
+    remove
+
+  fn read(self, _at: system.At, max_bytes: Int) -> Fs.read {
+    if @text.size <= max_bytes { :ok(copy @text.bytes) } else { :failed(:too_large) }
+  }
+}
+
+fn parse(file: Path, text: Str) -> Roster {
+  claim never uses files
+
+  tokens = with Fs = AlreadyRead { text } { config.tokens_from_file(file) }
+  check_roles(text)
   var people = Map<Text, Person>()
   for role in 0..=supervisor_role + values.max_level {
     for listed in Set.of(tokens.names_with(role)) {
@@ -83,11 +115,18 @@ pub fn load(file: Path) -> Roster {
     }
   }
 
-  for name in tokens.names() {
-    if not people.has(name) { fail invalid("{for_log(name)} has an unknown role") }
-  }
-
   Roster { tokens, people }
+}
+
+// The library allows a billion roles, and can't say which of them its tokens have.
+fn check_roles(text: Str) {
+  for line in text.lines() {
+    [name, role, ..] = line.words().list() else continue
+    is_known = role.to_int() is some(number) and Role.of(number) is not none
+    if not is_known and not name.starts_with("#") {
+      fail invalid("{for_log(name)} has an unknown role")
+    }
+  }
 }
 
 // If a line's name and token are swapped, the name would sign in, and the token would be shown.

@@ -54,3 +54,7 @@ test "a roster loads exactly when every line has a known role, and its name has 
 
   expect 500 <= good_count <= 1_500
 }
+
+test "a line that only looks like a comment has its role checked" {
+  expect try_loading("\u{feff}\u{feff}#ida 20 the-secret-token-of-ida\n") is none
+}
