@@ -420,6 +420,51 @@ test "a signature is refused if the roster is bad when it arrives, or when it ta
   })
 }
 
+// ## Noticing a change to the roster
+
+fn with_ida_as(role: Int) -> Text { roster_of(crew_with_tom).replace("ida 2", "ida {role}") }
+
+fn with_ida_removed() -> Text {
+  roster_of(crew_with_tom.filter(((name, _)) => name != "ida"))
+}
+
+fn rewrite_for_15s(text: Str) {
+  for _ in 0..15 {
+    scenarios.write_file("roster", text)
+    wait(1s)
+  }
+}
+
+fn write_keeping_time(text: Str) {
+  scenarios.main_host().edit_disk(disk => { disk.files["roster"] = copy text.bytes })
+}
+
+test "a removed inspector is shut out, though the roster is rewritten every second" {
+  with_card_to_close(() => {
+    rewrite_for_15s(with_ida_removed())
+    expect send_last("ida", "CLOSE A") == bad_token
+    expect send_last("new-tablet", "LOGIN {token_of("ida")}") == bad_token
+    send_all("tom", ["CLOSE A"])
+  })
+}
+
+test "a roster that's rewritten every second is found to be bad, and then to be mended" {
+  with_card_to_close(() => {
+    rewrite_for_15s("{roster_of(crew_with_tom)}bob O {token_of("eve")}\n")
+    expect send("ida", "CLOSE A") == bad_roster
+    rewrite_for_15s(roster_of(crew_with_tom))
+    send_all("ida", ["CLOSE A"])
+  })
+}
+
+test "a change that keeps the roster's size and time applies" {
+  with_card_to_close(() => {
+    write_keeping_time(with_ida_as(0))
+    wait(15s)
+    expect code_for("ida", "CLOSE A") == "not-inspector"
+  })
+}
+
 // ## Rejecting work
 
 const crew_with_kim: List<(Text, Int)> = small_crew + [("kim", 1)]
