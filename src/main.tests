@@ -1,5 +1,6 @@
 // These tests run the real main on a simulated network, disk and clock.
 import codec
+import io
 import random
 import tasks
 import server/scenarios {
@@ -422,8 +423,6 @@ test "a signature is refused if the roster is bad when it arrives, or when it ta
 
 // ## Noticing a change to the roster
 
-fn with_ida_as(role: Int) -> Text { roster_of(crew_with_tom).replace("ida 2", "ida {role}") }
-
 fn with_ida_removed() -> Text {
   roster_of(crew_with_tom.filter(((name, _)) => name != "ida"))
 }
@@ -459,10 +458,95 @@ test "a roster that's rewritten every second is found to be bad, and then to be 
 
 test "a change that keeps the roster's size and time applies" {
   with_card_to_close(() => {
-    write_keeping_time(with_ida_as(0))
+    write_keeping_time(roster_of(crew_with_tom).replace("ida 2", "ida 0"))
     wait(15s)
     expect code_for("ida", "CLOSE A") == "not-inspector"
   })
+}
+
+type Writer = in_place | keeping_time | by_rename | after_removal | in_two_pieces
+
+// Writes the roster once in this period, and calls `check` partway through it and at its end.
+fn Writer.write(self, text: Str, period: Duration, check: fn()) {
+  stall = min(period / 2, 1.5s)
+  match self {
+    :in_place => scenarios.write_file("roster", text)
+    :keeping_time => write_keeping_time(text)
+    :by_rename => {
+      scenarios.write_file("roster.new", text)
+      scenarios.main_host().run_function(() => io.rename("roster.new", "roster"))
+    }
+    :after_removal => scenarios.remove_file("roster")
+    :in_two_pieces => scenarios.write_file("roster", "{text.lines()[0]}\n")
+  }
+
+  wait(stall)
+  check()
+  if self is :after_removal | :in_two_pieces { scenarios.write_file("roster", text) }
+  wait(period - stall)
+  check()
+}
+
+// Ida's line is the last, so the roster without it looks like one that isn't finished.
+fn roster_ending_in(ida_role: Str?, version: Int) -> Text {
+  last_line = if ida_role is some(role) { "ida {role} {token_of("ida")}\n" } else { "" }
+  "{with_ida_removed()}# version {version.zero_pad(4)}\n{last_line}"
+}
+
+// Returns what Ida and Tom are told, on new tablets, when they close B. That changes nothing.
+fn standing() -> List<Text> {
+  ["ida", "tom"].map(name => {
+    signed_in = code_for("new-tablet", "LOGIN {token_of(name)}")
+    code = if signed_in == "OK {name}" { code_for("new-tablet", "CLOSE B") } else { signed_in }
+    scenarios.close("new-tablet")
+    code
+  })
+}
+
+const both_inspect: List<Text> = ["incomplete", "incomplete"]
+const both_stopped: List<Text> = ["bad-roster", "bad-roster"]
+
+// Each is a role for Ida's line, and how she and Tom stand once that applies.
+const edits: List<(Text?, List<Text>)> = [
+  ("2", both_inspect),
+  ("0", ["not-inspector", "incomplete"]),
+  (none, ["bad-token", "incomplete"]),
+  ("O", both_stopped),
+]
+
+// Keeps writing an edited roster for 20 s. If `varies`, its comment is different each time.
+fn keep_writing(writer: Writer, varies: Bool) {
+  (period, (ida_role, edited)) = (each(500ms, 1s, 2s, 5s, 20s), each(edits))
+  with_card_to_close(() => {
+    reload_config([("roster", roster_ending_in("2", 0).bytes)])
+    began = checkpoint().at
+    var version = 0
+    while checkpoint().at - began < 20_000 {
+      if varies { version += 1 }
+      writer.write(roster_ending_in(ida_role, version), period, () => {
+        found = standing()
+        is_early = checkpoint().at - began < 15_000
+        may_be_unsettled = varies and period < 5s and writer != :by_rename
+        expect found == edited
+          or (is_early and found == both_inspect)
+          or (may_be_unsettled and found == both_stopped)
+      })
+    }
+
+    // Whatever came before, the first text applies again.
+    writer.write(roster_ending_in("2", 0), 15s, () => {})
+    expect standing() == both_inspect
+  })
+}
+
+test "however a text is written, again and again, it applies within 15 s, and stops nobody else" {
+  set_time_limit(120s)
+  keep_writing(each(Writer.all), varies: false)
+}
+
+test "a text that keeps changing either applies within 15 s, or counts as bad" {
+  set_time_limit(120s)
+  keep_writing(each(Writer.all), varies: true)
 }
 
 // ## Rejecting work
