@@ -32,6 +32,7 @@ Each says what the server does until the owner decides otherwise.
 16. Only a supervisor withdraws a card, and only the card that they named.
 17. A withdrawal that got `OK` stays, even if the power fails.
 18. Nobody gets authority from a roster that has a bad line.
+19. Within 15 seconds of a change to the roster's text, either it applies or the roster counts as bad.
 
 ## Other rules
 - The "second" inspector is one who signed none of the card's steps, so that every signature is
@@ -74,7 +75,11 @@ Each says what the server does until the owner decides otherwise.
 - A roster that has a bad line is ignored as a whole, and the last good one stays in use for all but
   `SIGN` and `CLOSE`. At startup, it stops the server with exit code 2. The complaint leaves out a name
   of 16 bytes or more, which may be a token in the wrong column.
-- A roster that came from a pipe can't be read again, so it's bad from the first SIGHUP on.
+- A roster that came from a pipe or a device can't be read again, so it's bad from the first SIGHUP on.
+- The server settles on a text that it reads twice, 2 seconds apart, with nothing in between but that
+  text, its beginning or no file. So a change that's undone sooner may never apply. A text that's renamed
+  into place needn't wait, unless it's just the beginning of the old one. At SIGHUP, no text waits.
+- The log reports a bad roster when it's found, and again at each SIGHUP.
 - A roster that lists a token under 16 bytes still loads, but that person can't sign in, since nothing
   slows guesses from the hangar's own network.
 - A token needn't be hex. A name of 16 or more hex digits makes the roster bad, which catches a line

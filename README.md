@@ -26,14 +26,19 @@ are compared by name, so give each person just one name, and never reuse it. A t
 bytes to sign in, and may be listed as `sha256:` and its hash in hex. A name can't be 16 or more hex
 digits, which would look like a token.
 
-Changes to the roster apply within seconds, or at SIGHUP, even to tablets that are signed in. Once
-the server finds that the roster has a bad line, or is empty, missing or unreadable, every `SIGN` and
-`CLOSE` gets `bad-roster` until a good one loads. All else goes on under the last good roster, and the
-log says what to mend.
+Any change to the roster's text applies within 15 seconds, and usually 3, or at SIGHUP, even to tablets
+that are signed in. Rewriting it with the same text stops nobody. The roster is bad if it has a bad line,
+is empty, missing or unreadable, or keeps changing so that for 10 seconds the server can't settle on its
+text. Every `SIGN` and `CLOSE` then gets `bad-roster` until a good one loads. All else goes on under the
+last good roster, and the log says what to mend.
 
 Connections aren't encrypted, so keep the server on a trusted network or behind a TLS tunnel.
 
 If you run the server:
+- **Change the roster by renaming a new file over the old,** as in `mv roster.new roster`. Nobody can
+  tell a finished file from one whose writer has stalled. If a writer stops partway for 2 seconds, or the
+  server starts or gets SIGHUP just then, the part that's written may load as a good roster. That locks
+  out everyone below the cut, and a token that's cut to 16 bytes or more signs in as it stands.
 - **Use hex tokens,** as above. With any other kind, a line whose name and token are swapped may load,
   and let anyone sign in by the name.
 - **Set `DATA_THERE=1` after the first start.** The server then refuses to start if its cards are
@@ -176,8 +181,8 @@ Only tested:
 - That only a supervisor may ask for `BLOCKED`.
 - What the listings say, including how `CARD` shows rejected attempts, which cards `REWORK` lists, and
   which cards and people `BLOCKED` looks at. That no listing shows a withdrawn card.
-- That a change to the roster is noticed in time, that a bad one is marked as bad, and that a good one
-  lifts the mark. [REVIEWS.md](REVIEWS.md) has two kinds of change that are missed until SIGHUP.
+- That a change to the roster is noticed in time, however it's written, that a bad one is marked as bad,
+  and that a good one lifts the mark. Which lines are bad, including those with an unknown role.
 - That commands are taken in the order they arrive.
 - That confirmed changes, including withdrawals, survive a crash, a power failure or a failed write. Each
   command is tried with a fault at each write. A data file that's cut short later can still lose them.

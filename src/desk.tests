@@ -1,5 +1,4 @@
 // Several people use the desk at once, with their tasks run in many different orders.
-import io
 import sim
 import system { FakeDisk }
 import server/saved_state
@@ -21,8 +20,7 @@ fn send(person: Person, line: Str) -> Outcome {
 
 fn live_roster() -> roster.Latest {
   lines = shift.first_roles.map(((name, role)) => "{name} {role} the-secret-token-of-{name}\n")
-  io.save("roster", lines.join(""))
-  roster.Latest(roster.load("roster"))
+  roster.Latest(roster.parse("roster", lines.join("")))
 }
 
 fn spar_card() -> Card? {

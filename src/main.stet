@@ -32,7 +32,7 @@ data Options is cli.Cli {
   data: cli.File?,      // the folder that holds the cards (data by default)
 }
 
-fn serve_tablets(address: net.Address, roster_file: Path) {
+fn serve_tablets(address: net.Address, roster_file: Path, roster_text: Str) {
   has_listened = listener.serve(
     address.host,
     address.port,
@@ -40,7 +40,7 @@ fn serve_tablets(address: net.Address, roster_file: Path) {
     port => Console.line("listening on {address.line_with_port(port)}"),
     connection => talk.handle_connection(edit connection),
     talk.send_goodbye,
-    background: () => reload.follow(roster_file),
+    background: () => reload.follow(roster_file, roster_text),
   )
   if not has_listened { tasks.quit(1) }
 }
@@ -52,11 +52,12 @@ fn main() {
   options = cli.read<Options>("signoff")
   data: Path = options.data?.path() else "data"
   roster_file = options.roster.path()
-  with LiveRoster = roster.Latest(roster.load(roster_file)),
+  roster_text = roster.read_text(roster_file)
+  with LiveRoster = roster.Latest(roster.parse(roster_file, roster_text)),
       saved_state.Store = database.open_in(data),
       Desk = mailbox.new() {
     database.upkeep().run(() => {
-      tasks.cancel_when(() => serve_tablets(options.listen, roster_file), desk.serve)
+      tasks.cancel_when(() => serve_tablets(options.listen, roster_file, roster_text), desk.serve)
     })
   }
 }

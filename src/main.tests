@@ -504,14 +504,13 @@ fn standing() -> List<Text> {
 }
 
 const both_inspect: List<Text> = ["incomplete", "incomplete"]
-const both_stopped: List<Text> = ["bad-roster", "bad-roster"]
 
 // Each is a role for Ida's line, and how she and Tom stand once that applies.
 const edits: List<(Text?, List<Text>)> = [
   ("2", both_inspect),
   ("0", ["not-inspector", "incomplete"]),
   (none, ["bad-token", "incomplete"]),
-  ("O", both_stopped),
+  ("O", ["bad-roster", "bad-roster"]),
 ]
 
 // Keeps writing an edited roster for 20 s. If `varies`, its comment is different each time.
@@ -524,12 +523,13 @@ fn keep_writing(writer: Writer, varies: Bool) {
     while checkpoint().at - began < 20_000 {
       if varies { version += 1 }
       writer.write(roster_ending_in(ida_role, version), period, () => {
-        found = standing()
         is_early = checkpoint().at - began < 15_000
         may_be_unsettled = varies and period < 5s and writer != :by_rename
-        expect found == edited
-          or (is_early and found == both_inspect)
-          or (may_be_unsettled and found == both_stopped)
+        for person, code in standing() {
+          expect code == edited[person]
+            or (is_early and code == both_inspect[person])
+            or (may_be_unsettled and code == "bad-roster")
+        }
       })
     }
 
@@ -547,6 +547,31 @@ test "however a text is written, again and again, it applies within 15 s, and st
 test "a text that keeps changing either applies within 15 s, or counts as bad" {
   set_time_limit(120s)
   keep_writing(each(Writer.all), varies: true)
+}
+
+test "while the text can't be settled on, the roster is bad, and the log says so once" {
+  with_card_to_close(() => {
+    since = checkpoint()
+    for version in 0..15 {
+      scenarios.write_file("roster", roster_ending_in("2", version))
+      wait(1s)
+    }
+
+    expect send("ida", "CLOSE A") == bad_roster
+    expect since.log_lines().count(line => line.contains("keeps changing")) == 1
+
+    // This is the very text that was last loaded.
+    scenarios.write_file("roster", roster_of(crew_with_tom))
+    wait(5s)
+    send_all("ida", ["CLOSE A"])
+  })
+}
+
+test "a new file that's renamed over the roster applies within a second" {
+  with_card_to_close(() => {
+    Writer.by_rename.write(with_ida_removed(), 1s, () => {})
+    expect send_last("ida", "CLOSE A") == bad_token
+  })
 }
 
 // ## Rejecting work

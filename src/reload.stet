@@ -1,57 +1,97 @@
 // Keeps LiveRoster in step with the roster file, and marks it stale while that file is bad.
+import error
 import io
 import net { Reload }
-import settings
 import tasks
-import ./roster { LiveRoster, Roster }
+import ./roster { LiveRoster }
+import ./settling { Watch }
 
-const check_interval = 2s
+// This isn't a round number, so that reads don't keep in step with a job that rewrites the file.
+const read_interval = 330ms
+const read_timeout = 3s
 
-// Takes up changes at SIGHUP or within a few seconds, until it's canceled.
-pub fn follow(file: Path) {
-  tasks.cancel_when(
-    () => settings.on_reload(
-      [file],
-      check_interval,
-      _ => load_or_mark_stale(file),
-      loaded => LiveRoster.replace(loaded),
-    ),
-    () => watch_for_skipped_reads(file),
-  )
+type Reading = contents(Text) | unreadable(error.Error)
+
+// A file that can't be read settles like an empty one, since it may be about to be written.
+fn Reading.text(self) -> Str {
+  if self is :contents(text) { text } else { "" }
 }
 
-fn load_or_mark_stale(file: Path) -> Roster {
-  claim fails == (LiveRoster.mark_stale called)
-
-  roster.load(file) catch problem {
-    LiveRoster.mark_stale()
-    fail problem
-  }
-}
-
-// `on_reload` turns down an empty file or a pipe without loading it, and tells only the log.
-fn watch_for_skipped_reads(file: Path) {
-  var latest = look_at(file), hangups = 0
+// Takes up changes at SIGHUP or within a few seconds, until it's canceled. `first_text` is what the
+// server started with.
+pub fn follow(file: Path, first_text: Str) {
+  var watch = Watch(first_text, Clock.monotonic()), latest = look_at(file)
+  var hangups = 0, loaded_size = first_text.size
 
   // A roster that came from a pipe stands until a SIGHUP asks for another.
-  interval = if latest?.kind is some(:pipe) { forever } else { check_interval }
+  var interval = if is_pipe_or_device(latest) { forever } else { read_interval }
   loop {
     wakeup = tasks.limit_waits(interval, () => Reload.wait(hangups))
     if tasks.is_canceled() { return }
-    if wakeup is :again(total) { hangups = total }
 
     earlier = replace(edit latest, look_at(file))
-    stat = latest else continue
+    reading = read(file, latest)
+    verdict: settling.Verdict = if wakeup is :again(total) {
+      (hangups, interval) = (total, read_interval)
+      watch = Watch(reading.text(), Clock.monotonic())
+      :new_text
+    } else {
+      is_new_file = earlier is some(was) and latest is some(stat) and not was.is_same_file(stat)
+      watch.see(reading.text(), is_new_file, Clock.monotonic())
+    }
 
-    // Like `on_reload`, give a change in place one check to settle. It might not see an emptiness
-    // that's over sooner, and then nothing would load the roster again.
-    is_settling =
-      wakeup is not :again(_) and earlier is some(was) and was.is_same_file(stat) and was != stat
-    if stat.kind is :pipe or (stat.size == 0 and not is_settling) { LiveRoster.mark_stale() }
+    match verdict {
+      :no_news => {}
+      :new_text => if load_or_mark_stale(file, reading) {
+        warn_if_shrunk(replace(edit loaded_size, reading.text().size), loaded_size)
+      }
+      :unsettled => mark_stale(roster.invalid("the file keeps changing"))
+    }
   }
 }
 
-// If this finds nothing, the load fails too, and reports why.
+// Returns true if it loaded.
+fn load_or_mark_stale(file: Path, reading: Reading) -> Bool {
+  claim result == (roster.parse returned _)
+  claim result == (LiveRoster.replace called) and result != (LiveRoster.mark_stale called)
+
+  loaded = match reading {
+    :contents(text) => roster.parse(file, text)
+    :unreadable(problem) => fail problem
+  } catch problem {
+    mark_stale(problem)
+    return false
+  }
+
+  LiveRoster.replace(loaded)
+  Log.line("reload: done")
+  true
+}
+
+fn mark_stale(problem: error.Error) {
+  LiveRoster.mark_stale()
+  Log.line("reload: failed, so the last good value is kept: {problem}")
+}
+
+fn warn_if_shrunk(was: Size, size: Size) {
+  if size < was / 2 {
+    Log.line("reload: WARNING: the roster had {was} bytes and now has {size}. Was it truncated?")
+  }
+}
+
+fn read(file: Path, stat: io.Stat?) -> Reading {
+  if is_pipe_or_device(stat) {
+    return :unreadable(roster.invalid("a pipe or a device can only be read once"))
+  }
+
+  :contents(tasks.limit_waits(read_timeout, () => roster.read_text(file))) catch problem {
+    :unreadable(problem)
+  }
+}
+
+fn is_pipe_or_device(stat: io.Stat?) -> Bool { stat?.kind is some(:pipe | :char_device) }
+
+// If this finds nothing, the read fails too, and reports why.
 fn look_at(file: Path) -> io.Stat? {
   io.stat(file) catch _ { none }
 }

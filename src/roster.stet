@@ -69,9 +69,7 @@ pub fn Latest.mark_stale(edit self) {
   @roster.edit_value(roster => roster.is_stale = true)
 }
 
-pub fn load(file: Path) -> Roster { parse(file, read_text(file)) }
-
-fn read_text(file: Path) -> Text {
+pub fn read_text(file: Path) -> Text {
   io.read_text(file) catch problem { fail invalid("{problem}") }
 }
 
@@ -96,7 +94,7 @@ AlreadyRead is Fs {
   }
 }
 
-fn parse(file: Path, text: Str) -> Roster {
+pub fn parse(file: Path, text: Str) -> Roster {
   claim never uses files
 
   tokens = with Fs = AlreadyRead { text } { config.tokens_from_file(file) }
@@ -139,4 +137,4 @@ fn for_log(name: Str) -> Text {
   if name.size < min_token_size { name } else { "a name of {name.size} bytes" }
 }
 
-fn invalid(take problem: LogLine) -> error.Error { config.invalid("--roster", problem) }
+pub fn invalid(take problem: LogLine) -> error.Error { config.invalid("--roster", problem) }

@@ -1,9 +1,5 @@
 // Random rosters of a few lines, in which names often repeat and some roles are unknown.
-import io
 import random
-import system { FakeDisk }
-
-with Fs, Disk, FileInfo, FileControl = FakeDisk.new()
 
 data Line { name: Text, role: Int }
 
@@ -30,8 +26,7 @@ fn lay_out(edit rng: random.Rng, lines: [Line]) -> Text {
 }
 
 fn try_loading(text: Str) -> Roster? {
-  io.save("roster", text)
-  load("roster") catch _ { none }
+  parse("roster", text) catch _ { none }
 }
 
 test "a roster loads exactly when every line has a known role, and its name has no other" {
