@@ -796,12 +796,23 @@ test "a closed card can't be withdrawn, but its correction can" {
   })
 }
 
-test "a card can be withdrawn while the roster is bad, and stays so after a power failure" {
-  with_two_cards(() => {
-    reload_config([("roster", "{roster_of(crew_with_tom)}typo\n".bytes)])
-    expect send("lee", "SIGN B 1") == bad_roster
-    send_all("sue", ["WITHDRAW A"])
+test "a supervisor who was removed can't withdraw a card, even if the same edit has a typo" {
+  without_tom = roster_of(small_crew)
+  with_card_to_close(() => {
+    reload_config([("roster", "{without_tom}typo\n".bytes)])
+    for name in ["tom", "sue"] { expect send(name, "WITHDRAW B") == bad_roster }
+    expect send("ann", "STEPS B") == "OK 1\n1 free - *Lubricate"
+    send_all("ida", ["REJECT A 1 Crack missed"])
 
+    reload_config([("roster", without_tom.bytes)])
+    expect send_last("tom", "WITHDRAW B") == bad_token
+    send_all("sue", ["WITHDRAW B"])
+  })
+}
+
+test "a withdrawn card stays so after a power failure" {
+  with_two_cards(() => {
+    send_all("sue", ["WITHDRAW A"])
     scenarios.write_file("roster", roster_of(hangar))
     cut_power()
     expect code_for("sue", "CARD A") == "no-card" and send("sue", "BLOCKED") == only_b
