@@ -54,10 +54,13 @@ pub fn run(edit state: State, command: Command, person: Person, people: People, 
   // The last one who could close a card is told so, but only if nothing else is wrong.
   claim (fails Refusal.last_closer) == is_last_closers_slip(old state, command, person, people)
 
-  // No other command signs or closes anything, so these are all that a bad roster has to stop.
+  // A command that a bad roster lets through signs nothing, closes nothing and removes no card.
   claim every id: CardId {
-    if not command.is_signature() and state.saved(id) is some(card) {
-      has_no_new_signature((old state).saved(id), card)
+    if not command.is_signature() {
+      match state.saved(id) {
+        some(card) => has_no_new_signature((old state).saved(id), card)
+        none => (old state).saved(id) is none
+      }
     }
   }
 
