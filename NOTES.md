@@ -22,7 +22,7 @@ Each says what the server does until the owner decides otherwise.
 7. What the server has confirmed is never lost, even if the power fails.
 8. What's recorded in my name is what I asked for, with the authority that the roster gave me.
 9. Signing in, or failing to, never puts my token in a reply, the log or the saved cards.
-10. Nothing is signed or closed while the server knows that the roster is bad.
+10. Nothing is signed, closed or withdrawn while the server knows that the roster is bad.
 11. A release frees my step only if I sent it, or a supervisor named me in it.
 12. No claim or signature takes away a card's last possible closer, unless it says `ANYWAY`.
 13. Rejected work never counts. A card closes only if each rejected step was done again, and signed,
@@ -67,14 +67,14 @@ Each says what the server does until the owner decides otherwise.
 - Steps may be done in any order, and one person may hold several.
 - A signature stands if its inspector later loses their authority or leaves the roster.
 - A command that's waiting its turn keeps the authority that its sender had when it arrived. But a
-  `SIGN` or `CLOSE` is refused if the roster was bad then, or is when its turn comes.
+  `SIGN`, `CLOSE` or `WITHDRAW` is refused if the roster was bad then, or is when its turn comes.
 - Spaces of any kind around a title, a step or a reason are dropped, and so are invisible characters
   before it or a step's `*`. A star that comes after anything visible is just text.
 - A correction has its own steps and authority level, and may itself be corrected once it's closed.
 - A connection belongs to one person. To hand a tablet over, connect again.
 - A roster that has a bad line is ignored as a whole, and the last good one stays in use for all but
-  `SIGN` and `CLOSE`. At startup, it stops the server with exit code 2. The complaint leaves out a name
-  of 16 bytes or more, which may be a token in the wrong column.
+  `SIGN`, `CLOSE` and `WITHDRAW`. At startup, it stops the server with exit code 2. The complaint leaves
+  out a name of 16 bytes or more, which may be a token in the wrong column.
 - A roster that came from a pipe or a device can't be read again, so it's bad from the first SIGHUP on.
 - The server settles on a text that it reads twice, 2 seconds apart, with nothing in between but that
   text, its beginning or no file. So a change that's undone sooner may never apply. A text that's renamed

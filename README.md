@@ -29,8 +29,8 @@ digits, which would look like a token.
 Any change to the roster's text applies within 15 seconds, and usually 3, or at SIGHUP, even to tablets
 that are signed in. Rewriting it with the same text stops nobody. The roster is bad if it has a bad line,
 is empty, missing or unreadable, or keeps changing so that for 10 seconds the server can't settle on its
-text. Every `SIGN` and `CLOSE` then gets `bad-roster` until a good one loads. All else goes on under the
-last good roster, and the log says what to mend.
+text. Every `SIGN`, `CLOSE` and `WITHDRAW` then gets `bad-roster` until a good one loads. All else goes
+on under the last good roster, and the log says what to mend.
 
 Connections aren't encrypted, so keep the server on a trusted network or behind a TLS tunnel.
 
@@ -143,8 +143,8 @@ A command is a request to change a card, so `LOGIN` and the listings aren't comm
 command:
 - It comes from a whole line, and reaches the rules as it was parsed.
 - Its sender is the person whom the roster has for the token, with a role that's listed for their name.
-- While the roster is marked as bad, nothing is signed or closed, whether the mark was there when the
-  command arrived or when it took its turn. The mark stops only `SIGN` and `CLOSE`.
+- While the roster is marked as bad, nothing is signed, closed or withdrawn, whether the mark was there
+  when the command arrived or when it took its turn. The mark stops only `SIGN`, `CLOSE` and `WITHDRAW`.
 - Apart from that, the rules accept it exactly when the table of requests allows it, a correction or a
   rejection is within its limit, and `last-closer` doesn't apply. One that they refuse changes nothing.
 - It does just what was asked, and no other step or card changes. What it records is in its sender's
@@ -166,7 +166,7 @@ Also proved:
 
 In all of these, people are told apart by name, and a sender's authority comes from the last roster that
 had loaded when their request arrived. Someone who's taken off the file keeps their authority until that
-change loads. So while the roster is bad, they can still reject work or withdraw a card.
+change loads. So while the roster is bad, they can still open cards, or claim or reject work.
 
 The proofs stop at the libraries. They take on trust that the store saves what it's given, that the
 mailbox hands over each command and its own reply, and that a token is matched to the right name and

@@ -56,7 +56,7 @@ pub fn run(edit state: State, command: Command, person: Person, people: People, 
 
   // A command that a bad roster lets through signs nothing, closes nothing and removes no card.
   claim every id: CardId {
-    if not command.is_signature() {
+    if not command.needs_good_roster() {
       match state.saved(id) {
         some(card) => has_no_new_signature((old state).saved(id), card)
         none => (old state).saved(id) is none

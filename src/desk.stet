@@ -63,19 +63,20 @@ fn save(submission: Submission) -> Outcome {
     any LiveRoster.current returned latest { identical(people, latest.people) }
   }
 
-  // Nothing is signed or closed while the roster is known to be bad, or on the word of a stale one.
+  // Nothing is signed, closed or withdrawn while the roster is known to be bad, or on the word of a
+  // stale one.
   claim before saved_state.Database.change(_, _, _) {
-    if submission.command.is_signature() {
+    if submission.command.needs_good_roster() {
       not submission.sender.is_from_stale_roster
         and last LiveRoster.current returned latest
         and not latest.is_stale
     }
   }
 
-  // Only a SIGN or a CLOSE is ever kept from the rules, and only for that reason.
+  // Only a SIGN, a CLOSE or a WITHDRAW is ever kept from the rules, and only for that reason.
   claim (saved_state.Database.change called)
     or (result == :refused(:bad_roster)
-      and submission.command is :on_step(_, _, :sign(_)) | :close(_)
+      and submission.command is :on_step(_, _, :sign(_)) | :close(_) | :withdraw(_)
       and (submission.sender.is_from_stale_roster
         or any LiveRoster.current returned latest { latest.is_stale }))
 
@@ -84,7 +85,7 @@ fn save(submission: Submission) -> Outcome {
 
   Submission { command, sender } = submission
   roster = LiveRoster.current()
-  if command.is_signature() and (roster.is_stale or sender.is_from_stale_roster) {
+  if command.needs_good_roster() and (roster.is_stale or sender.is_from_stale_roster) {
     return :refused(:bad_roster)
   }
 

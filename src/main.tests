@@ -275,7 +275,8 @@ fn do_both_steps() {
 
 fn roster_without_ida() -> Text { roster_of(small_crew.filter(((name, _)) => name != "ida")) }
 
-const bad_roster = "ERR bad-roster nothing can be signed or closed until the roster is mended"
+const bad_roster =
+  "ERR bad-roster nothing can be signed, closed or withdrawn until the roster is mended"
 
 test "an inspector who was removed can't close a card, even if the same edit has a typo" {
   with_card_a(() => {
@@ -341,7 +342,7 @@ fn await_reload(sends_sighup: Bool) {
   if sends_sighup { reload_config([]) } else { wait(4.1s) }
 }
 
-test "whatever is wrong with the roster, only SIGN and CLOSE stop, and only until it's mended" {
+test "whatever is wrong with the roster, only SIGN, CLOSE and WITHDRAW stop, until it's mended" {
   set_time_limit(120s)
   (damage, sends_sighup) = (each(Damage.all), each(true, false))
   uptime = each(0s, 5s)  // The server's first look at the file is a special case.
@@ -352,6 +353,7 @@ test "whatever is wrong with the roster, only SIGN and CLOSE stop, and only unti
     do_one_step_card("C", 1)
     send_all("lee", ["SIGN C 1"])
     send_all("ida", ["CLOSE C"])
+    send_all("sue", ["OPEN W 1 Title | Step"])
     records = (send("sue", "CARD A"), send("sue", "CARD B"))
 
     wait(uptime)
@@ -360,6 +362,7 @@ test "whatever is wrong with the roster, only SIGN and CLOSE stop, and only unti
     for pause in [0s, 5m] {
       wait(pause)
       expect send("lee", "SIGN B 1") == bad_roster and send("ida", "CLOSE A") == bad_roster
+      expect send("sue", "WITHDRAW W") == bad_roster
     }
 
     expect (send("sue", "CARD A"), send("sue", "CARD B")) == records
@@ -367,13 +370,14 @@ test "whatever is wrong with the roster, only SIGN and CLOSE stop, and only unti
     send_all("sue", ["OPEN D 1 Title | *Step", "CORRECT C E 1 Title | Step"])
     send_all("new-tablet", ["CLAIM D 1", "RELEASE D 1", "CLAIM D 1", "DONE D 1"])
     expect send("ann", "STEPS D") == "OK 1\n1 done bob *Step"
-    expect send("sue", "BLOCKED").starts_with("OK 4\nA awaiting-second-inspector:2\n")
+    expect send("sue", "BLOCKED").starts_with("OK 5\nA awaiting-second-inspector:2\n")
 
     deny_access([])
     scenarios.write_file("roster", roster_of(small_crew))
     await_reload(sends_sighup)
     send_all("lee", ["SIGN B 1"])
     send_all("ida", ["CLOSE A"])
+    send_all("sue", ["WITHDRAW W"])
   })
 }
 
@@ -405,18 +409,19 @@ fn send_behind_slow_change(connection: Str, request: Str, meanwhile: concurrent 
   reply
 }
 
-test "a signature is refused if the roster is bad when it arrives, or when it takes its turn" {
+test "a signature or withdrawal is refused if the roster is bad when it arrives, or at its turn" {
   (good, bad) = (roster_of(small_crew), "{roster_of(small_crew)}typo\n")
   (on_arrival, at_turn) = each((good, bad), (bad, roster_without_ida()))
-  request = each("SIGN B 1", "CLOSE A")
+  (name, request) = each(("ida", "SIGN B 1"), ("ida", "CLOSE A"), ("sue-again", "WITHDRAW W"))
   with_card_a(() => {
     do_both_steps()
     send_all("lee", ["SIGN A 1", "SIGN A 2"])
     do_one_step_card("B", 1)
+    send_all("sue", ["OPEN W 1 Title | Step"])
+    expect send("sue-again", "LOGIN {token_of("sue")}") == "OK sue"
 
     reload_config([("roster", on_arrival.bytes)])
-    reply =
-      send_behind_slow_change("ida", request, () => reload_config([("roster", at_turn.bytes)]))
+    reply = send_behind_slow_change(name, request, () => reload_config([("roster", at_turn.bytes)]))
     expect reply == bad_roster
   })
 }

@@ -231,8 +231,10 @@ fn Model.objections(self, request: Request) -> List<Text> {
 // Carries out the request if it's allowed, and returns the replies that would be right.
 pub fn Model.run(edit self, request: Request) -> List<Text> {
   var objections = @objections(request)
-  if @is_roster_bad and request.act is :work(:sign | :close, _) {
-    objections.push("bad-roster nothing can be signed or closed until the roster is mended")
+  if @is_roster_bad and request.act is :work(:sign | :close, _) | :withdraw {
+    objections.push(
+      "bad-roster nothing can be signed, closed or withdrawn until the roster is mended"
+    )
   }
 
   if not objections.is_empty() { return objections.map(reason => "ERR {reason}") }

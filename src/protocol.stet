@@ -20,8 +20,10 @@ pub type Command =
   | close(id: CardId)
   | withdraw(id: CardId)
 
-// Returns true if the command signs a step or closes a card.
-pub fn Command.is_signature(self) -> Bool { self is :on_step(_, _, :sign(_)) | :close(_) }
+// A rejection doesn't, since it's recorded, and only holds a card back.
+pub fn Command.needs_good_roster(self) -> Bool {
+  self is :on_step(_, _, :sign(_)) | :close(_) | :withdraw(_)
+}
 
 pub type Query =
   | steps(id: CardId)

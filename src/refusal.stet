@@ -51,7 +51,8 @@ pub fn Refusal.explain(self) -> Text {
     :closed(inspector) => "closed {inspector} has closed the card"
     :still_open => "still-open only a closed card can be corrected"
     :too_many_corrections => "too-many-corrections the card has as many corrections as it may"
-    :bad_roster => "bad-roster nothing can be signed or closed until the roster is mended"
+    :bad_roster =>
+      "bad-roster nothing can be signed, closed or withdrawn until the roster is mended"
     :last_closer => "last-closer only you could still close the card, so add ANYWAY to go ahead"
     :may_not_reject => "not-inspector only an inspector may reject work"
     :too_many_rejections => "too-many-rejections the card has as many rejections as it may"
