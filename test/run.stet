@@ -6,18 +6,14 @@ import io
 import net
 import settings
 import tasks
-import server/listener
+import ./tablets { sign_in, start_server, token_of }
 
 const mechanic_count = 100
 const step_count = 500
 const rejection_count = 1_000
 const card_count = 100  // A whole page of BLOCKED.
 
-type Tablet { socket: net.Conn, connection: listener.Connection }
-
 fn mechanic(number: Int) -> Text { "mechanic-{number.zero_pad(23)}" }  // The longest name.
-
-fn token_of(name: Str) -> Text { "the-secret-token-of-{name}" }
 
 fn write_roster() {
   var roster = ""
@@ -30,45 +26,6 @@ fn write_roster() {
   }
 
   io.save("roster", roster)
-}
-
-fn start_server(port: net.Port) -> exec.Child {
-  program = Env.get("PROGRAM") else panic("PROGRAM isn't set")
-  command = exec.any_program(program, ["--listen", "127.0.0.1:{port}", "--roster", "roster"])
-  :started(server) = exec.start(command, exec.Start { output: :pipe, error: :inherit })
-    else panic("the server didn't start")
-  if Exec.stream(server, :output)?.next() is none { panic("the server didn't listen") }
-  server
-}
-
-fn sign_in(port: net.Port, name: Str) -> Tablet {
-  socket = net.connect("127.0.0.1", port)
-  connection = listener.wrap_outgoing(socket.id(), 60s)
-  var tablet = Tablet { socket, connection }
-  tablet.demand("LOGIN {token_of(name)}", "OK {name}")
-  tablet
-}
-
-fn Tablet.read(edit self) -> Text { @connection.read_line(1 << 20).utf8_lossy() }
-
-fn Tablet.ask(edit self, request: Str) -> Text {
-  @connection.send("{request}\n")
-  @read()
-}
-
-fn Tablet.demand(edit self, request: Str, expected: Str = "OK") {
-  reply = @ask(request)
-  if reply != expected {
-    panic("{request.first_bytes(40)} got {reply}, and not {expected}")
-  }
-}
-
-// Returns the last line of a listing, which has to have `size` lines.
-fn Tablet.demand_listing(edit self, request: Str, size: Int) -> Text {
-  @demand(request, "OK {size}")
-  var last = ""
-  for _ in 0..size { last = @read() }
-  last
 }
 
 fn open_largest_cards(port: net.Port) {
@@ -107,16 +64,6 @@ fn release_everyone(port: net.Port) {
     tablet.demand("CLAIM C-1 {step_count}")
     sue.demand("RELEASE C-1 {step_count} {mechanic(number)}")
   }
-}
-
-// Repeats a request until it gets that refusal, for up to ten seconds.
-fn Tablet.await_refusal(edit self, request: Str, code: Str) {
-  for _ in 0..100 {
-    if @ask(request).starts_with("ERR {code} ") { return }
-    _ = tasks.sleep(100ms)
-  }
-
-  panic("{request} never got {code}")
 }
 
 fn empty_and_mend_roster(port: net.Port) {
