@@ -86,5 +86,5 @@ Each says what the server does until the owner decides otherwise.
   with its name and hex token swapped. But a swap goes unnoticed if the token is any other valid name
   and the person's name has 16 bytes or more. The name then works as the token.
 - If its cards are missing, the server starts with none and logs a warning, unless `DATA_THERE=1`.
-- Closed cards aren't archived, and stay in memory for good. Once that's three quarters full, even a
-  `CLAIM` gets `not-saved`.
+- Closed cards aren't archived. When memory is too full for an `OPEN` or a `CORRECT`, any refusal by the
+  rules comes before `not-saved`.

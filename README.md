@@ -43,8 +43,14 @@ If you run the server:
   and let anyone sign in by the name.
 - **Set `DATA_THERE=1` after the first start.** The server then refuses to start if its cards are
   missing. Otherwise a wrong `--data` starts it with none, and a closed card's id can be opened again.
-- **Closed cards stay in memory** for good. Once that's three quarters full, even a `CLAIM` gets
-  `not-saved`. With 100 MB, that takes about 360 of the largest cards, or fewer if they have rejections.
+- **Closed cards stay in memory** for good. Once that's 70% full, `OPEN` and `CORRECT` get `not-saved`,
+  to leave room for rejections. With 100 MB, that takes about 335 of the largest cards, or fewer if they
+  have rejections. From 75%, even a `CLAIM` gets `not-saved`, but a `REJECT` still works.
+- **The room for rejections runs out too,** at about 77%. With 100 MB, it holds about 15,000 with the
+  longest reason, but claims and connected tablets use it as well. From 75%, a card that has hundreds of
+  rejections may already be too large to take another. A `REJECT` then gets `not-saved` or `unconfirmed`,
+  and **the card may still close,** so tell the other inspectors. Restart with more memory
+  (`STET_MEMORY`) as soon as `OPEN` is refused.
 - **A release from before `REJECT` won't start** on cards that have a rejection, as it would lose that.
 - **Only the ASCII `*` asks for a stamp,** at the start of a step. A look-alike such as `＊` is just text.
 
@@ -184,10 +190,12 @@ Only tested:
 - That a change to the roster is noticed in time, however it's written, that a bad one is marked as bad,
   and that a good one lifts the mark. Which lines are bad, including those with an unknown role.
 - That commands are taken in the order they arrive.
+- That work can be rejected when memory is too full for another card.
 - That confirmed changes, including withdrawals, survive a crash, a power failure or a failed write. Each
   command is tried with a fault at each write. A data file that's cut short later can still lose them.
 - That tokens stay out of replies, the log and the disk. One that's typed as a card's id or text is
   saved like any other.
 
 The tests include a comparison with a plain model over many cards, rejections, corrections, withdrawals
-and roster changes, simulated races, and the built server with 100 tablets and the largest cards.
+and roster changes, simulated races, and the built server with 100 tablets, the largest cards and full
+memory.

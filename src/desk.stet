@@ -2,6 +2,7 @@
 // alone doesn't promise, so a step goes to whoever asked for it first.
 import error
 import tasks
+import server/config
 import server/mailbox
 import server/rules
 import server/saved_state
@@ -89,11 +90,16 @@ fn save(submission: Submission) -> Outcome {
     return :refused(:bad_roster)
   }
 
+  // New cards stop short of the store's own limit, which leaves too little to reject a large one.
+  lacks_room = command is :open(_, _, _) and not config.has_memory_for_growth()
   database.change(rules.no_caller(), (state, tx) => {
     claim before commands.run(_, _, _, _, now) { now == old tx.now }
-    claim succeeds == (commands.run returned _)
+    claim succeeds == ((commands.run returned _) and not lacks_room)
 
+    // Full memory doesn't stop a CLOSE, so it mustn't stop the rejection that would hold that back.
+    if command is :on_step(_, _, :reject(_)) { tx.allow_when_full() }
     commands.run(edit state, command, sender.person, roster.people, tx.now)
+    if lacks_room { fail error.new(507, "memory is too full for another card") }
   }) catch e {
     return match e {
       Refusal(refusal) => :refused(refusal)
