@@ -1,15 +1,7 @@
 # Notes
 
 ## Open questions
-Each says what the server does until the owner decides otherwise.
-
-- **What should become of a mistaken card that has work on record?** `WITHDRAW` was asked for on any
-  open card, but it would erase that work, against rule 14. So a card with a step that's done, signed
-  or rejected gets `has-work`. It keeps its id, and stays in `BLOCKED` until it's closed. Getting rid of
-  it would take a way to set a card aside with its record, or an exception to rule 14.
-- **May a withdrawal take a step from its holder?** No, by rules 4 and 11, since they may be at work on
-  it. While anyone but the sender holds a step, `WITHDRAW` gets `held`. The supervisor can release the
-  step by name, and then withdraw the card.
+None.
 
 ## Rules that must always hold
 1. No card closes until every step is done, and every step that needs a stamp has one.
@@ -33,6 +25,10 @@ Each says what the server does until the owner decides otherwise.
 17. A withdrawal that got `OK` stays, even if the power fails.
 18. Nobody gets authority from a roster that has a bad line.
 19. Within 15 seconds of a change to the roster's text, either it applies or the roster counts as bad.
+20. A card with a step that's done, signed or rejected is never withdrawn, and gets `has-work`. Even if
+    it's a mistake, it keeps its id, and stays in `BLOCKED` until it's closed.
+21. A withdrawal never takes a step from its holder. While anyone but the sender holds one, `WITHDRAW`
+    gets `held`. The supervisor can release the step by name, and then withdraw the card.
 
 ## Other rules
 - The "second" inspector is one who signed none of the card's steps, so that every signature is
