@@ -72,9 +72,9 @@ None.
   `SIGN`, `CLOSE` and `WITHDRAW`. At startup, it stops the server with exit code 2. The complaint leaves
   out a name of 16 bytes or more, which may be a token in the wrong column.
 - A roster that came from a pipe or a device can't be read again, so it's bad from the first SIGHUP on.
-- The server settles on a text that it reads twice, 2 seconds apart, with nothing in between but that
-  text, its beginning or no file. So a change that's undone sooner may never apply. A text that's renamed
-  into place needn't wait, unless it's just the beginning of the old one. At SIGHUP, no text waits.
+- The server settles on a text that it reads twice, 2.5 seconds apart, with nothing in between but that
+  text, its beginning or no file. So a change that's undone sooner may never apply. A new file's text, as
+  after a rename, needn't wait, unless it's just the beginning of the old one. At SIGHUP, no text waits.
 - The log reports a bad roster when it's found, and again at each SIGHUP.
 - A roster that lists a token under 16 bytes still loads, but that person can't sign in, since nothing
   slows guesses from the hangar's own network.

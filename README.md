@@ -36,9 +36,10 @@ Connections aren't encrypted, so keep the server on a trusted network or behind 
 
 If you run the server:
 - **Change the roster by renaming a new file over the old,** as in `mv roster.new roster`. Nobody can
-  tell a finished file from one whose writer has stalled. If a writer stops partway for 2 seconds, or the
-  server starts or gets SIGHUP just then, the part that's written may load as a good roster. That locks
-  out everyone below the cut, and a token that's cut to 16 bytes or more signs in as it stands.
+  tell a finished file from one whose writer has stalled. If a writer stops partway for 2.5 seconds, the
+  part that's written may load as a good roster. It may load at once if the writer removed the old file
+  first, or the server starts or gets SIGHUP just then. That locks out everyone below the cut, and a token
+  that's cut to 16 bytes or more signs in as it stands.
 - **Use hex tokens,** as above. With any other kind, a line whose name and token are swapped may load,
   and let anyone sign in by the name.
 - **Set `DATA_THERE=1` after the first start.** The server then refuses to start if its cards are

@@ -572,6 +572,21 @@ test "while the text can't be settled on, the roster is bad, and the log says so
   })
 }
 
+test "a writer that leaves the roster empty nine tenths of the time stops nobody" {
+  with_card_to_close(() => {
+    since = checkpoint()
+    for _ in 0..30 {
+      scenarios.write_file("roster", "")
+      wait(900ms)
+      scenarios.write_file("roster", roster_of(crew_with_tom))
+      wait(100ms)
+    }
+
+    expect not since.was_logged("reload: failed")
+    send_all("ida", ["CLOSE A"])
+  })
+}
+
 test "a new file that's renamed over the roster applies within a second" {
   with_card_to_close(() => {
     Writer.by_rename.write(with_ida_removed(), 1s, () => {})

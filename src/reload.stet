@@ -6,8 +6,6 @@ import tasks
 import ./roster { LiveRoster }
 import ./settling { Watch }
 
-// This isn't a round number, so that reads don't keep in step with a job that rewrites the file.
-const read_interval = 330ms
 const read_timeout = 3s
 
 type Reading = contents(Text) | unreadable(error.Error)
@@ -24,15 +22,16 @@ pub fn follow(file: Path, first_text: Str) {
   var hangups = 0, loaded_size = first_text.size
 
   // A roster that came from a pipe stands until a SIGHUP asks for another.
-  var interval = if is_pipe_or_device(latest) { forever } else { read_interval }
+  came_from_pipe = is_pipe_or_device(latest)
   loop {
-    wakeup = tasks.limit_waits(interval, () => Reload.wait(hangups))
+    pause = if came_from_pipe and hangups == 0 { forever } else { watch.pause() }
+    wakeup = tasks.limit_waits(pause, () => Reload.wait(hangups))
     if tasks.is_canceled() { return }
 
     earlier = replace(edit latest, look_at(file))
     reading = read(file, latest)
     verdict: settling.Verdict = if wakeup is :again(total) {
-      (hangups, interval) = (total, read_interval)
+      hangups = total
       watch = Watch(reading.text(), Clock.monotonic())
       :new_text
     } else {

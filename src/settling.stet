@@ -2,10 +2,15 @@
 // and its size and time don't always show a change, so this goes by the text itself.
 
 // A text is taken to be finished once it has been there for this long.
-const settling_time = 2s
+const settling_time = 2.5s
 
 // This leaves time for a slow read, within the 15 s that README.md allows.
 const max_unsettled_time = 10s
+
+// Reads come faster while the text is in doubt, to catch a file that's whole only briefly. These
+// aren't round numbers, so that they don't keep in step with a job that rewrites it.
+const usual_pause = 330ms
+const pause_in_doubt = 33ms
 
 data Sighting { text: Text, since: MonotonicTime }
 
@@ -23,6 +28,15 @@ pub type Verdict = no_news | new_text | unsettled
 
 pub fn Watch.new(text: Str, now: MonotonicTime) -> Watch {
   Watch { candidates: [Sighting { text, since: now }], settled: text, settled_at: now }
+}
+
+// Returns how long to wait before the next read.
+pub fn Watch.pause(self) -> Duration {
+  if @candidates.size == 1 and @candidates[0].text == @settled {
+    usual_pause
+  } else {
+    pause_in_doubt
+  }
 }
 
 // Takes in one read. `is_new_file` means that another file has just taken the roster's name.
