@@ -8,59 +8,14 @@ import server/scenarios {
   set_disk_fault, start, wait, write_bytes,
 }
 import ./model { Model, Plan, Request }
+import ./scenes/server {
+  bad_roster, bad_token, code_for, codes_at_once, crew, cut_power, expect_no_token_in_log,
+  not_supervisor, reconnect_everyone, record_has, roster_of, secret, send, send_all,
+  send_behind_slow_change, send_last, token_of, with_server,
+}
 import ./shift { Shift }
 
 with scenarios
-
-const hangar = shift.first_roles
-
-fn token_of(name: Str) -> Text { "the-secret-token-of-{name}" }
-
-fn roster_of(people: [(Text, Int)]) -> Text {
-  people.map(((name, role)) => "{name} {role} {token_of(name)}\n").join("")
-}
-
-// Starts the server, with a tablet signed in for each person.
-fn with_server(scenario: fn()) {
-  scenarios.run(
-    main,
-    settings: ["--listen", "127.0.0.1:8090", "--roster", "roster"],
-    files: [("roster", roster_of(hangar).bytes)],
-    () => {
-      sign_in_everyone()
-      scenario()
-    },
-  )
-}
-
-// Each person's connection has their name.
-fn sign_in_everyone() {
-  for (name, _) in hangar { expect send(name, "LOGIN {token_of(name)}") == "OK {name}" }
-}
-
-fn reconnect_everyone() {
-  for (name, _) in hangar { scenarios.close(name) }
-  sign_in_everyone()
-}
-
-fn cut_power() {
-  power_loss()
-  start([])
-  reconnect_everyone()
-}
-
-// Sends a request on the named connection, which stays open. Returns the reply, which is empty if
-// there wasn't one.
-fn send(connection: Str, request: Str) -> Text {
-  write_bytes(connection, "{request}\n", 10s).bytes().utf8_lossy().trim_end()
-}
-
-// Returns the server's last words, and expects it to close the connection.
-fn send_last(connection: Str, request: Str) -> Text {
-  reply = write_bytes(connection, "{request}\n", 10s)
-  expect reply.is_closed()
-  reply.bytes().utf8_lossy().trim_end()
-}
 
 const open_spar = "OPEN AD-1 2 Wing spar | Remove panel | *Inspect spar"
 
@@ -81,9 +36,7 @@ fn do_one_step_card(id: Str, level: Int) {
 
 // ## Signing in
 
-const bad_token = "ERR bad-token that token isn't on the roster"
 const short_token = "ERR bad-token a token has at least 16 bytes"
-const not_supervisor = "ERR not-supervisor only a supervisor may do that"
 
 test "nothing runs without a token from the roster" {
   with_server(() => {
@@ -98,7 +51,7 @@ test "nothing runs without a token from the roster" {
 
 test "a stranger who tries every PIN doesn't get an inspector's stamp" {
   with_server(() => {
-    reload_config([("roster", "{roster_of(hangar)}kim 9 0077\n".bytes)])
+    reload_config([("roster", "{roster_of(crew)}kim 9 0077\n".bytes)])
     for pin in 0..100 {
       guesser = "guesser-{pin}"
       expect send(guesser, "LOGIN {pin.zero_pad(4)}").starts_with("ERR bad-token ")
@@ -168,7 +121,7 @@ test "each role has just the authority that README.md gives it" {
   level = [0, 1, 2, 3, 4, 5, 6, 7, 8, 9, 0, 1, 2, 3, 4, 5, 6, 7, 8, 9][role]
   not_inspector = "ERR not-inspector only an inspector may sign"
   with_server(() => {
-    reload_config([("roster", roster_of(hangar + [("kim", role)]).bytes)])
+    reload_config([("roster", roster_of(crew + [("kim", role)]).bytes)])
     expect send("kim", "LOGIN {token_of("kim")}") == "OK kim"
     expect send("kim", "BLOCKED") == if role >= 10 { "OK 0" } else { not_supervisor }
     expect send("kim", open_spar) == if role >= 10 { "OK" } else { not_supervisor }
@@ -203,7 +156,7 @@ test "a roster that's unclear about who is who is never used" {
     "eve 20 a-token-of-16-bytes\n",
   )
   with_server(() => {
-    reload_config([("roster", (roster_of(hangar) + bad_line).bytes)])
+    reload_config([("roster", (roster_of(crew) + bad_line).bytes)])
     expect send_last("eve", "LOGIN a-token-of-16-bytes") == bad_token
     expect send("sue", open_spar) == "OK"
     at_startup = run_command("--listen 127.0.0.1:8091 --roster roster --data other")
@@ -264,19 +217,11 @@ fn with_card_to_close(scenario: fn()) {
   })
 }
 
-// Sends requests that all have to succeed.
-fn send_all(connection: Str, requests: [Str]) {
-  for request in requests { expect send(connection, request) == "OK" }
-}
-
 fn do_both_steps() {
   send_all("ann", ["CLAIM A 1", "DONE A 1", "CLAIM A 2", "DONE A 2"])
 }
 
 fn roster_without_ida() -> Text { roster_of(small_crew.filter(((name, _)) => name != "ida")) }
-
-const bad_roster =
-  "ERR bad-roster nothing can be signed, closed or withdrawn until the roster is mended"
 
 test "an inspector who was removed can't close a card, even if the same edit has a typo" {
   with_card_a(() => {
@@ -390,23 +335,6 @@ test "a roster that's empty for just one check, as it's written in place, doesn'
     scenarios.write_file("roster", roster_of(small_crew))
     send_all("lee", ["SIGN A 1"])
   })
-}
-
-// Sends a request while the desk is busy with another, and calls `meanwhile` as it waits its turn.
-fn send_behind_slow_change(connection: Str, request: Str, meanwhile: concurrent fn()) -> Text {
-  set_disk_fault(:slow(1s))
-  (reply, _, _) = tasks.all(
-    () => {
-      wait(100ms)
-      send(connection, request)
-    },
-    () => send_all("sue", ["OPEN Z 1 Title | Step"]),
-    () => {
-      wait(200ms)
-      meanwhile()
-    },
-  )
-  reply
 }
 
 test "a signature or withdrawal is refused if the roster is bad when it arrives, or at its turn" {
@@ -612,16 +540,6 @@ fn with_work_to_inspect(scenario: fn()) {
 
 fn redo(connection: Str, step: Int) { send_all(connection, ["CLAIM A {step}", "DONE A {step}"]) }
 
-// Returns the refusal's code, or else the whole reply.
-fn code_for(connection: Str, request: Str) -> Text {
-  reply = send(connection, request)
-  if reply.words().list() is ["ERR", code, ..] { code } else { reply }
-}
-
-fn record_has(lines: [Str]) -> Bool {
-  model.without_times(send("sue", "CARD A")).contains("\n{lines.join("\n")}\n")
-}
-
 test "a rejected step goes back to the floor, and is listed until it's signed again" {
   with_work_to_inspect(() => {
     send_all("lee", ["REJECT A 1 Bolt loose"])
@@ -676,7 +594,7 @@ test "a void stamp stays on record with its time, even after a power failure" {
     redo("bob", 1)
     send_all("kim", ["SIGN A 1"])
 
-    scenarios.write_file("roster", roster_of(hangar))
+    scenarios.write_file("roster", roster_of(crew))
     cut_power()
     expect record_has([
       "step 1 *Inspect",
@@ -833,14 +751,10 @@ test "a supervisor who was removed can't withdraw a card, even if the same edit 
 test "a withdrawn card stays so after a power failure" {
   with_two_cards(() => {
     send_all("sue", ["WITHDRAW A"])
-    scenarios.write_file("roster", roster_of(hangar))
+    scenarios.write_file("roster", roster_of(crew))
     cut_power()
     expect code_for("sue", "CARD A") == "no-card" and send("sue", "BLOCKED") == only_b
   })
-}
-
-fn codes_at_once(requests: [(Str, Str)]) -> List<Text> {
-  simulate(only: [], () => tasks.map(requests, ((name, line)) => code_for(name, line)))
 }
 
 test "when two supervisors withdraw a card at once, the second finds no card" {
@@ -872,13 +786,6 @@ test "work that's recorded while a withdrawal waits its turn is kept" {
 }
 
 // ## Keeping tokens secret
-
-// Every test token has these words, so this also finds one that's been cut short.
-const secret = "secret-token"
-
-fn expect_no_token_in_log(since: scenarios.Checkpoint) {
-  expect since.places_reached(secret).is_empty() and not since.output().contains(secret)
-}
 
 test "a token isn't repeated, logged or saved, wherever a tablet puts it" {
   token = token_of("sue")
@@ -941,7 +848,7 @@ test "the complaint about a bad roster doesn't show a token, even one in the wro
   )
   with_server(() => {
     since = checkpoint()
-    reload_config([("roster", "{roster_of(hangar)}{bad_line}\n".bytes)])
+    reload_config([("roster", "{roster_of(crew)}{bad_line}\n".bytes)])
     expect since.was_logged("reload: failed")
 
     at_startup = run_command("--listen 127.0.0.1:8091 --roster roster --data other")
@@ -954,7 +861,7 @@ test "the complaint about a bad roster doesn't show a token, even one in the wro
 test "a roster line with its name and its token swapped doesn't let the name sign in" {
   with_server(() => {
     swapped = "1732cadbf4b849d137a352c5a80b7886 12 christina.lindqvist\n"
-    reload_config([("roster", (roster_of(hangar) + swapped).bytes)])
+    reload_config([("roster", (roster_of(crew) + swapped).bytes)])
     expect send("stranger", "LOGIN christina.lindqvist") == bad_token
   })
 }
@@ -1072,9 +979,9 @@ test "no part of a line that's too long is run" {
 test "when everyone claims a step at once, one gets it and the rest are told who" {
   with_server(() => {
     expect send("sue", open_spar) == "OK"
-    replies = simulate(only: [], () => tasks.map(hangar, ((name, _)) => send(name, "CLAIM AD-1 1")))
-    (winner, _) = hangar[replies.find("OK") else panic("nobody got the step")]
-    expect replies.count(reply => reply == "ERR held {winner} holds the step") == hangar.size - 1
+    replies = simulate(only: [], () => tasks.map(crew, ((name, _)) => send(name, "CLAIM AD-1 1")))
+    (winner, _) = crew[replies.find("OK") else panic("nobody got the step")]
+    expect replies.count(reply => reply == "ERR held {winner} holds the step") == crew.size - 1
   })
 }
 
@@ -1101,7 +1008,7 @@ const last_closer = "ERR last-closer only you could still close the card, so add
 
 test "when the last two who could close a card sign at once, one is stopped" {
   with_card_a(() => {
-    reload_config([("roster", roster_of(hangar).bytes)])
+    reload_config([("roster", roster_of(crew).bytes)])
     do_both_steps()
     requests = [("ida", "SIGN A 1"), ("joe", "SIGN A 2")]
     replies = simulate(only: [], () => tasks.map(requests, ((name, line)) => send(name, line)))
@@ -1110,7 +1017,7 @@ test "when the last two who could close a card sign at once, one is stopped" {
 }
 
 test "who else could close a card goes by the roster at the command's turn" {
-  with_joe = roster_of(hangar)
+  with_joe = roster_of(crew)
   (on_arrival, at_turn, expected) = each(
     (with_joe, roster_of(small_crew), last_closer),
     (roster_of(small_crew), with_joe, "OK"),
@@ -1263,14 +1170,12 @@ test "the whole server agrees with the model, through roster changes and power f
 
 fn load_roster_of(expected: Model) {
   reload_config([("roster", roster_of(expected.roles.map((name, role) => (name, role))).bytes)])
-  if expected.is_roster_bad {
-    reload_config([("roster", "{roster_of(hangar)}typo\n".bytes)])
-  }
+  if expected.is_roster_bad { reload_config([("roster", "{roster_of(crew)}typo\n".bytes)]) }
 }
 
 // Those who are off the roster are put back just long enough to sign in.
 fn cut_power_keeping_roster(expected: Model) {
-  scenarios.write_file("roster", roster_of(hangar))
+  scenarios.write_file("roster", roster_of(crew))
   cut_power()
   load_roster_of(expected)
 }
@@ -1315,7 +1220,7 @@ fn is_as_listed_in(expected: Model) -> Bool {
 fn try_with_faults(turn: Size) {
   cuts_power_at_once = each(true, false)
   with_server(() => {
-    var expected = Model(hangar)
+    var expected = Model(crew)
     for request in life[..turn] { run_in_both(edit expected, request) }
 
     request = life[turn]

@@ -1,0 +1,113 @@
+// The helpers that scenes share. A scene runs the real main on a simulated network, disk and clock.
+import tasks
+import server/scenarios { power_loss, set_disk_fault, start, wait, write_bytes }
+import ../main
+import ../model
+import ../shift
+
+// ## People and the roster
+
+pub const crew = shift.first_roles
+
+// Every test token has these words, so a search for them also finds one that's been cut short.
+pub const secret = "secret-token"
+
+pub fn token_of(name: Str) -> Text { "the-{secret}-of-{name}" }
+
+pub fn roster_of(people: [(Text, Int)]) -> Text {
+  people.map(((name, role)) => "{name} {role} {token_of(name)}\n").join("")
+}
+
+pub fn expect_no_token_in_log(since: scenarios.Checkpoint) {
+  expect since.places_reached(secret).is_empty() and not since.output().contains(secret)
+}
+
+// ## Starting the server
+
+// Starts the server, with a tablet signed in for each person.
+pub fn with_server(scene: fn()) {
+  scenarios.run(
+    main.main,
+    settings: ["--listen", "127.0.0.1:8090", "--roster", "roster"],
+    files: [("roster", roster_of(crew).bytes)],
+    () => {
+      sign_in_everyone()
+      scene()
+    },
+  )
+}
+
+// Each person's connection has their name.
+fn sign_in_everyone() {
+  for (name, _) in crew { expect send(name, "LOGIN {token_of(name)}") == "OK {name}" }
+}
+
+pub fn reconnect_everyone() {
+  for (name, _) in crew { scenarios.close(name) }
+  sign_in_everyone()
+}
+
+pub fn cut_power() {
+  power_loss()
+  start([])
+  reconnect_everyone()
+}
+
+// ## Requests and replies
+
+pub const bad_roster =
+  "ERR bad-roster nothing can be signed, closed or withdrawn until the roster is mended"
+
+pub const bad_token = "ERR bad-token that token isn't on the roster"
+pub const not_supervisor = "ERR not-supervisor only a supervisor may do that"
+
+// Sends a request on the named connection, which stays open. Returns the reply, which is empty if
+// there wasn't one.
+pub fn send(connection: Str, request: Str) -> Text {
+  write_bytes(connection, "{request}\n", 10s).bytes().utf8_lossy().trim_end()
+}
+
+// Returns the server's last words, and expects it to close the connection.
+pub fn send_last(connection: Str, request: Str) -> Text {
+  reply = write_bytes(connection, "{request}\n", 10s)
+  expect reply.is_closed()
+  reply.bytes().utf8_lossy().trim_end()
+}
+
+// Sends requests that all have to succeed.
+pub fn send_all(connection: Str, requests: [Str]) {
+  for request in requests { expect send(connection, request) == "OK" }
+}
+
+// Returns the refusal's code, or else the whole reply.
+pub fn code_for(connection: Str, request: Str) -> Text {
+  reply = send(connection, request)
+  if reply.words().list() is ["ERR", code, ..] { code } else { reply }
+}
+
+// Sends each request on its connection at the same time. The test runs again for each order.
+pub fn codes_at_once(requests: [(Str, Str)]) -> List<Text> {
+  simulate(only: [], () => tasks.map(requests, ((name, line)) => code_for(name, line)))
+}
+
+// Sends a request while the desk is busy with another, and calls `meanwhile` as it waits its turn.
+pub fn send_behind_slow_change(connection: Str, request: Str, meanwhile: concurrent fn()) -> Text {
+  set_disk_fault(:slow(1s))
+  (reply, _, _) = tasks.all(
+    () => {
+      wait(100ms)
+      send(connection, request)
+    },
+    () => send_all("sue", ["OPEN Z 1 Title | Step"]),
+    () => {
+      wait(200ms)
+      meanwhile()
+    },
+  )
+  reply
+}
+
+// Returns true if these lines come together in card A's record, apart from their times.
+pub fn record_has(lines: [Str]) -> Bool {
+  model.without_times(send("sue", "CARD A")).contains("\n{lines.join("\n")}\n")
+}
