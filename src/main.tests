@@ -9,9 +9,9 @@ import server/scenarios {
 }
 import ./model { Model, Plan, Request }
 import ./scenes/server {
-  bad_roster, bad_token, code_for, codes_at_once, crew, cut_power, expect_no_token_in_log,
-  not_supervisor, reconnect_everyone, record_has, roster_of, secret, send, send_all,
-  send_behind_slow_change, send_last, token_of, with_server,
+  bad_roster, bad_token, code_for, codes_at_once, crew, crew_without, load_roster, sign_in,
+  cut_power, expect_no_token_in_log, not_supervisor, reconnect_everyone, record_has, roster_of,
+  secret, send, send_all, send_behind_slow_change, send_last, token_of, with_server,
 }
 import ./shift { Shift }
 
@@ -51,7 +51,7 @@ test "nothing runs without a token from the roster" {
 
 test "a stranger who tries every PIN doesn't get an inspector's stamp" {
   with_server(() => {
-    reload_config([("roster", "{roster_of(crew)}kim 9 0077\n".bytes)])
+    load_roster("{roster_of(crew)}eve 9 0077\n")
     for pin in 0..100 {
       guesser = "guesser-{pin}"
       expect send(guesser, "LOGIN {pin.zero_pad(4)}").starts_with("ERR bad-token ")
@@ -63,7 +63,7 @@ test "a stranger who tries every PIN doesn't get an inspector's stamp" {
 test "a token of 16 bytes signs in, and one of 15 doesn't" {
   (short, long) = ("k".repeat(15), "k".repeat(16))
   with_server(() => {
-    reload_config([("roster", "kim 9 {short}\nkim 9 {long}\n".bytes)])
+    load_roster("kim 9 {short}\nkim 9 {long}\n")
     expect send_last("short", "LOGIN {short}") == short_token
     expect send("long", "LOGIN {long}") == "OK kim"
   })
@@ -72,7 +72,7 @@ test "a token of 16 bytes signs in, and one of 15 doesn't" {
 test "a change to the roster applies to tablets that are already signed in" {
   with_server(() => {
     changed = roster_of([("ann", 12), ("sue", 0)]) + "eve 10 {token_of("ida")}\n"
-    reload_config([("roster", changed.bytes)])
+    load_roster(changed)
     expect send("sue", open_spar) == not_supervisor
     expect send_last("bob", open_spar) == bad_token
     expect send_last("ida", open_spar) == bad_token
@@ -88,7 +88,7 @@ test "a release has to name the step's holder, who needn't still be on the roste
     expect send("ann", "RELEASE A 1 Ann").starts_with("ERR malformed ")
     send_all("ann", ["RELEASE A 1 ann", "CLAIM A 1"])
 
-    reload_config([("roster", roster_of([("sue", 10)]).bytes)])
+    load_roster(roster_of([("sue", 10)]))
     send_all("sue", ["RELEASE A 1 ann"])
   })
 }
@@ -110,9 +110,9 @@ test "a card that nobody could close closes once an inspector's authority is rai
     expect send("lee", "SIGN AD-2 1") == "OK"
     expect send("sue", "BLOCKED") == "OK 1\nAD-2 nobody-can-close:4"
 
-    reload_config([("roster", roster_of([("joe", 4), ("sue", 10)]).bytes)])
+    load_roster(roster_of([("ida", 4), ("sue", 10)]))
     expect send("sue", "BLOCKED") == "OK 1\nAD-2 awaiting-second-inspector:4"
-    expect send("joe", "CLOSE AD-2") == "OK"
+    expect send("ida", "CLOSE AD-2") == "OK"
   })
 }
 
@@ -121,20 +121,20 @@ test "each role has just the authority that README.md gives it" {
   level = [0, 1, 2, 3, 4, 5, 6, 7, 8, 9, 0, 1, 2, 3, 4, 5, 6, 7, 8, 9][role]
   not_inspector = "ERR not-inspector only an inspector may sign"
   with_server(() => {
-    reload_config([("roster", roster_of(crew + [("kim", role)]).bytes)])
-    expect send("kim", "LOGIN {token_of("kim")}") == "OK kim"
-    expect send("kim", "BLOCKED") == if role >= 10 { "OK 0" } else { not_supervisor }
-    expect send("kim", open_spar) == if role >= 10 { "OK" } else { not_supervisor }
+    load_roster(roster_of(crew + [("eve", role)]))
+    sign_in("eve", "eve")
+    expect send("eve", "BLOCKED") == if role >= 10 { "OK 0" } else { not_supervisor }
+    expect send("eve", open_spar) == if role >= 10 { "OK" } else { not_supervisor }
 
     do_one_step_card("S", 9)
-    expect send("kim", "SIGN S 1 ANYWAY") == if level > 0 { "OK" } else { not_inspector }
+    expect send("eve", "SIGN S 1 ANYWAY") == if level > 0 { "OK" } else { not_inspector }
 
-    // Kim tries the card that's one level too high, and the highest that isn't.
+    // Eve tries the card that's one level too high, and the highest that isn't.
     for needed in max(level, 1)..=min(level + 1, 9) {
       id = "C-{needed}"
       do_one_step_card(id, needed)
       expect send("lee", "SIGN {id} 1") == "OK"
-      reply = send("kim", "CLOSE {id}")
+      reply = send("eve", "CLOSE {id}")
       if level == 0 {
         expect reply == not_inspector
       } else if level < needed {
@@ -142,7 +142,7 @@ test "each role has just the authority that README.md gives it" {
       } else {
         expect reply == "OK"
         expect send("sue", "CARD {id}").lines().last() is some(line)
-          and line.starts_with("closed kim ")
+          and line.starts_with("closed eve ")
           and line.ends_with("Z {level}")
       }
     }
@@ -156,7 +156,7 @@ test "a roster that's unclear about who is who is never used" {
     "eve 20 a-token-of-16-bytes\n",
   )
   with_server(() => {
-    reload_config([("roster", (roster_of(crew) + bad_line).bytes)])
+    load_roster(roster_of(crew) + bad_line)
     expect send_last("eve", "LOGIN a-token-of-16-bytes") == bad_token
     expect send("sue", open_spar) == "OK"
     at_startup = run_command("--listen 127.0.0.1:8091 --roster roster --data other")
@@ -167,10 +167,10 @@ test "a roster that's unclear about who is who is never used" {
 
 test "a line with an unknown role is bad, even if its name is on a good line too" {
   (role, comes_first) = (each(20, 99), each(true, false))
-  (good, line) = (roster_of(crew_with_tom), "ida {role} {token_of("ida-too")}\n")
+  (good, line) = (roster_of(crew), "ida {role} {token_of("ida-too")}\n")
   with_card_to_close(() => {
     since = checkpoint()
-    reload_config([("roster", (if comes_first { line + good } else { good + line }).bytes)])
+    load_roster(if comes_first { line + good } else { good + line })
     expect send_last("second", "LOGIN {token_of("ida-too")}") == bad_token
     expect send("ida", "CLOSE A") == bad_roster
     expect since.was_logged(`"ida" has an unknown role`)
@@ -181,8 +181,8 @@ test "a line with an unknown role is bad, even if its name is on a good line too
 
 test "a name may have several tokens with the same role" {
   with_card_to_close(() => {
-    reload_config([("roster", "{roster_of(crew_with_tom)}ida 2 {token_of("ida-too")}\n".bytes)])
-    expect send("first", "LOGIN {token_of("ida")}") == "OK ida"
+    load_roster("{roster_of(crew)}ida 2 {token_of("ida-too")}\n")
+    sign_in("first", "ida")
     expect send("second", "LOGIN {token_of("ida-too")}") == "OK ida"
     send_all("second", ["CLOSE A"])
   })
@@ -190,25 +190,17 @@ test "a name may have several tokens with the same role" {
 
 // ## While the roster is bad
 
-// Ida is the only one here who has level 2.
-const small_crew: List<(Text, Int)> = [("ann", 0), ("bob", 0), ("lee", 1), ("ida", 2), ("sue", 10)]
-
-// Starts the server with the small crew, and a level 2 card whose two steps each need a stamp.
+// Starts the server with a level 2 card whose two steps each need a stamp.
 fn with_card_a(scenario: fn()) {
   with_server(() => {
-    reload_config([("roster", roster_of(small_crew).bytes)])
     send_all("sue", ["OPEN A 2 Spar | *Inspect | *Refit"])
     scenario()
   })
 }
 
-const crew_with_tom: List<(Text, Int)> = small_crew + [("tom", 12)]
-
 // Starts the server with a card A that Ida or Tom could close, and an untouched card B.
 fn with_card_to_close(scenario: fn()) {
   with_server(() => {
-    reload_config([("roster", roster_of(crew_with_tom).bytes)])
-    expect send("tom", "LOGIN {token_of("tom")}") == "OK tom"
     send_all("sue", ["OPEN A 2 Spar | *Inspect", "OPEN B 1 Flap | *Lubricate"])
     send_all("ann", ["CLAIM A 1", "DONE A 1"])
     send_all("lee", ["SIGN A 1"])
@@ -221,18 +213,16 @@ fn do_both_steps() {
   send_all("ann", ["CLAIM A 1", "DONE A 1", "CLAIM A 2", "DONE A 2"])
 }
 
-fn roster_without_ida() -> Text { roster_of(small_crew.filter(((name, _)) => name != "ida")) }
-
 test "an inspector who was removed can't close a card, even if the same edit has a typo" {
   with_card_a(() => {
     do_both_steps()
     send_all("lee", ["SIGN A 1", "SIGN A 2"])
-    reload_config([("roster", roster_without_ida().replace("bob 0", "bob O").bytes)])
+    load_roster(roster_of(crew_without(["ida"])).replace("bob 0", "bob O"))
     expect send("ida", "CLOSE A") == bad_roster
     record = send("ida", "CARD A")
     expect record.starts_with("OK ") and not record.contains("\nclosed ")
 
-    reload_config([("roster", roster_without_ida().bytes)])
+    load_roster(roster_of(crew_without(["ida"])))
     expect send_last("ida", "CLOSE A") == bad_token
   })
 }
@@ -243,10 +233,10 @@ test "while the roster is missing, mechanics sign in and work, and nothing is si
     scenarios.remove_file("roster")
     wait(10s)
     expect send("lee", "SIGN A 1") == bad_roster and send("lee", "SIGN A 1 ANYWAY") == bad_roster
-    expect send("new-tablet", "LOGIN {token_of("bob")}") == "OK bob"
+    sign_in("new-tablet", "bob")
     send_all("new-tablet", ["CLAIM A 2", "DONE A 2"])
 
-    reload_config([("roster", roster_of(small_crew).bytes)])
+    load_roster(roster_of(crew))
     send_all("lee", ["SIGN A 1"])
   })
 }
@@ -263,7 +253,7 @@ type Damage =
   | unreadable
 
 fn damage_roster(damage: Damage) {
-  with_line = roster_of(small_crew) + match damage {
+  with_line = roster_of(crew) + match damage {
     :mistyped_role => "eve O {token_of("eve")}\n"
     :unknown_role => "eve 20 {token_of("eve")}\n"
     :mistyped_name => "Eve 0 {token_of("eve")}\n"
@@ -311,14 +301,14 @@ test "whatever is wrong with the roster, only SIGN, CLOSE and WITHDRAW stop, unt
     }
 
     expect (send("sue", "CARD A"), send("sue", "CARD B")) == records
-    expect send("new-tablet", "LOGIN {token_of("bob")}") == "OK bob"
+    sign_in("new-tablet", "bob")
     send_all("sue", ["OPEN D 1 Title | *Step", "CORRECT C E 1 Title | Step"])
     send_all("new-tablet", ["CLAIM D 1", "RELEASE D 1", "CLAIM D 1", "DONE D 1"])
     expect send("ann", "STEPS D") == "OK 1\n1 done bob *Step"
     expect send("sue", "BLOCKED").starts_with("OK 5\nA awaiting-second-inspector:2\n")
 
     deny_access([])
-    scenarios.write_file("roster", roster_of(small_crew))
+    scenarios.write_file("roster", roster_of(crew))
     await_reload(sends_sighup)
     send_all("lee", ["SIGN B 1"])
     send_all("ida", ["CLOSE A"])
@@ -332,33 +322,29 @@ test "a roster that's empty for just one check, as it's written in place, doesn'
     wait(5s)
     scenarios.write_file("roster", "")
     wait(2s)
-    scenarios.write_file("roster", roster_of(small_crew))
+    scenarios.write_file("roster", roster_of(crew))
     send_all("lee", ["SIGN A 1"])
   })
 }
 
 test "a signature or withdrawal is refused if the roster is bad when it arrives, or at its turn" {
-  (good, bad) = (roster_of(small_crew), "{roster_of(small_crew)}typo\n")
-  (on_arrival, at_turn) = each((good, bad), (bad, roster_without_ida()))
+  (good, bad) = (roster_of(crew), "{roster_of(crew)}typo\n")
+  (on_arrival, at_turn) = each((good, bad), (bad, roster_of(crew_without(["ida"]))))
   (name, request) = each(("ida", "SIGN B 1"), ("ida", "CLOSE A"), ("sue-again", "WITHDRAW W"))
   with_card_a(() => {
     do_both_steps()
     send_all("lee", ["SIGN A 1", "SIGN A 2"])
     do_one_step_card("B", 1)
     send_all("sue", ["OPEN W 1 Title | Step"])
-    expect send("sue-again", "LOGIN {token_of("sue")}") == "OK sue"
+    sign_in("sue-again", "sue")
 
-    reload_config([("roster", on_arrival.bytes)])
-    reply = send_behind_slow_change(name, request, () => reload_config([("roster", at_turn.bytes)]))
+    load_roster(on_arrival)
+    reply = send_behind_slow_change(name, request, () => load_roster(at_turn))
     expect reply == bad_roster
   })
 }
 
 // ## Noticing a change to the roster
-
-fn with_ida_removed() -> Text {
-  roster_of(crew_with_tom.filter(((name, _)) => name != "ida"))
-}
 
 fn rewrite_for_15s(text: Str) {
   for _ in 0..15 {
@@ -373,7 +359,7 @@ fn write_keeping_time(text: Str) {
 
 test "a removed inspector is shut out, though the roster is rewritten every second" {
   with_card_to_close(() => {
-    rewrite_for_15s(with_ida_removed())
+    rewrite_for_15s(roster_of(crew_without(["ida"])))
     expect send_last("ida", "CLOSE A") == bad_token
     expect send_last("new-tablet", "LOGIN {token_of("ida")}") == bad_token
     send_all("tom", ["CLOSE A"])
@@ -382,16 +368,16 @@ test "a removed inspector is shut out, though the roster is rewritten every seco
 
 test "a roster that's rewritten every second is found to be bad, and then to be mended" {
   with_card_to_close(() => {
-    rewrite_for_15s("{roster_of(crew_with_tom)}bob O {token_of("eve")}\n")
+    rewrite_for_15s("{roster_of(crew)}bob O {token_of("eve")}\n")
     expect send("ida", "CLOSE A") == bad_roster
-    rewrite_for_15s(roster_of(crew_with_tom))
+    rewrite_for_15s(roster_of(crew))
     send_all("ida", ["CLOSE A"])
   })
 }
 
 test "a change that keeps the roster's size and time applies" {
   with_card_to_close(() => {
-    write_keeping_time(roster_of(crew_with_tom).replace("ida 2", "ida 0"))
+    write_keeping_time(roster_of(crew).replace("ida 2", "ida 0"))
     wait(15s)
     expect code_for("ida", "CLOSE A") == "not-inspector"
   })
@@ -423,7 +409,7 @@ fn Writer.write(self, text: Str, period: Duration, check: fn()) {
 // Ida's line is the last, so the roster without it looks like one that isn't finished.
 fn roster_ending_in(ida_role: Str?, version: Int) -> Text {
   last_line = if ida_role is some(role) { "ida {role} {token_of("ida")}\n" } else { "" }
-  "{with_ida_removed()}# version {version.zero_pad(4)}\n{last_line}"
+  "{roster_of(crew_without(["ida"]))}# version {version.zero_pad(4)}\n{last_line}"
 }
 
 // Returns what Ida and Tom are told, on new tablets, when they close B. That changes nothing.
@@ -450,7 +436,7 @@ const edits: List<(Text?, List<Text>)> = [
 fn keep_writing(writer: Writer, varies: Bool) {
   (period, (ida_role, edited)) = (each(500ms, 1s, 2s, 5s, 20s), each(edits))
   with_card_to_close(() => {
-    reload_config([("roster", roster_ending_in("2", 0).bytes)])
+    load_roster(roster_ending_in("2", 0))
     began = checkpoint().at
     var version = 0
     while checkpoint().at - began < 20_000 {
@@ -494,7 +480,7 @@ test "while the text can't be settled on, the roster is bad, and the log says so
     expect since.log_lines().count(line => line.contains("keeps changing")) == 1
 
     // This is the very text that was last loaded.
-    scenarios.write_file("roster", roster_of(crew_with_tom))
+    scenarios.write_file("roster", roster_of(crew))
     wait(5s)
     send_all("ida", ["CLOSE A"])
   })
@@ -506,7 +492,7 @@ test "a writer that leaves the roster empty nine tenths of the time stops nobody
     for _ in 0..30 {
       scenarios.write_file("roster", "")
       wait(900ms)
-      scenarios.write_file("roster", roster_of(crew_with_tom))
+      scenarios.write_file("roster", roster_of(crew))
       wait(100ms)
     }
 
@@ -517,21 +503,17 @@ test "a writer that leaves the roster empty nine tenths of the time stops nobody
 
 test "a new file that's renamed over the roster applies within a second" {
   with_card_to_close(() => {
-    Writer.by_rename.write(with_ida_removed(), 1s, () => {})
+    Writer.by_rename.write(roster_of(crew_without(["ida"])), 1s, () => {})
     expect send_last("ida", "CLOSE A") == bad_token
   })
 }
 
 // ## Rejecting work
 
-const crew_with_kim: List<(Text, Int)> = small_crew + [("kim", 1)]
-
 // Starts the server with a level 2 card, of which only the first step has a star. Ann has done
 // both.
 fn with_work_to_inspect(scenario: fn()) {
   with_server(() => {
-    reload_config([("roster", roster_of(crew_with_kim).bytes)])
-    expect send("kim", "LOGIN {token_of("kim")}") == "OK kim"
     send_all("sue", ["OPEN A 2 Spar | *Inspect | Refit"])
     do_both_steps()
     scenario()
@@ -565,6 +547,7 @@ test "a rejected step goes back to the floor, and is listed until it's signed ag
 
 test "the second inspector sends back a step with no star, and closes once it has a stamp" {
   with_work_to_inspect(() => {
+    load_roster(roster_of(crew_without(["tom"])))
     send_all("ida", ["REJECT A 2 Panel gap"])
     expect send("sue", "BLOCKED") == "OK 1\nA unsigned:1 rejected:2:ida"
     expect send("ann", "REWORK") == "OK 1\nA rejected:2:ida"
@@ -594,7 +577,6 @@ test "a void stamp stays on record with its time, even after a power failure" {
     redo("bob", 1)
     send_all("kim", ["SIGN A 1"])
 
-    scenarios.write_file("roster", roster_of(crew))
     cut_power()
     expect record_has([
       "step 1 *Inspect",
@@ -612,16 +594,14 @@ test "a void stamp stays on record with its time, even after a power failure" {
 }
 
 test "an inspector whose stamp is void isn't counted as one who could close the card" {
-  with_joe = crew_with_kim + [("joe", 3)]
   with_work_to_inspect(() => {
-    reload_config([("roster", roster_of(with_joe).bytes)])
-    send_all("joe", ["SIGN A 1", "REJECT A 1 Stamped the wrong step"])
+    send_all("tom", ["SIGN A 1", "REJECT A 1 Stamped the wrong step"])
     redo("ann", 1)
     expect code_for("ida", "SIGN A 1") == "last-closer"
     send_all("lee", ["SIGN A 1"])
-    expect code_for("joe", "CLOSE A") == "same-inspector"
+    expect code_for("tom", "CLOSE A") == "same-inspector"
 
-    reload_config([("roster", roster_of(with_joe.filter(((name, _)) => name != "ida")).bytes)])
+    load_roster(roster_of(crew_without(["ida"])))
     expect send("sue", "BLOCKED") == "OK 1\nA nobody-can-close:2"
   })
 }
@@ -655,7 +635,7 @@ test "a rejection takes an inspector, a step and a reason, but not a good roster
 
     expect code_for("lee", "REJECT A 3 Loose") == "no-step"
 
-    reload_config([("roster", "{roster_of(crew_with_kim)}typo\n".bytes)])
+    load_roster("{roster_of(crew)}typo\n")
     send_all("lee", ["REJECT A 1 Loose"])
     redo("bob", 1)
     expect send("lee", "SIGN A 1") == bad_roster
@@ -672,11 +652,9 @@ test "when a closing and a rejection come at once, just one of them is accepted"
 
 // ## Withdrawing a card
 
-// Starts the server with a second supervisor, and two cards that nobody has touched.
+// Starts the server with two cards that nobody has touched.
 fn with_two_cards(scenario: fn()) {
   with_server(() => {
-    reload_config([("roster", roster_of(crew_with_tom).bytes)])
-    expect send("tom", "LOGIN {token_of("tom")}") == "OK tom"
     send_all("sue", ["OPEN A 2 Spar | *Inspect | Refit", "OPEN B 1 Flap | *Lubricate"])
     scenario()
   })
@@ -735,14 +713,14 @@ test "a closed card can't be withdrawn, but its correction can" {
 }
 
 test "a supervisor who was removed can't withdraw a card, even if the same edit has a typo" {
-  without_tom = roster_of(small_crew)
+  without_tom = roster_of(crew_without(["tom"]))
   with_card_to_close(() => {
-    reload_config([("roster", "{without_tom}typo\n".bytes)])
+    load_roster("{without_tom}typo\n")
     for name in ["tom", "sue"] { expect send(name, "WITHDRAW B") == bad_roster }
     expect send("ann", "STEPS B") == "OK 1\n1 free - *Lubricate"
     send_all("ida", ["REJECT A 1 Crack missed"])
 
-    reload_config([("roster", without_tom.bytes)])
+    load_roster(without_tom)
     expect send_last("tom", "WITHDRAW B") == bad_token
     send_all("sue", ["WITHDRAW B"])
   })
@@ -751,7 +729,6 @@ test "a supervisor who was removed can't withdraw a card, even if the same edit 
 test "a withdrawn card stays so after a power failure" {
   with_two_cards(() => {
     send_all("sue", ["WITHDRAW A"])
-    scenarios.write_file("roster", roster_of(crew))
     cut_power()
     expect code_for("sue", "CARD A") == "no-card" and send("sue", "BLOCKED") == only_b
   })
@@ -775,7 +752,7 @@ test "work that's recorded while a withdrawal waits its turn is kept" {
   with_two_cards(() => {
     set_disk_fault(:slow(1s))
     requests = [("tom", "CLAIM A 1"), ("tom-again", "DONE A 1"), ("sue", "WITHDRAW A")]
-    expect send("tom-again", "LOGIN {token_of("tom")}") == "OK tom"
+    sign_in("tom-again", "tom")
     codes = tasks.map_index(requests.size, turn => {
       wait(100ms * turn)
       code_for(requests[turn].0, requests[turn].1)
@@ -816,8 +793,8 @@ test "a token isn't repeated, logged or saved, wherever a tablet puts it" {
     set_disk_fault(:full)
     replies.push(send("ida", "CLOSE AD-1"))
     set_disk_fault(:ok)
-    reload_config([("roster", roster_of([("sue", 10)]).bytes)])
-    replies.push(send_last("joe", "CLOSE AD-1"))
+    load_roster(roster_of([("sue", 10)]))
+    replies.push(send_last("tom", "CLOSE AD-1"))
     send_sigterm()
 
     expect replies.all(reply => not reply.is_empty() and not reply.contains(secret))
@@ -848,7 +825,7 @@ test "the complaint about a bad roster doesn't show a token, even one in the wro
   )
   with_server(() => {
     since = checkpoint()
-    reload_config([("roster", "{roster_of(crew)}{bad_line}\n".bytes)])
+    load_roster("{roster_of(crew)}{bad_line}\n")
     expect since.was_logged("reload: failed")
 
     at_startup = run_command("--listen 127.0.0.1:8091 --roster roster --data other")
@@ -861,15 +838,15 @@ test "the complaint about a bad roster doesn't show a token, even one in the wro
 test "a roster line with its name and its token swapped doesn't let the name sign in" {
   with_server(() => {
     swapped = "1732cadbf4b849d137a352c5a80b7886 12 christina.lindqvist\n"
-    reload_config([("roster", (roster_of(crew) + swapped).bytes)])
+    load_roster(roster_of(crew) + swapped)
     expect send("stranger", "LOGIN christina.lindqvist") == bad_token
   })
 }
 
 // Returns the replies to signing in with each word, when the roster has just that line.
 fn try_signing_in(line: Str, words: [Text]) -> List<Text> {
-  reload_config([("roster", "sue 10 {token_of("sue")}\n".bytes)])
-  reload_config([("roster", "{line}\n".bytes)])
+  load_roster("sue 10 {token_of("sue")}\n")
+  load_roster("{line}\n")
   words.map(word => {
     reply = send("tablet", "LOGIN {word}")
     scenarios.close("tablet")
@@ -1008,27 +985,25 @@ const last_closer = "ERR last-closer only you could still close the card, so add
 
 test "when the last two who could close a card sign at once, one is stopped" {
   with_card_a(() => {
-    reload_config([("roster", roster_of(crew).bytes)])
     do_both_steps()
-    requests = [("ida", "SIGN A 1"), ("joe", "SIGN A 2")]
+    requests = [("ida", "SIGN A 1"), ("tom", "SIGN A 2")]
     replies = simulate(only: [], () => tasks.map(requests, ((name, line)) => send(name, line)))
     expect replies.sorted() == [last_closer, "OK"]
   })
 }
 
 test "who else could close a card goes by the roster at the command's turn" {
-  with_joe = roster_of(crew)
+  (both_closers, ida_alone) = (roster_of(crew), roster_of(crew_without(["tom"])))
   (on_arrival, at_turn, expected) = each(
-    (with_joe, roster_of(small_crew), last_closer),
-    (roster_of(small_crew), with_joe, "OK"),
-    (roster_of(small_crew), roster_without_ida(), "OK"),
-    (roster_of([("ida", 1), ("sue", 10)]), roster_of(small_crew), last_closer),
-    (roster_of(small_crew), "{with_joe}typo\n", last_closer),
+    (both_closers, ida_alone, last_closer),
+    (ida_alone, both_closers, "OK"),
+    (ida_alone, roster_of(crew_without(["ida", "tom"])), "OK"),
+    (roster_of([("ida", 1), ("sue", 10)]), ida_alone, last_closer),
+    (ida_alone, "{both_closers}typo\n", last_closer),
   )
   with_card_a(() => {
-    reload_config([("roster", on_arrival.bytes)])
-    reply =
-      send_behind_slow_change("ida", "CLAIM A 1", () => reload_config([("roster", at_turn.bytes)]))
+    load_roster(on_arrival)
+    reply = send_behind_slow_change("ida", "CLAIM A 1", () => load_roster(at_turn))
     expect reply == expected
   })
 }
@@ -1036,7 +1011,7 @@ test "who else could close a card goes by the roster at the command's turn" {
 test "when two inspectors close a card at once, one signature is kept" {
   with_server(() => {
     finish_spar_card()
-    inspectors = ["ida", "joe"]
+    inspectors = ["ida", "tom"]
     replies = simulate(only: [], () => tasks.map(inspectors, name => send(name, "CLOSE AD-1")))
     winner = inspectors[replies.find("OK") else panic("nobody closed the card")]
     expect replies.has("ERR closed {winner} has closed the card")
@@ -1147,7 +1122,7 @@ test "a shutdown waits for a change that has begun" {
 test "the whole server agrees with the model, through roster changes and power failures" {
   set_time_limit(120s)
   var today = Shift(each(0..6))
-  with_server(() => {
+  with_server(shift.first_roles, () => {
     for _ in 0..150 {
       if today.one_in(25) {
         today.change_roster()
@@ -1169,13 +1144,13 @@ test "the whole server agrees with the model, through roster changes and power f
 }
 
 fn load_roster_of(expected: Model) {
-  reload_config([("roster", roster_of(expected.roles.map((name, role) => (name, role))).bytes)])
-  if expected.is_roster_bad { reload_config([("roster", "{roster_of(crew)}typo\n".bytes)]) }
+  load_roster(roster_of(expected.roles.map((name, role) => (name, role))))
+  if expected.is_roster_bad { load_roster("{roster_of(shift.first_roles)}typo\n") }
 }
 
 // Those who are off the roster are put back just long enough to sign in.
 fn cut_power_keeping_roster(expected: Model) {
-  scenarios.write_file("roster", roster_of(crew))
+  scenarios.write_file("roster", roster_of(shift.first_roles))
   cut_power()
   load_roster_of(expected)
 }

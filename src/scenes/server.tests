@@ -1,13 +1,26 @@
 // The helpers that scenes share. A scene runs the real main on a simulated network, disk and clock.
 import tasks
-import server/scenarios { power_loss, set_disk_fault, start, wait, write_bytes }
+import server/scenarios { power_loss, reload_config, set_disk_fault, start, wait, write_bytes }
 import ../main
 import ../model
-import ../shift
 
 // ## People and the roster
 
-pub const crew = shift.first_roles
+// Ann and Bob are mechanics, and Sue and Tom are supervisors. Lee and Kim inspect at level 1, and
+// Ida and Tom at level 2.
+pub const crew: List<(Text, Int)> = [
+  ("ann", 0),
+  ("bob", 0),
+  ("lee", 1),
+  ("kim", 1),
+  ("ida", 2),
+  ("sue", 10),
+  ("tom", 12),
+]
+
+pub fn crew_without(names: [Text]) -> List<(Text, Int)> {
+  crew.filter(((name, _)) => not names.has(name))
+}
 
 // Every test token has these words, so a search for them also finds one that's been cut short.
 pub const secret = "secret-token"
@@ -18,33 +31,38 @@ pub fn roster_of(people: [(Text, Int)]) -> Text {
   people.map(((name, role)) => "{name} {role} {token_of(name)}\n").join("")
 }
 
+// Writes the roster, and sends SIGHUP.
+pub fn load_roster(text: Str) { reload_config([("roster", text.bytes)]) }
+
 pub fn expect_no_token_in_log(since: scenarios.Checkpoint) {
   expect since.places_reached(secret).is_empty() and not since.output().contains(secret)
 }
 
 // ## Starting the server
 
-// Starts the server, with a tablet signed in for each person.
-pub fn with_server(scene: fn()) {
+// Starts the server, with a tablet signed in for each person. Each connection has their name.
+pub fn with_server(people: [(Text, Int)] = crew, scene: fn()) {
   scenarios.run(
     main.main,
     settings: ["--listen", "127.0.0.1:8090", "--roster", "roster"],
-    files: [("roster", roster_of(crew).bytes)],
+    files: [("roster", roster_of(people).bytes)],
     () => {
-      sign_in_everyone()
+      for (name, _) in people { sign_in(name, name) }
       scene()
     },
   )
 }
 
-// Each person's connection has their name.
-fn sign_in_everyone() {
-  for (name, _) in crew { expect send(name, "LOGIN {token_of(name)}") == "OK {name}" }
+pub fn sign_in(connection: Str, name: Str) {
+  expect send(connection, "LOGIN {token_of(name)}") == "OK {name}"
 }
 
+// Gives everyone in the roster file a new connection.
 pub fn reconnect_everyone() {
-  for (name, _) in crew { scenarios.close(name) }
-  sign_in_everyone()
+  roster = scenarios.read_file("roster") else panic("there's no roster")
+  names = roster.lines().map(line => Text(line.cut(' ').0))
+  for name in names { scenarios.close(name) }
+  for name in names { sign_in(name, name) }
 }
 
 pub fn cut_power() {
