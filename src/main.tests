@@ -9,30 +9,14 @@ import server/scenarios {
 }
 import ./model { Model, Plan, Request }
 import ./scenes/server {
-  bad_roster, bad_token, code_for, codes_at_once, crew, crew_without, load_roster, sign_in,
-  cut_power, expect_no_token_in_log, not_supervisor, reconnect_everyone, record_has, roster_of,
-  secret, send, send_all, send_behind_slow_change, send_last, token_of, with_server,
+  add_card, do_step, open_a, open_b, with_card_to_close, bad_roster, bad_token, code_for,
+  codes_at_once, crew, crew_without, load_roster, sign_in, cut_power, expect_no_token_in_log,
+  not_supervisor, reconnect_everyone, record_has, roster_of, secret, send, send_all,
+  send_behind_slow_change, send_last, token_of, with_server,
 }
 import ./shift { Shift }
 
 with scenarios
-
-const open_spar = "OPEN AD-1 2 Wing spar | Remove panel | *Inspect spar"
-
-// Leaves AD-1 with nothing missing but its second inspector.
-fn finish_spar_card() {
-  expect send("sue", open_spar) == "OK"
-  for request in ["CLAIM AD-1 1", "DONE AD-1 1", "CLAIM AD-1 2", "DONE AD-1 2"] {
-    expect send("ann", request) == "OK"
-  }
-
-  expect send("lee", "SIGN AD-1 2") == "OK"
-}
-
-fn do_one_step_card(id: Str, level: Int) {
-  expect send("sue", "OPEN {id} {level} Engine | *Borescope") == "OK"
-  for verb in ["CLAIM", "DONE"] { expect send("ann", "{verb} {id} 1") == "OK" }
-}
 
 // ## Signing in
 
@@ -40,12 +24,12 @@ const short_token = "ERR bad-token a token has at least 16 bytes"
 
 test "nothing runs without a token from the roster" {
   with_server(() => {
-    expect send_last("stranger", open_spar).starts_with("ERR login-first ")
-    expect send_last("guesser", "LOGIN sue\n{open_spar}") == short_token
-    expect send_last("long-guesser", "LOGIN {token_of("eve")}\n{open_spar}") == bad_token
+    expect send_last("stranger", open_a).starts_with("ERR login-first ")
+    expect send_last("guesser", "LOGIN sue\n{open_a}") == short_token
+    expect send_last("long-guesser", "LOGIN {token_of("eve")}\n{open_a}") == bad_token
     expect send_last("flooder", "LOGIN {"x".repeat(2_000)}") == "ERR too-long the line is too long"
-    expect send("ann", open_spar) == not_supervisor
-    expect send("sue", open_spar) == "OK"
+    expect send("ann", open_a) == not_supervisor
+    expect send("sue", open_a) == "OK"
   })
 }
 
@@ -73,15 +57,16 @@ test "a change to the roster applies to tablets that are already signed in" {
   with_server(() => {
     changed = roster_of([("ann", 12), ("sue", 0)]) + "eve 10 {token_of("ida")}\n"
     load_roster(changed)
-    expect send("sue", open_spar) == not_supervisor
-    expect send_last("bob", open_spar) == bad_token
-    expect send_last("ida", open_spar) == bad_token
-    expect send("ann", open_spar) == "OK"
+    expect send("sue", open_a) == not_supervisor
+    expect send_last("bob", open_a) == bad_token
+    expect send_last("ida", open_a) == bad_token
+    expect send("ann", open_a) == "OK"
   })
 }
 
 test "a release has to name the step's holder, who needn't still be on the roster" {
-  with_card_a(() => {
+  with_server(() => {
+    add_card(open_a)
     send_all("ann", ["CLAIM A 1"])
     expect send("bob", "RELEASE A 1 ann") == "ERR held ann holds the step"
     expect send("ann", "RELEASE A 1 bob") == "ERR held ann holds the step"
@@ -98,21 +83,20 @@ test "the roster is read again with no signal, and may list a token by its hash"
   with_server(() => {
     scenarios.write_file("roster", "sue 10 sha256:{hash}\n")
     wait(10s)
-    expect send_last("ann", "STEPS AD-1") == bad_token
+    expect send_last("ann", "STEPS A") == bad_token
     expect send_last("reader", "LOGIN sha256:{hash}") == bad_token
-    expect send("sue", open_spar) == "OK"
+    expect send("sue", open_a) == "OK"
   })
 }
 
 test "a card that nobody could close closes once an inspector's authority is raised" {
   with_server(() => {
-    do_one_step_card("AD-2", 4)
-    expect send("lee", "SIGN AD-2 1") == "OK"
-    expect send("sue", "BLOCKED") == "OK 1\nAD-2 nobody-can-close:4"
+    add_card("OPEN B 4 Engine | *Borescope", :signed)
+    expect send("sue", "BLOCKED") == "OK 1\nB nobody-can-close:4"
 
     load_roster(roster_of([("ida", 4), ("sue", 10)]))
-    expect send("sue", "BLOCKED") == "OK 1\nAD-2 awaiting-second-inspector:4"
-    expect send("ida", "CLOSE AD-2") == "OK"
+    expect send("sue", "BLOCKED") == "OK 1\nB awaiting-second-inspector:4"
+    expect send("ida", "CLOSE B") == "OK"
   })
 }
 
@@ -124,16 +108,15 @@ test "each role has just the authority that README.md gives it" {
     load_roster(roster_of(crew + [("eve", role)]))
     sign_in("eve", "eve")
     expect send("eve", "BLOCKED") == if role >= 10 { "OK 0" } else { not_supervisor }
-    expect send("eve", open_spar) == if role >= 10 { "OK" } else { not_supervisor }
+    expect send("eve", open_a) == if role >= 10 { "OK" } else { not_supervisor }
 
-    do_one_step_card("S", 9)
+    add_card("OPEN S 9 Engine | *Borescope", :done)
     expect send("eve", "SIGN S 1 ANYWAY") == if level > 0 { "OK" } else { not_inspector }
 
     // Eve tries the card that's one level too high, and the highest that isn't.
     for needed in max(level, 1)..=min(level + 1, 9) {
       id = "C-{needed}"
-      do_one_step_card(id, needed)
-      expect send("lee", "SIGN {id} 1") == "OK"
+      add_card("OPEN {id} {needed} Engine | *Borescope", :signed)
       reply = send("eve", "CLOSE {id}")
       if level == 0 {
         expect reply == not_inspector
@@ -158,7 +141,7 @@ test "a roster that's unclear about who is who is never used" {
   with_server(() => {
     load_roster(roster_of(crew) + bad_line)
     expect send_last("eve", "LOGIN a-token-of-16-bytes") == bad_token
-    expect send("sue", open_spar) == "OK"
+    expect send("sue", open_a) == "OK"
     at_startup = run_command("--listen 127.0.0.1:8091 --roster roster --data other")
     expect at_startup.exit_code == 2
     expect at_startup.stderr.contains(bad_line.cut(' ').0)  // It says whose line to mend.
@@ -190,33 +173,9 @@ test "a name may have several tokens with the same role" {
 
 // ## While the roster is bad
 
-// Starts the server with a level 2 card whose two steps each need a stamp.
-fn with_card_a(scenario: fn()) {
-  with_server(() => {
-    send_all("sue", ["OPEN A 2 Spar | *Inspect | *Refit"])
-    scenario()
-  })
-}
-
-// Starts the server with a card A that Ida or Tom could close, and an untouched card B.
-fn with_card_to_close(scenario: fn()) {
-  with_server(() => {
-    send_all("sue", ["OPEN A 2 Spar | *Inspect", "OPEN B 1 Flap | *Lubricate"])
-    send_all("ann", ["CLAIM A 1", "DONE A 1"])
-    send_all("lee", ["SIGN A 1"])
-    wait(5s)
-    scenario()
-  })
-}
-
-fn do_both_steps() {
-  send_all("ann", ["CLAIM A 1", "DONE A 1", "CLAIM A 2", "DONE A 2"])
-}
-
 test "an inspector who was removed can't close a card, even if the same edit has a typo" {
-  with_card_a(() => {
-    do_both_steps()
-    send_all("lee", ["SIGN A 1", "SIGN A 2"])
+  with_server(() => {
+    add_card(open_a, :signed)
     load_roster(roster_of(crew_without(["ida"])).replace("bob 0", "bob O"))
     expect send("ida", "CLOSE A") == bad_roster
     record = send("ida", "CARD A")
@@ -228,13 +187,14 @@ test "an inspector who was removed can't close a card, even if the same edit has
 }
 
 test "while the roster is missing, mechanics sign in and work, and nothing is signed" {
-  with_card_a(() => {
-    send_all("ann", ["CLAIM A 1", "DONE A 1"])
+  with_server(() => {
+    add_card(open_a)
+    do_step("ann", "A", 1)
     scenarios.remove_file("roster")
     wait(10s)
     expect send("lee", "SIGN A 1") == bad_roster and send("lee", "SIGN A 1 ANYWAY") == bad_roster
     sign_in("new-tablet", "bob")
-    send_all("new-tablet", ["CLAIM A 2", "DONE A 2"])
+    do_step("new-tablet", "A", 2)
 
     load_roster(roster_of(crew))
     send_all("lee", ["SIGN A 1"])
@@ -281,14 +241,11 @@ test "whatever is wrong with the roster, only SIGN, CLOSE and WITHDRAW stop, unt
   set_time_limit(120s)
   (damage, sends_sighup) = (each(Damage.all), each(true, false))
   uptime = each(0s, 5s)  // The server's first look at the file is a special case.
-  with_card_a(() => {
-    do_both_steps()
-    send_all("lee", ["SIGN A 1", "SIGN A 2"])
-    do_one_step_card("B", 1)
-    do_one_step_card("C", 1)
-    send_all("lee", ["SIGN C 1"])
-    send_all("ida", ["CLOSE C"])
-    send_all("sue", ["OPEN W 1 Title | Step"])
+  with_server(() => {
+    add_card(open_a, :signed)
+    add_card(open_b, :done)
+    add_card("OPEN C 1 Engine | *Borescope", :closed)
+    add_card("OPEN W 1 Title | Step")
     records = (send("sue", "CARD A"), send("sue", "CARD B"))
 
     wait(uptime)
@@ -317,8 +274,8 @@ test "whatever is wrong with the roster, only SIGN, CLOSE and WITHDRAW stop, unt
 }
 
 test "a roster that's empty for just one check, as it's written in place, doesn't stop signing" {
-  with_card_a(() => {
-    do_both_steps()
+  with_server(() => {
+    add_card(open_a, :done)
     wait(5s)
     scenarios.write_file("roster", "")
     wait(2s)
@@ -331,11 +288,10 @@ test "a signature or withdrawal is refused if the roster is bad when it arrives,
   (good, bad) = (roster_of(crew), "{roster_of(crew)}typo\n")
   (on_arrival, at_turn) = each((good, bad), (bad, roster_of(crew_without(["ida"]))))
   (name, request) = each(("ida", "SIGN B 1"), ("ida", "CLOSE A"), ("sue-again", "WITHDRAW W"))
-  with_card_a(() => {
-    do_both_steps()
-    send_all("lee", ["SIGN A 1", "SIGN A 2"])
-    do_one_step_card("B", 1)
-    send_all("sue", ["OPEN W 1 Title | Step"])
+  with_server(() => {
+    add_card(open_a, :signed)
+    add_card(open_b, :done)
+    add_card("OPEN W 1 Title | Step")
     sign_in("sue-again", "sue")
 
     load_roster(on_arrival)
@@ -510,20 +466,9 @@ test "a new file that's renamed over the roster applies within a second" {
 
 // ## Rejecting work
 
-// Starts the server with a level 2 card, of which only the first step has a star. Ann has done
-// both.
-fn with_work_to_inspect(scenario: fn()) {
-  with_server(() => {
-    send_all("sue", ["OPEN A 2 Spar | *Inspect | Refit"])
-    do_both_steps()
-    scenario()
-  })
-}
-
-fn redo(connection: Str, step: Int) { send_all(connection, ["CLAIM A {step}", "DONE A {step}"]) }
-
 test "a rejected step goes back to the floor, and is listed until it's signed again" {
-  with_work_to_inspect(() => {
+  with_server(() => {
+    add_card(open_a, :done)
     send_all("lee", ["REJECT A 1 Bolt loose"])
     expect code_for("lee", "REJECT A 1 Bolt loose") == "not-done"
     expect code_for("lee", "SIGN A 1") == "not-done"
@@ -546,14 +491,15 @@ test "a rejected step goes back to the floor, and is listed until it's signed ag
 }
 
 test "the second inspector sends back a step with no star, and closes once it has a stamp" {
-  with_work_to_inspect(() => {
+  with_server(() => {
+    add_card(open_a, :done)
     load_roster(roster_of(crew_without(["tom"])))
     send_all("ida", ["REJECT A 2 Panel gap"])
     expect send("sue", "BLOCKED") == "OK 1\nA unsigned:1 rejected:2:ida"
     expect send("ann", "REWORK") == "OK 1\nA rejected:2:ida"
 
     send_all("lee", ["SIGN A 1"])
-    redo("bob", 2)
+    do_step("bob", "A", 2)
     expect send("bob", "STEPS A") == "OK 1\n2 done bob *Refit | Panel gap"
     expect send("ann", "REWORK") == "OK 1\nA unsigned:2"
     expect code_for("ida", "CLOSE A") == "incomplete"
@@ -566,15 +512,15 @@ test "the second inspector sends back a step with no star, and closes once it ha
 }
 
 test "a void stamp stays on record with its time, even after a power failure" {
-  with_work_to_inspect(() => {
-    send_all("lee", ["SIGN A 1"])
+  with_server(() => {
+    add_card(open_a, :signed)
     [.., done, signed, _, _, _] =
       send("sue", "CARD A").lines().map(line => Text(line)) else panic("the record is too short")
 
     wait(1m)
     expect code_for("kim", "REJECT A 1 No lockwire") == "low-authority"
     send_all("ida", ["REJECT A 1 No lockwire"])
-    redo("bob", 1)
+    do_step("bob", "A", 1)
     send_all("kim", ["SIGN A 1"])
 
     cut_power()
@@ -594,9 +540,10 @@ test "a void stamp stays on record with its time, even after a power failure" {
 }
 
 test "an inspector whose stamp is void isn't counted as one who could close the card" {
-  with_work_to_inspect(() => {
+  with_server(() => {
+    add_card(open_a, :done)
     send_all("tom", ["SIGN A 1", "REJECT A 1 Stamped the wrong step"])
-    redo("ann", 1)
+    do_step("ann", "A", 1)
     expect code_for("ida", "SIGN A 1") == "last-closer"
     send_all("lee", ["SIGN A 1"])
     expect code_for("tom", "CLOSE A") == "same-inspector"
@@ -607,11 +554,12 @@ test "an inspector whose stamp is void isn't counted as one who could close the 
 }
 
 test "an inspector who redoes a step can reject it again, but can no longer sign it" {
-  with_work_to_inspect(() => {
+  with_server(() => {
+    add_card(open_a, :done)
     send_all("lee", ["SIGN A 1", "REJECT A 1 Loose"])
-    redo("lee", 1)
+    do_step("lee", "A", 1)
     send_all("lee", ["REJECT A 1 Still loose"])
-    redo("bob", 1)
+    do_step("bob", "A", 1)
     expect code_for("lee", "SIGN A 1") == "own-work"
     expect send("bob", "STEPS A") == "OK 1\n1 done bob *Inspect | Still loose"
     expect record_has([
@@ -627,7 +575,8 @@ test "an inspector who redoes a step can reject it again, but can no longer sign
 }
 
 test "a rejection takes an inspector, a step and a reason, but not a good roster" {
-  with_work_to_inspect(() => {
+  with_server(() => {
+    add_card(open_a, :done)
     for name in ["ann", "sue"] { expect code_for(name, "REJECT A 1 Loose") == "not-inspector" }
     for ending in ["", " a|b", " {"x".repeat(251)}"] {
       expect code_for("lee", "REJECT A 1{ending}") == "malformed"
@@ -637,14 +586,14 @@ test "a rejection takes an inspector, a step and a reason, but not a good roster
 
     load_roster("{roster_of(crew)}typo\n")
     send_all("lee", ["REJECT A 1 Loose"])
-    redo("bob", 1)
+    do_step("bob", "A", 1)
     expect send("lee", "SIGN A 1") == bad_roster
   })
 }
 
 test "when a closing and a rejection come at once, just one of them is accepted" {
-  with_work_to_inspect(() => {
-    send_all("lee", ["SIGN A 1"])
+  with_server(() => {
+    add_card(open_a, :signed)
     codes = codes_at_once([("ida", "CLOSE A"), ("kim", "REJECT A 2 Panel gap")])
     expect codes == ["OK", "closed"] or codes == ["incomplete", "OK"]
   })
@@ -652,24 +601,12 @@ test "when a closing and a rejection come at once, just one of them is accepted"
 
 // ## Withdrawing a card
 
-// Starts the server with two cards that nobody has touched.
-fn with_two_cards(scenario: fn()) {
-  with_server(() => {
-    send_all("sue", ["OPEN A 2 Spar | *Inspect | Refit", "OPEN B 1 Flap | *Lubricate"])
-    scenario()
-  })
-}
-
-fn see_one_step_card_through(id: Str) {
-  send_all("ann", ["CLAIM {id} 1", "DONE {id} 1"])
-  send_all("lee", ["SIGN {id} 1"])
-  send_all("ida", ["CLOSE {id}"])
-}
-
 const only_b = "OK 1\nB unclaimed:1"
 
 test "any supervisor may withdraw a card, and it's then as if it had never been opened" {
-  with_two_cards(() => {
+  with_server(() => {
+    add_card(open_a)
+    add_card(open_b)
     send_all("tom", ["WITHDRAW A"])
     expect send("sue", "BLOCKED") == only_b and send("sue", "BLOCKED A") == only_b
     expect code_for("tom", "WITHDRAW A") == "no-card"
@@ -680,17 +617,23 @@ test "any supervisor may withdraw a card, and it's then as if it had never been 
 }
 
 test "a withdrawn card's id can be used for the right card" {
-  with_two_cards(() => {
+  with_server(() => {
+    add_card(open_a)
+    add_card(open_b)
     send_all("sue", ["WITHDRAW A"])
     send_all("tom", ["OPEN A 1 Rib | *Measure"])
     expect model.without_times(send("ann", "CARD A"))
       == "OK 4\ntitle Rib\nlevel 1\nopened tom\nstep 1 *Measure"
-    see_one_step_card_through("A")
+    do_step("ann", "A", 1)
+    send_all("lee", ["SIGN A 1"])
+    send_all("ida", ["CLOSE A"])
   })
 }
 
 test "a withdrawal takes a supervisor, and exactly one card's id" {
-  with_two_cards(() => {
+  with_server(() => {
+    add_card(open_a)
+    add_card(open_b)
     for name in ["ann", "ida"] { expect send(name, "WITHDRAW A") == not_supervisor }
     expect code_for("sue", "WITHDRAW a") == "no-card"
     for request in ["WITHDRAW", "WITHDRAW A B"] { expect code_for("sue", request) == "malformed" }
@@ -700,8 +643,8 @@ test "a withdrawal takes a supervisor, and exactly one card's id" {
 
 test "a closed card can't be withdrawn, but its correction can" {
   correct = "CORRECT B B2 1 Wrong grease | *Redo"
-  with_two_cards(() => {
-    see_one_step_card_through("B")
+  with_server(() => {
+    add_card(open_b, :closed)
     record = send("sue", "CARD B")
     expect code_for("sue", "WITHDRAW B") == "closed"
     send_all("sue", [correct, "WITHDRAW B2"])
@@ -727,7 +670,9 @@ test "a supervisor who was removed can't withdraw a card, even if the same edit 
 }
 
 test "a withdrawn card stays so after a power failure" {
-  with_two_cards(() => {
+  with_server(() => {
+    add_card(open_a)
+    add_card(open_b)
     send_all("sue", ["WITHDRAW A"])
     cut_power()
     expect code_for("sue", "CARD A") == "no-card" and send("sue", "BLOCKED") == only_b
@@ -735,21 +680,27 @@ test "a withdrawn card stays so after a power failure" {
 }
 
 test "when two supervisors withdraw a card at once, the second finds no card" {
-  with_two_cards(() => {
+  with_server(() => {
+    add_card(open_a)
+    add_card(open_b)
     expect codes_at_once([("sue", "WITHDRAW A"), ("tom", "WITHDRAW A")]).sorted()
       == ["OK", "no-card"]
   })
 }
 
 test "when a withdrawal and a claim come at once, just one of them is accepted" {
-  with_two_cards(() => {
+  with_server(() => {
+    add_card(open_a)
+    add_card(open_b)
     codes = codes_at_once([("sue", "WITHDRAW A"), ("ann", "CLAIM A 1")])
     expect codes == ["OK", "no-card"] or codes == ["held", "OK"]
   })
 }
 
 test "work that's recorded while a withdrawal waits its turn is kept" {
-  with_two_cards(() => {
+  with_server(() => {
+    add_card(open_a)
+    add_card(open_b)
     set_disk_fault(:slow(1s))
     requests = [("tom", "CLAIM A 1"), ("tom-again", "DONE A 1"), ("sue", "WITHDRAW A")]
     sign_in("tom-again", "tom")
@@ -768,20 +719,20 @@ test "a token isn't repeated, logged or saved, wherever a tablet puts it" {
   token = token_of("sue")
   with_server(() => {
     since = checkpoint()
-    finish_spar_card()
+    add_card(open_a, :signed)
     var replies: List<Text> = [
-      send("sue", "CARD AD-1"),
+      send("sue", "CARD A"),
       send("sue", "BLOCKED"),
       send("sue", "CARD {token}"),
-      send("sue", "CLAIM AD-1 {token}"),
-      send("sue", "RELEASE AD-1 1 {token}"),
-      send("sue", "RELEASE AD-1 1 {token}!"),
-      send("sue", "REJECT AD-1 {token} Loose"),
-      send("sue", "REJECT AD-1 1 {token}|"),
+      send("sue", "CLAIM A {token}"),
+      send("sue", "RELEASE A 1 {token}"),
+      send("sue", "RELEASE A 1 {token}!"),
+      send("sue", "REJECT A {token} Loose"),
+      send("sue", "REJECT A 1 {token}|"),
       send("sue", "REWORK {token}!"),
       send("sue", "CLOSE {token}!"),
       send("sue", "WITHDRAW {token}"),
-      send("sue", "OPEN AD-2 {token} Title | Step"),
+      send("sue", "OPEN B {token} Title | Step"),
       send_last("ann", "LOGIN {token}"),
       send_last("bob", token),
       send_last("bare", token),
@@ -791,10 +742,10 @@ test "a token isn't repeated, logged or saved, wherever a tablet puts it" {
     ]
 
     set_disk_fault(:full)
-    replies.push(send("ida", "CLOSE AD-1"))
+    replies.push(send("ida", "CLOSE A"))
     set_disk_fault(:ok)
     load_roster(roster_of([("sue", 10)]))
-    replies.push(send_last("tom", "CLOSE AD-1"))
+    replies.push(send_last("tom", "CLOSE A"))
     send_sigterm()
 
     expect replies.all(reply => not reply.is_empty() and not reply.contains(secret))
@@ -803,7 +754,7 @@ test "a token isn't repeated, logged or saved, wherever a tablet puts it" {
 
     // The same searches do find what should be there.
     expect since.places_reached("can't save a change") == [:log]
-    expect count_writes_containing("Wing spar") > 0
+    expect count_writes_containing("Inspect") > 0
   })
 }
 
@@ -920,11 +871,11 @@ fn send_nothing_until_closed(connection: Str) -> Text {
 test "a request that's cut off before its line end does nothing" {
   interruption = each(Interruption.all)
   with_server(() => {
-    expect send("sue", "OPEN AD-1 1 Title{" | Step".repeat(12)}") == "OK"
+    add_card("OPEN A 1 Title{" | Step".repeat(12)}")
     blocked = send("sue", "BLOCKED")
 
     // Each of these would be a valid request, if a line end came next.
-    for part in ["CLAIM AD-1 1", "CLAIM AD-1 12", "CLAIM AD-1 12\r", "OPEN AD-2 1 Title | Step"] {
+    for part in ["CLAIM A 1", "CLAIM A 12", "CLAIM A 12\r", "OPEN B 1 Title | Step"] {
       send_cut_off("sue", part, interruption)
       expect send("sue", "BLOCKED") == blocked
     }
@@ -933,21 +884,21 @@ test "a request that's cut off before its line end does nothing" {
 
 test "a request that comes in two pieces runs as a whole" {
   with_server(() => {
-    expect send("sue", "OPEN AD-1 1 Title{" | Step".repeat(12)}") == "OK"
-    expect write_bytes("ann", "CLAIM AD-1 2\nCLAIM AD-1 1", 1s).bytes() == "OK\n"
+    add_card("OPEN A 1 Title{" | Step".repeat(12)}")
+    expect write_bytes("ann", "CLAIM A 2\nCLAIM A 1", 1s).bytes() == "OK\n"
     wait(10s)
     expect send("ann", "2\r") == "OK"
-    expect send("bob", "STEPS AD-1").lines().filter(line => line.contains("held"))
+    expect send("bob", "STEPS A").lines().filter(line => line.contains("held"))
       == ["2 held ann Step", "12 held ann Step"]
   })
 }
 
 test "no part of a line that's too long is run" {
   with_server(() => {
-    expect send("sue", open_spar) == "OK"
-    line = "CLAIM AD-1 1{" ".repeat(128 << 10)}CLAIM AD-1 2"
+    add_card(open_a)
+    line = "CLAIM A 1{" ".repeat(128 << 10)}CLAIM A 2"
     expect send_last("ann", line) == "ERR too-long the line is too long"
-    expect send("sue", "BLOCKED") == "OK 1\nAD-1 unclaimed:1 unclaimed:2"
+    expect send("sue", "BLOCKED") == "OK 1\nA unclaimed:1 unclaimed:2"
   })
 }
 
@@ -955,8 +906,8 @@ test "no part of a line that's too long is run" {
 
 test "when everyone claims a step at once, one gets it and the rest are told who" {
   with_server(() => {
-    expect send("sue", open_spar) == "OK"
-    replies = simulate(only: [], () => tasks.map(crew, ((name, _)) => send(name, "CLAIM AD-1 1")))
+    add_card(open_a)
+    replies = simulate(only: [], () => tasks.map(crew, ((name, _)) => send(name, "CLAIM A 1")))
     (winner, _) = crew[replies.find("OK") else panic("nobody got the step")]
     expect replies.count(reply => reply == "ERR held {winner} holds the step") == crew.size - 1
   })
@@ -964,13 +915,13 @@ test "when everyone claims a step at once, one gets it and the rest are told who
 
 test "commands that wait for a slow disk are taken in the order that they arrived" {
   with_server(() => {
-    expect send("sue", open_spar) == "OK"
+    add_card(open_a)
     set_disk_fault(:slow(1s))
     requests = [
-      ("ann", "CLAIM AD-1 1"),
-      ("sue", "RELEASE AD-1 1 ann"),
-      ("bob", "CLAIM AD-1 1"),
-      ("lee", "CLAIM AD-1 1"),
+      ("ann", "CLAIM A 1"),
+      ("sue", "RELEASE A 1 ann"),
+      ("bob", "CLAIM A 1"),
+      ("lee", "CLAIM A 1"),
     ]
     replies = tasks.map_index(requests.size, turn => {
       wait(100ms * turn)
@@ -984,8 +935,8 @@ test "commands that wait for a slow disk are taken in the order that they arrive
 const last_closer = "ERR last-closer only you could still close the card, so add ANYWAY to go ahead"
 
 test "when the last two who could close a card sign at once, one is stopped" {
-  with_card_a(() => {
-    do_both_steps()
+  with_server(() => {
+    add_card(open_a, :done)
     requests = [("ida", "SIGN A 1"), ("tom", "SIGN A 2")]
     replies = simulate(only: [], () => tasks.map(requests, ((name, line)) => send(name, line)))
     expect replies.sorted() == [last_closer, "OK"]
@@ -1001,7 +952,8 @@ test "who else could close a card goes by the roster at the command's turn" {
     (roster_of([("ida", 1), ("sue", 10)]), ida_alone, last_closer),
     (ida_alone, "{both_closers}typo\n", last_closer),
   )
-  with_card_a(() => {
+  with_server(() => {
+    add_card(open_a)
     load_roster(on_arrival)
     reply = send_behind_slow_change("ida", "CLAIM A 1", () => load_roster(at_turn))
     expect reply == expected
@@ -1010,12 +962,12 @@ test "who else could close a card goes by the roster at the command's turn" {
 
 test "when two inspectors close a card at once, one signature is kept" {
   with_server(() => {
-    finish_spar_card()
+    add_card(open_a, :signed)
     inspectors = ["ida", "tom"]
-    replies = simulate(only: [], () => tasks.map(inspectors, name => send(name, "CLOSE AD-1")))
+    replies = simulate(only: [], () => tasks.map(inspectors, name => send(name, "CLOSE A")))
     winner = inspectors[replies.find("OK") else panic("nobody closed the card")]
     expect replies.has("ERR closed {winner} has closed the card")
-    expect send("sue", "CARD AD-1").contains("\nclosed {winner} ")
+    expect send("sue", "CARD A").contains("\nclosed {winner} ")
   })
 }
 
@@ -1023,36 +975,36 @@ test "when two inspectors close a card at once, one signature is kept" {
 
 test "a card's id is used once, even after a power failure" {
   with_server(() => {
-    expect send("sue", open_spar) == "OK"
+    add_card(open_a)
     cut_power()
-    expect send("sue", open_spar) == "ERR card-exists a card already has that id"
+    expect send("sue", open_a) == "ERR card-exists a card already has that id"
   })
 }
 
 test "a claim outlasts its connection and a power failure" {
   with_server(() => {
-    expect send("sue", open_spar) == "OK"
-    expect send("ann", "CLAIM AD-1 1") == "OK"
+    add_card(open_a)
+    expect send("ann", "CLAIM A 1") == "OK"
     reconnect_everyone()
     cut_power()
-    expect send("bob", "CLAIM AD-1 1") == "ERR held ann holds the step"
-    expect send("ann", "DONE AD-1 1") == "OK"
+    expect send("bob", "CLAIM A 1") == "ERR held ann holds the step"
+    expect send("ann", "DONE A 1") == "OK"
   })
 }
 
 test "a change that can't be saved isn't confirmed" {
   with_server(() => {
     set_disk_fault(:full)
-    expect send("sue", open_spar) == "ERR not-saved nothing was changed, so try again later"
+    expect send("sue", open_a) == "ERR not-saved nothing was changed, so try again later"
     set_disk_fault(:ok)
-    expect send("sue", open_spar) == "OK"
+    expect send("sue", open_a) == "OK"
   })
 }
 
 test "a change whose sync fails isn't called saved, or not saved" {
   with_server(() => {
     set_disk_fault(:error)
-    expect send("sue", open_spar)
+    expect send("sue", open_a)
       == "ERR unconfirmed the change may have been saved, so check the card"
   })
 }
@@ -1061,16 +1013,16 @@ test "a change whose sync fails isn't called saved, or not saved" {
 // full disk or a failed sync, at each write and sync in turn.
 test "whatever fails, a confirmed closing is kept, and one that's called not saved isn't" {
   with_server(() => {
-    finish_spar_card()
-    before = send("sue", "CARD AD-1").lines().map(line => Text(line))
-    reply = simulate(() => send("ida", "CLOSE AD-1"))
+    add_card(open_a, :signed)
+    before = send("sue", "CARD A").lines().map(line => Text(line))
+    reply = simulate(() => send("ida", "CLOSE A"))
     cut_power()
 
-    after = send("sue", "CARD AD-1").lines().map(line => Text(line))
+    after = send("sue", "CARD A").lines().map(line => Text(line))
     is_closed = after.last()?.starts_with("closed ida ") == true
     expect after[1..before.size] == before[1..]
     expect send("sue", "BLOCKED")
-      == if is_closed { "OK 0" } else { "OK 1\nAD-1 awaiting-second-inspector:2" }
+      == if is_closed { "OK 0" } else { "OK 1\nA awaiting-second-inspector:2" }
     if reply == "OK" { expect is_closed }
     if reply.starts_with("ERR not-saved ") { expect not is_closed }
   })
@@ -1078,24 +1030,24 @@ test "whatever fails, a confirmed closing is kept, and one that's called not sav
 
 test "a line that isn't a command closes the connection, and the lines after it aren't run" {
   with_server(() => {
-    expect send_last("sue", "HELLO\n{open_spar}") == "ERR unknown-command there is no such command"
+    expect send_last("sue", "HELLO\n{open_a}") == "ERR unknown-command there is no such command"
     reconnect_everyone()
-    expect send("sue", open_spar) == "OK"
+    expect send("sue", open_a) == "OK"
   })
 }
 
 test "a reply doesn't wait for the next request's turn at the disk" {
   with_server(() => {
-    expect send("sue", open_spar) == "OK"
+    add_card(open_a)
     set_disk_fault(:slow(1s))
-    expect send("ann", "CLAIM AD-1 1\nDONE AD-1 1") == "OK"
+    expect send("ann", "CLAIM A 1\nDONE A 1") == "OK"
     expect write_bytes("ann", "", 10s).bytes() == "OK\n"
   })
 }
 
 test "a shutdown doesn't wait for an idle tablet" {
   with_server(() => {
-    expect send("sue", open_spar) == "OK"
+    add_card(open_a)
     since = checkpoint()
     send_sigterm()
     expect since.exit_codes() == [0]
@@ -1107,7 +1059,7 @@ test "a shutdown waits for a change that has begun" {
   with_server(() => {
     set_disk_fault(:slow(1s))
     (reply, _) = tasks.all(
-      () => send("sue", open_spar),
+      () => send("sue", open_a),
       () => {
         wait(100ms)
         send_sigterm()

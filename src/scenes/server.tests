@@ -53,6 +53,17 @@ pub fn with_server(people: [(Text, Int)] = crew, scene: fn()) {
   )
 }
 
+// The same, with a card A that Ida or Tom could close, and an untouched card B. The server has had
+// time to settle on its roster.
+pub fn with_card_to_close(scene: fn()) {
+  with_server(() => {
+    add_card("OPEN A 2 Spar | *Inspect", :signed)
+    add_card(open_b)
+    wait(5s)
+    scene()
+  })
+}
+
 pub fn sign_in(connection: Str, name: Str) {
   expect send(connection, "LOGIN {token_of(name)}") == "OK {name}"
 }
@@ -123,6 +134,39 @@ pub fn send_behind_slow_change(connection: Str, request: Str, meanwhile: concurr
     },
   )
   reply
+}
+
+// ## Cards
+
+pub const open_a = "OPEN A 2 Spar | *Inspect | Refit"
+pub const open_b = "OPEN B 1 Flap | *Lubricate"
+
+// How far a card has got. Each stage includes those before it.
+pub type Stage =
+  | opened  // Sue has opened it.
+  | done    // Ann has done every step.
+  | signed  // Lee has signed each step that has a star.
+  | closed  // Ida has closed it.
+
+// Sends an OPEN request, and takes its card as far as that stage.
+pub fn add_card(request: Str, stage: Stage = :opened) {
+  id = request.words().get(1) else panic("the request has no card id")
+  steps = request.split('|').list()[1..]
+  send_all("sue", [request])
+  if stage is :opened { return }
+
+  for number in 1..=steps.size { do_step("ann", id, number) }
+  if stage is :done { return }
+
+  for index, step in steps {
+    if step.trim().starts_with("*") { send_all("lee", ["SIGN {id} {index + 1}"]) }
+  }
+
+  if stage is :closed { send_all("ida", ["CLOSE {id}"]) }
+}
+
+pub fn do_step(connection: Str, id: Str, number: Int) {
+  send_all(connection, ["CLAIM {id} {number}", "DONE {id} {number}"])
 }
 
 // Returns true if these lines come together in card A's record, apart from their times.
