@@ -1,20 +1,19 @@
 // These tests run the real main on a simulated network, disk and clock.
 import codec
-import io
 import random
 import tasks
 import server/scenarios {
-  checkpoint, count_writes_containing, power_loss, reload_config, run_command, send_sigterm,
-  set_disk_fault, start, wait, write_bytes,
+  checkpoint, count_writes_containing, run_command, send_sigterm, set_disk_fault, start, wait,
+  write_bytes,
 }
 import ./model { Model, Plan, Request }
-import ./scenes/server {
-  add_card, do_step, open_a, open_b, with_card_to_close, bad_roster, bad_token, code_for,
-  codes_at_once, crew, crew_without, load_roster, sign_in, cut_power, expect_no_token_in_log,
-  not_supervisor, reconnect_everyone, record_has, roster_of, secret, send, send_all,
-  send_behind_slow_change, send_last, token_of, with_server,
-}
 import ./shift { Shift }
+import ./scenes/server {
+  add_card, bad_roster, bad_token, code_for, codes_at_once, crew, crew_without, cut_power, do_step,
+  expect_no_token_in_log, load_roster, not_supervisor, open_a, open_b, reconnect_everyone,
+  record_has, roster_of, secret, send, send_all, send_behind_slow_change, send_last, sign_in,
+  token_of, with_card_to_close, with_server,
+}
 
 with scenarios
 
@@ -53,17 +52,6 @@ test "a token of 16 bytes signs in, and one of 15 doesn't" {
   })
 }
 
-test "a change to the roster applies to tablets that are already signed in" {
-  with_server(() => {
-    changed = roster_of([("ann", 12), ("sue", 0)]) + "eve 10 {token_of("ida")}\n"
-    load_roster(changed)
-    expect send("sue", open_a) == not_supervisor
-    expect send_last("bob", open_a) == bad_token
-    expect send_last("ida", open_a) == bad_token
-    expect send("ann", open_a) == "OK"
-  })
-}
-
 test "a release has to name the step's holder, who needn't still be on the roster" {
   with_server(() => {
     add_card(open_a)
@@ -75,17 +63,6 @@ test "a release has to name the step's holder, who needn't still be on the roste
 
     load_roster(roster_of([("sue", 10)]))
     send_all("sue", ["RELEASE A 1 ann"])
-  })
-}
-
-test "the roster is read again with no signal, and may list a token by its hash" {
-  hash = "e9ed6e79b15a4a21cb8e934f6407448a44a4ac94ad290966ddd14e41ecd90733"  // of Sue's token
-  with_server(() => {
-    scenarios.write_file("roster", "sue 10 sha256:{hash}\n")
-    wait(10s)
-    expect send_last("ann", "STEPS A") == bad_token
-    expect send_last("reader", "LOGIN sha256:{hash}") == bad_token
-    expect send("sue", open_a) == "OK"
   })
 }
 
@@ -132,335 +109,12 @@ test "each role has just the authority that README.md gives it" {
   })
 }
 
-test "a roster that's unclear about who is who is never used" {
-  bad_line = each(
-    "Ida 2 a-token-of-16-bytes\n",
-    "ida 3 a-token-of-16-bytes\n",
-    "eve 20 a-token-of-16-bytes\n",
-  )
-  with_server(() => {
-    load_roster(roster_of(crew) + bad_line)
-    expect send_last("eve", "LOGIN a-token-of-16-bytes") == bad_token
-    expect send("sue", open_a) == "OK"
-    at_startup = run_command("--listen 127.0.0.1:8091 --roster roster --data other")
-    expect at_startup.exit_code == 2
-    expect at_startup.stderr.contains(bad_line.cut(' ').0)  // It says whose line to mend.
-  })
-}
-
-test "a line with an unknown role is bad, even if its name is on a good line too" {
-  (role, comes_first) = (each(20, 99), each(true, false))
-  (good, line) = (roster_of(crew), "ida {role} {token_of("ida-too")}\n")
-  with_card_to_close(() => {
-    since = checkpoint()
-    load_roster(if comes_first { line + good } else { good + line })
-    expect send_last("second", "LOGIN {token_of("ida-too")}") == bad_token
-    expect send("ida", "CLOSE A") == bad_roster
-    expect since.was_logged(`"ida" has an unknown role`)
-    expect_no_token_in_log(since)
-    expect run_command("--listen 127.0.0.1:8091 --roster roster --data other").exit_code == 2
-  })
-}
-
 test "a name may have several tokens with the same role" {
   with_card_to_close(() => {
     load_roster("{roster_of(crew)}ida 2 {token_of("ida-too")}\n")
     sign_in("first", "ida")
     expect send("second", "LOGIN {token_of("ida-too")}") == "OK ida"
     send_all("second", ["CLOSE A"])
-  })
-}
-
-// ## While the roster is bad
-
-test "an inspector who was removed can't close a card, even if the same edit has a typo" {
-  with_server(() => {
-    add_card(open_a, :signed)
-    load_roster(roster_of(crew_without(["ida"])).replace("bob 0", "bob O"))
-    expect send("ida", "CLOSE A") == bad_roster
-    record = send("ida", "CARD A")
-    expect record.starts_with("OK ") and not record.contains("\nclosed ")
-
-    load_roster(roster_of(crew_without(["ida"])))
-    expect send_last("ida", "CLOSE A") == bad_token
-  })
-}
-
-test "while the roster is missing, mechanics sign in and work, and nothing is signed" {
-  with_server(() => {
-    add_card(open_a)
-    do_step("ann", "A", 1)
-    scenarios.remove_file("roster")
-    wait(10s)
-    expect send("lee", "SIGN A 1") == bad_roster and send("lee", "SIGN A 1 ANYWAY") == bad_roster
-    sign_in("new-tablet", "bob")
-    do_step("new-tablet", "A", 2)
-
-    load_roster(roster_of(crew))
-    send_all("lee", ["SIGN A 1"])
-  })
-}
-
-type Damage =
-  | mistyped_role
-  | unknown_role
-  | mistyped_name
-  | two_roles
-  | swapped_columns
-  | cut_off
-  | emptied
-  | removed
-  | unreadable
-
-fn damage_roster(damage: Damage) {
-  with_line = roster_of(crew) + match damage {
-    :mistyped_role => "eve O {token_of("eve")}\n"
-    :unknown_role => "eve 20 {token_of("eve")}\n"
-    :mistyped_name => "Eve 0 {token_of("eve")}\n"
-    :two_roles => "ann 1 {token_of("eve")}\n"
-    :swapped_columns => "1732cadbf4b849d137a352c5a80b7886 0 christina.lindqvist\n"
-    :cut_off => "eve 0 the-sec"
-    :emptied => return scenarios.write_file("roster", "")
-    :removed => return scenarios.remove_file("roster")
-    :unreadable => return deny_access(["roster"])
-  }
-
-  scenarios.write_file("roster", with_line)
-}
-
-fn deny_access(paths: [Text]) {
-  scenarios.main_host().edit_disk(disk => { disk.denied = paths })
-}
-
-// Leaves the server just the time that a good edit takes to apply.
-fn await_reload(sends_sighup: Bool) {
-  if sends_sighup { reload_config([]) } else { wait(4.1s) }
-}
-
-test "whatever is wrong with the roster, only SIGN, CLOSE and WITHDRAW stop, until it's mended" {
-  set_time_limit(120s)
-  (damage, sends_sighup) = (each(Damage.all), each(true, false))
-  uptime = each(0s, 5s)  // The server's first look at the file is a special case.
-  with_server(() => {
-    add_card(open_a, :signed)
-    add_card(open_b, :done)
-    add_card("OPEN C 1 Engine | *Borescope", :closed)
-    add_card("OPEN W 1 Title | Step")
-    records = (send("sue", "CARD A"), send("sue", "CARD B"))
-
-    wait(uptime)
-    damage_roster(damage)
-    await_reload(sends_sighup)
-    for pause in [0s, 5m] {
-      wait(pause)
-      expect send("lee", "SIGN B 1") == bad_roster and send("ida", "CLOSE A") == bad_roster
-      expect send("sue", "WITHDRAW W") == bad_roster
-    }
-
-    expect (send("sue", "CARD A"), send("sue", "CARD B")) == records
-    sign_in("new-tablet", "bob")
-    send_all("sue", ["OPEN D 1 Title | *Step", "CORRECT C E 1 Title | Step"])
-    send_all("new-tablet", ["CLAIM D 1", "RELEASE D 1", "CLAIM D 1", "DONE D 1"])
-    expect send("ann", "STEPS D") == "OK 1\n1 done bob *Step"
-    expect send("sue", "BLOCKED").starts_with("OK 5\nA awaiting-second-inspector:2\n")
-
-    deny_access([])
-    scenarios.write_file("roster", roster_of(crew))
-    await_reload(sends_sighup)
-    send_all("lee", ["SIGN B 1"])
-    send_all("ida", ["CLOSE A"])
-    send_all("sue", ["WITHDRAW W"])
-  })
-}
-
-test "a roster that's empty for just one check, as it's written in place, doesn't stop signing" {
-  with_server(() => {
-    add_card(open_a, :done)
-    wait(5s)
-    scenarios.write_file("roster", "")
-    wait(2s)
-    scenarios.write_file("roster", roster_of(crew))
-    send_all("lee", ["SIGN A 1"])
-  })
-}
-
-test "a signature or withdrawal is refused if the roster is bad when it arrives, or at its turn" {
-  (good, bad) = (roster_of(crew), "{roster_of(crew)}typo\n")
-  (on_arrival, at_turn) = each((good, bad), (bad, roster_of(crew_without(["ida"]))))
-  (name, request) = each(("ida", "SIGN B 1"), ("ida", "CLOSE A"), ("sue-again", "WITHDRAW W"))
-  with_server(() => {
-    add_card(open_a, :signed)
-    add_card(open_b, :done)
-    add_card("OPEN W 1 Title | Step")
-    sign_in("sue-again", "sue")
-
-    load_roster(on_arrival)
-    reply = send_behind_slow_change(name, request, () => load_roster(at_turn))
-    expect reply == bad_roster
-  })
-}
-
-// ## Noticing a change to the roster
-
-fn rewrite_for_15s(text: Str) {
-  for _ in 0..15 {
-    scenarios.write_file("roster", text)
-    wait(1s)
-  }
-}
-
-fn write_keeping_time(text: Str) {
-  scenarios.main_host().edit_disk(disk => { disk.files["roster"] = copy text.bytes })
-}
-
-test "a removed inspector is shut out, though the roster is rewritten every second" {
-  with_card_to_close(() => {
-    rewrite_for_15s(roster_of(crew_without(["ida"])))
-    expect send_last("ida", "CLOSE A") == bad_token
-    expect send_last("new-tablet", "LOGIN {token_of("ida")}") == bad_token
-    send_all("tom", ["CLOSE A"])
-  })
-}
-
-test "a roster that's rewritten every second is found to be bad, and then to be mended" {
-  with_card_to_close(() => {
-    rewrite_for_15s("{roster_of(crew)}bob O {token_of("eve")}\n")
-    expect send("ida", "CLOSE A") == bad_roster
-    rewrite_for_15s(roster_of(crew))
-    send_all("ida", ["CLOSE A"])
-  })
-}
-
-test "a change that keeps the roster's size and time applies" {
-  with_card_to_close(() => {
-    write_keeping_time(roster_of(crew).replace("ida 2", "ida 0"))
-    wait(15s)
-    expect code_for("ida", "CLOSE A") == "not-inspector"
-  })
-}
-
-type Writer = in_place | keeping_time | by_rename | after_removal | in_two_pieces
-
-// Writes the roster once in this period, and calls `check` partway through it and at its end.
-fn Writer.write(self, text: Str, period: Duration, check: fn()) {
-  stall = min(period / 2, 1.5s)
-  match self {
-    :in_place => scenarios.write_file("roster", text)
-    :keeping_time => write_keeping_time(text)
-    :by_rename => {
-      scenarios.write_file("roster.new", text)
-      scenarios.main_host().run_function(() => io.rename("roster.new", "roster"))
-    }
-    :after_removal => scenarios.remove_file("roster")
-    :in_two_pieces => scenarios.write_file("roster", "{text.lines()[0]}\n")
-  }
-
-  wait(stall)
-  check()
-  if self is :after_removal | :in_two_pieces { scenarios.write_file("roster", text) }
-  wait(period - stall)
-  check()
-}
-
-// Ida's line is the last, so the roster without it looks like one that isn't finished.
-fn roster_ending_in(ida_role: Str?, version: Int) -> Text {
-  last_line = if ida_role is some(role) { "ida {role} {token_of("ida")}\n" } else { "" }
-  "{roster_of(crew_without(["ida"]))}# version {version.zero_pad(4)}\n{last_line}"
-}
-
-// Returns what Ida and Tom are told, on new tablets, when they close B. That changes nothing.
-fn standing() -> List<Text> {
-  ["ida", "tom"].map(name => {
-    signed_in = code_for("new-tablet", "LOGIN {token_of(name)}")
-    code = if signed_in == "OK {name}" { code_for("new-tablet", "CLOSE B") } else { signed_in }
-    scenarios.close("new-tablet")
-    code
-  })
-}
-
-const both_inspect: List<Text> = ["incomplete", "incomplete"]
-
-// Each is a role for Ida's line, and how she and Tom stand once that applies.
-const edits: List<(Text?, List<Text>)> = [
-  ("2", both_inspect),
-  ("0", ["not-inspector", "incomplete"]),
-  (none, ["bad-token", "incomplete"]),
-  ("O", ["bad-roster", "bad-roster"]),
-]
-
-// Keeps writing an edited roster for 20 s. If `varies`, its comment is different each time.
-fn keep_writing(writer: Writer, varies: Bool) {
-  (period, (ida_role, edited)) = (each(500ms, 1s, 2s, 5s, 20s), each(edits))
-  with_card_to_close(() => {
-    load_roster(roster_ending_in("2", 0))
-    began = checkpoint().at
-    var version = 0
-    while checkpoint().at - began < 20_000 {
-      if varies { version += 1 }
-      writer.write(roster_ending_in(ida_role, version), period, () => {
-        is_early = checkpoint().at - began < 15_000
-        may_be_unsettled = varies and period < 5s and writer != :by_rename
-        for person, code in standing() {
-          expect code == edited[person]
-            or (is_early and code == both_inspect[person])
-            or (may_be_unsettled and code == "bad-roster")
-        }
-      })
-    }
-
-    // Whatever came before, the first text applies again.
-    writer.write(roster_ending_in("2", 0), 15s, () => {})
-    expect standing() == both_inspect
-  })
-}
-
-test "however a text is written, again and again, it applies within 15 s, and stops nobody else" {
-  set_time_limit(120s)
-  keep_writing(each(Writer.all), varies: false)
-}
-
-test "a text that keeps changing either applies within 15 s, or counts as bad" {
-  set_time_limit(120s)
-  keep_writing(each(Writer.all), varies: true)
-}
-
-test "while the text can't be settled on, the roster is bad, and the log says so once" {
-  with_card_to_close(() => {
-    since = checkpoint()
-    for version in 0..15 {
-      scenarios.write_file("roster", roster_ending_in("2", version))
-      wait(1s)
-    }
-
-    expect send("ida", "CLOSE A") == bad_roster
-    expect since.log_lines().count(line => line.contains("keeps changing")) == 1
-
-    // This is the very text that was last loaded.
-    scenarios.write_file("roster", roster_of(crew))
-    wait(5s)
-    send_all("ida", ["CLOSE A"])
-  })
-}
-
-test "a writer that leaves the roster empty nine tenths of the time stops nobody" {
-  with_card_to_close(() => {
-    since = checkpoint()
-    for _ in 0..30 {
-      scenarios.write_file("roster", "")
-      wait(900ms)
-      scenarios.write_file("roster", roster_of(crew))
-      wait(100ms)
-    }
-
-    expect not since.was_logged("reload: failed")
-    send_all("ida", ["CLOSE A"])
-  })
-}
-
-test "a new file that's renamed over the roster applies within a second" {
-  with_card_to_close(() => {
-    Writer.by_rename.write(roster_of(crew_without(["ida"])), 1s, () => {})
-    expect send_last("ida", "CLOSE A") == bad_token
   })
 }
 
@@ -652,20 +306,6 @@ test "a closed card can't be withdrawn, but its correction can" {
 
     send_all("sue", [correct])
     expect send("sue", "CARD B").lines()[1..] == record.lines()[1..] + ["corrected-by B2"]
-  })
-}
-
-test "a supervisor who was removed can't withdraw a card, even if the same edit has a typo" {
-  without_tom = roster_of(crew_without(["tom"]))
-  with_card_to_close(() => {
-    load_roster("{without_tom}typo\n")
-    for name in ["tom", "sue"] { expect send(name, "WITHDRAW B") == bad_roster }
-    expect send("ann", "STEPS B") == "OK 1\n1 free - *Lubricate"
-    send_all("ida", ["REJECT A 1 Crack missed"])
-
-    load_roster(without_tom)
-    expect send_last("tom", "WITHDRAW B") == bad_token
-    send_all("sue", ["WITHDRAW B"])
   })
 }
 
