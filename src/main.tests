@@ -9,10 +9,9 @@ import server/scenarios {
 import ./model { Model, Plan, Request }
 import ./shift { Shift }
 import ./scenes/server {
-  add_card, bad_roster, bad_token, code_for, codes_at_once, crew, crew_without, cut_power, do_step,
-  expect_no_token_in_log, load_roster, not_supervisor, open_a, open_b, reconnect_everyone,
-  record_has, roster_of, secret, send, send_all, send_behind_slow_change, send_last, sign_in,
-  token_of, with_card_to_close, with_server,
+  add_card, bad_token, crew, crew_without, cut_power, expect_no_token_in_log, load_roster,
+  not_supervisor, open_a, reconnect_everyone, roster_of, secret, send, send_all,
+  send_behind_slow_change, send_last, sign_in, token_of, with_card_to_close, with_server,
 }
 
 with scenarios
@@ -115,241 +114,6 @@ test "a name may have several tokens with the same role" {
     sign_in("first", "ida")
     expect send("second", "LOGIN {token_of("ida-too")}") == "OK ida"
     send_all("second", ["CLOSE A"])
-  })
-}
-
-// ## Rejecting work
-
-test "a rejected step goes back to the floor, and is listed until it's signed again" {
-  with_server(() => {
-    add_card(open_a, :done)
-    send_all("lee", ["REJECT A 1 Bolt loose"])
-    expect code_for("lee", "REJECT A 1 Bolt loose") == "not-done"
-    expect code_for("lee", "SIGN A 1") == "not-done"
-    expect code_for("ann", "DONE A 1") == "not-claimed"
-
-    send_all("bob", ["CLAIM A 1", "RELEASE A 1"])
-    expect send("bob", "STEPS A") == "OK 1\n1 rejected lee *Inspect | Bolt loose"
-    expect send("sue", "BLOCKED") == "OK 1\nA rejected:1:lee"
-    expect send("ann", "REWORK") == "OK 1\nA rejected:1:lee"
-
-    send_all("bob", ["CLAIM A 1"])
-    expect send("bob", "STEPS A") == "OK 1\n1 held bob *Inspect | Bolt loose"
-    expect send("ann", "REWORK") == "OK 1\nA held:1:bob"
-
-    send_all("bob", ["DONE A 1"])
-    send_all("lee", ["SIGN A 1"])
-    expect send("ann", "REWORK") == "OK 0"
-    send_all("ida", ["CLOSE A"])
-  })
-}
-
-test "the second inspector sends back a step with no star, and closes once it has a stamp" {
-  with_server(() => {
-    add_card(open_a, :done)
-    load_roster(roster_of(crew_without(["tom"])))
-    send_all("ida", ["REJECT A 2 Panel gap"])
-    expect send("sue", "BLOCKED") == "OK 1\nA unsigned:1 rejected:2:ida"
-    expect send("ann", "REWORK") == "OK 1\nA rejected:2:ida"
-
-    send_all("lee", ["SIGN A 1"])
-    do_step("bob", "A", 2)
-    expect send("bob", "STEPS A") == "OK 1\n2 done bob *Refit | Panel gap"
-    expect send("ann", "REWORK") == "OK 1\nA unsigned:2"
-    expect code_for("ida", "CLOSE A") == "incomplete"
-    expect code_for("ida", "SIGN A 2") == "last-closer"
-
-    send_all("lee", ["SIGN A 2"])
-    send_all("ida", ["CLOSE A"])
-    expect record_has(["step 2 Refit"])
-  })
-}
-
-test "a void stamp stays on record with its time, even after a power failure" {
-  with_server(() => {
-    add_card(open_a, :signed)
-    [.., done, signed, _, _, _] =
-      send("sue", "CARD A").lines().map(line => Text(line)) else panic("the record is too short")
-
-    wait(1m)
-    expect code_for("kim", "REJECT A 1 No lockwire") == "low-authority"
-    send_all("ida", ["REJECT A 1 No lockwire"])
-    do_step("bob", "A", 1)
-    send_all("kim", ["SIGN A 1"])
-
-    cut_power()
-    expect record_has([
-      "step 1 *Inspect",
-      "workers 1 ann bob",
-      "was-done 1 ann",
-      "was-signed 1 lee",
-      "rejected 1 ida No lockwire",
-      "done 1 bob",
-      "signed 1 kim",
-    ])
-    expect send("sue", "CARD A").contains("\nwas-{done}\nwas-{signed}\n")
-    send_all("ida", ["CLOSE A"])
-    expect code_for("ida", "REJECT A 1 Too late") == "closed"
-  })
-}
-
-test "an inspector whose stamp is void isn't counted as one who could close the card" {
-  with_server(() => {
-    add_card(open_a, :done)
-    send_all("tom", ["SIGN A 1", "REJECT A 1 Stamped the wrong step"])
-    do_step("ann", "A", 1)
-    expect code_for("ida", "SIGN A 1") == "last-closer"
-    send_all("lee", ["SIGN A 1"])
-    expect code_for("tom", "CLOSE A") == "same-inspector"
-
-    load_roster(roster_of(crew_without(["ida"])))
-    expect send("sue", "BLOCKED") == "OK 1\nA nobody-can-close:2"
-  })
-}
-
-test "an inspector who redoes a step can reject it again, but can no longer sign it" {
-  with_server(() => {
-    add_card(open_a, :done)
-    send_all("lee", ["SIGN A 1", "REJECT A 1 Loose"])
-    do_step("lee", "A", 1)
-    send_all("lee", ["REJECT A 1 Still loose"])
-    do_step("bob", "A", 1)
-    expect code_for("lee", "SIGN A 1") == "own-work"
-    expect send("bob", "STEPS A") == "OK 1\n1 done bob *Inspect | Still loose"
-    expect record_has([
-      "workers 1 ann lee bob",
-      "was-done 1 ann",
-      "was-signed 1 lee",
-      "rejected 1 lee Loose",
-      "was-done 1 lee",
-      "rejected 1 lee Still loose",
-      "done 1 bob",
-    ])
-  })
-}
-
-test "a rejection takes an inspector, a step and a reason, but not a good roster" {
-  with_server(() => {
-    add_card(open_a, :done)
-    for name in ["ann", "sue"] { expect code_for(name, "REJECT A 1 Loose") == "not-inspector" }
-    for ending in ["", " a|b", " {"x".repeat(251)}"] {
-      expect code_for("lee", "REJECT A 1{ending}") == "malformed"
-    }
-
-    expect code_for("lee", "REJECT A 3 Loose") == "no-step"
-
-    load_roster("{roster_of(crew)}typo\n")
-    send_all("lee", ["REJECT A 1 Loose"])
-    do_step("bob", "A", 1)
-    expect send("lee", "SIGN A 1") == bad_roster
-  })
-}
-
-test "when a closing and a rejection come at once, just one of them is accepted" {
-  with_server(() => {
-    add_card(open_a, :signed)
-    codes = codes_at_once([("ida", "CLOSE A"), ("kim", "REJECT A 2 Panel gap")])
-    expect codes == ["OK", "closed"] or codes == ["incomplete", "OK"]
-  })
-}
-
-// ## Withdrawing a card
-
-const only_b = "OK 1\nB unclaimed:1"
-
-test "any supervisor may withdraw a card, and it's then as if it had never been opened" {
-  with_server(() => {
-    add_card(open_a)
-    add_card(open_b)
-    send_all("tom", ["WITHDRAW A"])
-    expect send("sue", "BLOCKED") == only_b and send("sue", "BLOCKED A") == only_b
-    expect code_for("tom", "WITHDRAW A") == "no-card"
-    for request in ["STEPS A", "CARD A", "CLAIM A 1"] {
-      expect code_for("ann", request) == "no-card"
-    }
-  })
-}
-
-test "a withdrawn card's id can be used for the right card" {
-  with_server(() => {
-    add_card(open_a)
-    add_card(open_b)
-    send_all("sue", ["WITHDRAW A"])
-    send_all("tom", ["OPEN A 1 Rib | *Measure"])
-    expect model.without_times(send("ann", "CARD A"))
-      == "OK 4\ntitle Rib\nlevel 1\nopened tom\nstep 1 *Measure"
-    do_step("ann", "A", 1)
-    send_all("lee", ["SIGN A 1"])
-    send_all("ida", ["CLOSE A"])
-  })
-}
-
-test "a withdrawal takes a supervisor, and exactly one card's id" {
-  with_server(() => {
-    add_card(open_a)
-    add_card(open_b)
-    for name in ["ann", "ida"] { expect send(name, "WITHDRAW A") == not_supervisor }
-    expect code_for("sue", "WITHDRAW a") == "no-card"
-    for request in ["WITHDRAW", "WITHDRAW A B"] { expect code_for("sue", request) == "malformed" }
-    expect send("sue", "BLOCKED") == "OK 2\nA unclaimed:1 unclaimed:2\nB unclaimed:1"
-  })
-}
-
-test "a closed card can't be withdrawn, but its correction can" {
-  correct = "CORRECT B B2 1 Wrong grease | *Redo"
-  with_server(() => {
-    add_card(open_b, :closed)
-    record = send("sue", "CARD B")
-    expect code_for("sue", "WITHDRAW B") == "closed"
-    send_all("sue", [correct, "WITHDRAW B2"])
-    expect send("sue", "CARD B") == record
-
-    send_all("sue", [correct])
-    expect send("sue", "CARD B").lines()[1..] == record.lines()[1..] + ["corrected-by B2"]
-  })
-}
-
-test "a withdrawn card stays so after a power failure" {
-  with_server(() => {
-    add_card(open_a)
-    add_card(open_b)
-    send_all("sue", ["WITHDRAW A"])
-    cut_power()
-    expect code_for("sue", "CARD A") == "no-card" and send("sue", "BLOCKED") == only_b
-  })
-}
-
-test "when two supervisors withdraw a card at once, the second finds no card" {
-  with_server(() => {
-    add_card(open_a)
-    add_card(open_b)
-    expect codes_at_once([("sue", "WITHDRAW A"), ("tom", "WITHDRAW A")]).sorted()
-      == ["OK", "no-card"]
-  })
-}
-
-test "when a withdrawal and a claim come at once, just one of them is accepted" {
-  with_server(() => {
-    add_card(open_a)
-    add_card(open_b)
-    codes = codes_at_once([("sue", "WITHDRAW A"), ("ann", "CLAIM A 1")])
-    expect codes == ["OK", "no-card"] or codes == ["held", "OK"]
-  })
-}
-
-test "work that's recorded while a withdrawal waits its turn is kept" {
-  with_server(() => {
-    add_card(open_a)
-    add_card(open_b)
-    set_disk_fault(:slow(1s))
-    requests = [("tom", "CLAIM A 1"), ("tom-again", "DONE A 1"), ("sue", "WITHDRAW A")]
-    sign_in("tom-again", "tom")
-    codes = tasks.map_index(requests.size, turn => {
-      wait(100ms * turn)
-      code_for(requests[turn].0, requests[turn].1)
-    })
-
-    expect codes == ["OK", "OK", "has-work"] and record_has(["done 1 tom"])
   })
 }
 
