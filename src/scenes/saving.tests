@@ -1,14 +1,9 @@
-// These tests run the real main on a simulated network, disk and clock.
+// What's kept when the disk, the server or the power fails.
 import server/scenarios { set_disk_fault }
-import ./model { Model, Plan, Request }
-import ./shift { Shift }
-import ./scenes/server {
-  add_card, crew, cut_power, load_roster, open_a, reconnect_everyone, roster_of, send, with_server,
-}
+import ../model { Model, Plan, Request }
+import ./server { add_card, crew, cut_power, open_a, reconnect_everyone, send, with_server }
 
 with scenarios
-
-// ## Saving and stopping
 
 test "a card's id is used once, even after a power failure" {
   with_server(() => {
@@ -54,43 +49,7 @@ test "whatever fails, a confirmed closing is kept, and one that's called not sav
   })
 }
 
-// ## Against the model
-
-test "the whole server agrees with the model, through roster changes and power failures" {
-  set_time_limit(120s)
-  var today = Shift(each(0..6))
-  with_server(shift.first_roles, () => {
-    for _ in 0..150 {
-      if today.one_in(25) {
-        today.change_roster()
-        load_roster_of(today.model)
-      }
-
-      if today.one_in(75) {
-        today.spoil_roster()
-        load_roster_of(today.model)
-      }
-
-      if today.one_in(50) { cut_power_keeping_roster(today.model) }
-      today.compare_next(send)
-    }
-
-    cut_power_keeping_roster(today.model)
-    for id in today.model.cards.keys() { shift.expect_listings(today.model, id, send) }
-  })
-}
-
-fn load_roster_of(expected: Model) {
-  load_roster(roster_of(expected.roles.map((name, role) => (name, role))))
-  if expected.is_roster_bad { load_roster("{roster_of(shift.first_roles)}typo\n") }
-}
-
-// Those who are off the roster are put back just long enough to sign in.
-fn cut_power_keeping_roster(expected: Model) {
-  scenarios.write_file("roster", roster_of(shift.first_roles))
-  cut_power()
-  load_roster_of(expected)
-}
+// ## Each command, with a fault at each write
 
 // A card's whole life, which has every command.
 const life: List<Request> = [
@@ -128,8 +87,10 @@ fn is_as_listed_in(expected: Model) -> Bool {
   })
 }
 
-// Tries each kind of fault at each write and sync of one request in the card's life.
-fn try_with_faults(turn: Size) {
+// Tries each kind of fault at each write and sync of the first such command in the card's life.
+fn try_with_faults(command: Str) {
+  turn = life.find_where(request => request.line().starts_with("{command} "))
+    else panic("the card's life has no {command}")
   cuts_power_at_once = each(true, false)
   with_server(() => {
     var expected = Model(crew)
@@ -154,12 +115,12 @@ fn try_with_faults(turn: Size) {
   })
 }
 
-test "whatever fails, OPEN is saved in full or not at all" { try_with_faults(0) }
-test "whatever fails, CLAIM is saved in full or not at all" { try_with_faults(1) }
-test "whatever fails, RELEASE is saved in full or not at all" { try_with_faults(2) }
-test "whatever fails, DONE is saved in full or not at all" { try_with_faults(4) }
-test "whatever fails, SIGN is saved in full or not at all" { try_with_faults(5) }
-test "whatever fails, REJECT is saved in full or not at all" { try_with_faults(6) }
-test "whatever fails, CLOSE is saved in full or not at all" { try_with_faults(10) }
-test "whatever fails, CORRECT is saved in full or not at all" { try_with_faults(11) }
-test "whatever fails, WITHDRAW is saved in full or not at all" { try_with_faults(13) }
+test "whatever fails, OPEN is saved in full or not at all" { try_with_faults("OPEN") }
+test "whatever fails, CLAIM is saved in full or not at all" { try_with_faults("CLAIM") }
+test "whatever fails, RELEASE is saved in full or not at all" { try_with_faults("RELEASE") }
+test "whatever fails, DONE is saved in full or not at all" { try_with_faults("DONE") }
+test "whatever fails, SIGN is saved in full or not at all" { try_with_faults("SIGN") }
+test "whatever fails, REJECT is saved in full or not at all" { try_with_faults("REJECT") }
+test "whatever fails, CLOSE is saved in full or not at all" { try_with_faults("CLOSE") }
+test "whatever fails, CORRECT is saved in full or not at all" { try_with_faults("CORRECT") }
+test "whatever fails, WITHDRAW is saved in full or not at all" { try_with_faults("WITHDRAW") }
