@@ -227,6 +227,18 @@ test "a card has 1,000 rejections at most, over all its steps, and can then stil
   hangar.run(ida, ["CLOSE AD-1"])
 }
 
+test "a rejection is refused for who sent it, before it's refused for the card's limit" {
+  var hangar = with_finished_card()
+  for _ in 0..1_000 {
+    hangar.run(lee, ["REJECT AD-1 1 Loose"])
+    hangar.run(ann, ["CLAIM AD-1 1", "DONE AD-1 1"])
+  }
+
+  expect hangar.send(ann, "REJECT AD-1 2 Loose").starts_with("ERR not-inspector ")
+  expect hangar.send(Person("kim", 1), "REJECT AD-1 2 Loose").starts_with("ERR low-authority ")
+  expect hangar.send(ida, "REJECT AD-1 2 Loose").starts_with("ERR too-many-rejections ")
+}
+
 test "a rejected step has to be done again and signed, even if it had no star" {
   var hangar = with_finished_card()
   hangar.run(ida, ["REJECT AD-1 1 Panel gap"])

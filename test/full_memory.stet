@@ -1,4 +1,4 @@
-// Fills the built server's memory, and then sends work back. A simulated server has no such limit.
+// Fills the built server's memory, to see what still works. A simulated server has no such limit.
 import exec
 import io
 import net
@@ -14,8 +14,8 @@ fn largest_plan() -> Text {
   "2 {longest_text()}{" | {longest_text()}".repeat(step_count)}"
 }
 
-fn start_with_100_mb(port: net.Port) -> exec.Child {
-  start_server(port, [exec.EnvVar { name: "STET_MEMORY", value: "100M" }])
+fn start_with_100_mb(port: net.Port, data: Str) -> exec.Child {
+  start_server(port, data, [exec.EnvVar { name: "STET_MEMORY", value: "100M" }])
 }
 
 // Leaves the card with nothing missing but its second inspector.
@@ -32,19 +32,21 @@ fn finish_card(port: net.Port, id: Str, plan: Str, steps: Int, rejections: Int) 
   lee.demand("SIGN {id} 1")
 }
 
-// Returns how many cards it tried to open. The smallest take up what room the largest leave.
-fn fill_memory(port: net.Port, prefix: Str) -> Int {
+// Opens cards until there's no room for another with that plan, and returns how many it tried.
+fn open_until_full(port: net.Port, prefix: Str, plan: Str) -> Int {
   var sue = sign_in(port, "sue"), count = 0
-  for plan in [largest_plan(), "1 Title | Step"] {
-    loop {
-      count += 1
-      reply = sue.ask("OPEN {prefix}-{count} {plan}")
-      if reply.starts_with("ERR not-saved ") { break }
-      if reply != "OK" { panic("card {count} got {reply}") }
-    }
+  loop {
+    count += 1
+    reply = sue.ask("OPEN {prefix}-{count} {plan}")
+    if reply.starts_with("ERR not-saved ") { return count }
+    if reply != "OK" { panic("card {count} got {reply}") }
   }
+}
 
-  count
+// The smallest cards take up what room the largest leave.
+fn fill_memory(port: net.Port, prefix: Str) -> Int {
+  open_until_full(port, prefix, largest_plan())
+    + open_until_full(port, "{prefix}-small", "1 Title | Step")
 }
 
 fn hold_back(port: net.Port, id: Str, reason: Str) {
@@ -59,18 +61,15 @@ fn check_rework(port: net.Port, count: Int, expected_last: Str) {
   if last != expected_last { panic("REWORK ends with {last}") }
 }
 
-fn main() {
-  port = settings.port("PORT") else panic("PORT isn't set")
-  io.save("roster", crew.map(((name, role)) => "{name} {role} {token_of(name)}\n").join(""))
-
-  first_run = start_with_100_mb(port)
+fn reject_when_full(port: net.Port) {
+  first_run = start_with_100_mb(port, "rejections")
   finish_card(port, "A", "2 Spar | *Inspect", steps: 1, rejections: 0)
   finish_card(port, "LARGEST", largest_plan(), steps: step_count, rejections: 999)
   if fill_memory(port, "F") < 300 { panic("memory was full too soon") }
   hold_back(port, "A", "Crack missed")
   _ = exec.stop(first_run, :kill, 10s)
 
-  second_run = start_with_100_mb(port)
+  second_run = start_with_100_mb(port, "rejections")
   check_rework(port, 1, "A rejected:1:tom")
 
   // A restart frees a little memory. Changing a card takes several times its size, for a moment.
@@ -78,4 +77,28 @@ fn main() {
   hold_back(port, "LARGEST", longest_text())
   check_rework(port, 2, "LARGEST rejected:1:tom")
   _ = exec.stop(second_run, :kill, 10s)
+}
+
+fn refuse_by_the_rules_first(port: net.Port) {
+  server = start_with_100_mb(port, "refusals")
+  var sue = sign_in(port, "sue"), ann = sign_in(port, "ann"), ida = sign_in(port, "ida")
+  finish_card(port, "A", "2 Spar | *Inspect", steps: 1, rejections: 0)
+  sue.demand("OPEN B 1 Flap | *Lubricate")
+  ida.demand("CLOSE A")
+
+  plan = largest_plan()
+  _ = open_until_full(port, "F", plan)
+  sue.demand_refusal("CORRECT A A2 {plan}", "not-saved")
+  sue.demand_refusal("OPEN B {plan}", "card-exists")
+  ann.demand_refusal("OPEN C {plan}", "not-supervisor")
+  ann.demand("CLAIM B 1")
+  _ = exec.stop(server, :kill, 10s)
+}
+
+fn main() {
+  port = settings.port("PORT") else panic("PORT isn't set")
+  io.save("roster", crew.map(((name, role)) => "{name} {role} {token_of(name)}\n").join(""))
+
+  reject_when_full(port)
+  refuse_by_the_rules_first(port)
 }

@@ -8,9 +8,20 @@ pub type Tablet { socket: net.Conn, connection: listener.Connection }
 
 pub fn token_of(name: Str) -> Text { "the-secret-token-of-{name}" }
 
-pub fn start_server(port: net.Port, variables: List<exec.EnvVar> = []) -> exec.Child {
+pub fn start_server(
+  port: net.Port,
+  data: Str = "data",
+  variables: List<exec.EnvVar> = [],
+) -> exec.Child {
   program = Env.get("PROGRAM") else panic("PROGRAM isn't set")
-  command = exec.any_program(program, ["--listen", "127.0.0.1:{port}", "--roster", "roster"])
+  command = exec.any_program(program, [
+    "--listen",
+    "127.0.0.1:{port}",
+    "--roster",
+    "roster",
+    "--data",
+    data,
+  ])
   :started(server) = exec.start(command, exec.Start {
     output: :pipe,
     error: :inherit,
@@ -40,6 +51,13 @@ pub fn Tablet.demand(edit self, request: Str, expected: Str = "OK") {
   reply = @ask(request)
   if reply != expected {
     panic("{request.first_bytes(40)} got {reply}, and not {expected}")
+  }
+}
+
+pub fn Tablet.demand_refusal(edit self, request: Str, code: Str) {
+  reply = @ask(request)
+  if not reply.starts_with("ERR {code} ") {
+    panic("{request.first_bytes(40)} got {reply}, and not {code}")
   }
 }
 

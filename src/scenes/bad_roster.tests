@@ -69,6 +69,17 @@ test "a supervisor who was removed can't withdraw a card, even if the same edit 
   })
 }
 
+test "the log reports a bad roster when it's found, and again at each SIGHUP" {
+  with_card_to_close(() => {
+    since = checkpoint()
+    scenarios.write_file("roster", "{roster_of(crew)}typo\n")
+    wait(30s)
+    expect since.log_lines().count(line => line.contains("reload: failed")) == 1
+    reload_config([])
+    expect since.log_lines().count(line => line.contains("reload: failed")) == 2
+  })
+}
+
 test "while the roster is missing, mechanics sign in and work, and nothing is signed" {
   with_server(() => {
     add_card(open_a)

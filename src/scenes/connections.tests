@@ -1,7 +1,9 @@
 // How a connection's lines become requests, and the order in which those are taken.
 import tasks
 import server/scenarios { send_sigterm, set_disk_fault, start, wait, write_bytes }
-import ./server { add_card, open_a, reconnect_everyone, send, send_last, with_server }
+import ./server {
+  add_card, open_a, reconnect_everyone, send, send_last, with_card_to_close, with_server,
+}
 
 with scenarios
 
@@ -71,6 +73,13 @@ test "a line that isn't a command closes the connection, and the lines after it 
     expect send_last("sue", "HELLO\n{open_a}") == "ERR unknown-command there is no such command"
     reconnect_everyone()
     expect send("sue", open_a) == "OK"
+  })
+}
+
+test "an empty line isn't a command either" {
+  with_card_to_close(() => {
+    expect send_last("ann", "\nCLAIM B 1") == "ERR unknown-command there is no such command"
+    expect send("sue", "STEPS B") == "OK 1\n1 free - *Lubricate"
   })
 }
 

@@ -3,7 +3,7 @@ import io
 import server/scenarios { checkpoint, wait }
 import ./server {
   add_card, bad_roster, bad_token, code_for, crew, crew_without, load_roster, not_supervisor,
-  open_a, roster_of, send, send_all, send_last, token_of, with_card_to_close, with_server,
+  open_a, roster_of, send, send_all, send_last, sign_in, token_of, with_card_to_close, with_server,
 }
 
 with scenarios
@@ -38,6 +38,29 @@ test "a roster that's empty for just one check, as it's written in place, doesn'
     wait(2s)
     scenarios.write_file("roster", roster_of(crew))
     send_all("lee", ["SIGN A 1"])
+  })
+}
+
+test "a roster that lists nobody applies, with a warning, until the first one is put back" {
+  with_card_to_close(() => {
+    since = checkpoint()
+    load_roster("# nobody\n")
+    expect send_last("sue", "BLOCKED") == bad_token
+    expect since.was_logged("Was it truncated?")
+
+    load_roster(roster_of(crew))
+    sign_in("new-tablet", "ida")
+    send_all("new-tablet", ["CLOSE A"])
+  })
+}
+
+test "the warning is for a roster under half the size of the last one that loaded" {
+  with_server(() => {
+    load_roster("#".repeat(1_000))
+    since = checkpoint()
+    for text in ["#".repeat(500), "typo\n", "#".repeat(249), "#".repeat(200)] { load_roster(text) }
+    expect since.log_lines().count(line => line.contains("Was it truncated?")) == 1
+    expect since.was_logged("the roster had 500 bytes and now has 249.")
   })
 }
 
