@@ -7,13 +7,14 @@ import server/mailbox
 import server/rules
 import server/saved_state
 import ./commands
+import ./live_roster { LiveRoster }
 import ./protocol { Command }
 import ./refusal { Refusal }
-import ./roster { LiveRoster, Person }
+import ./roster { Person }
 import ./state { database }
 
-// Who sent a request, according to the roster that was in use when it arrived.
-pub data Sender { person: Person, is_from_stale_roster: Bool }
+// Who sent a request, and whether the roster was bad, as things stood when it arrived.
+pub data Sender { person: Person, was_roster_bad: Bool }
 
 pub data Submission { command: Command, sender: Sender }
 
@@ -61,16 +62,16 @@ fn save(submission: Submission) -> Outcome {
 
   // They're given the people who are on the roster at this turn.
   claim before commands.run(_, _, _, people, _) {
-    any LiveRoster.current returned latest { identical(people, latest.people) }
+    any LiveRoster.current returned latest { identical(people, latest.last_good.people) }
   }
 
-  // Nothing is signed, closed or withdrawn while the roster is known to be bad, or on the word of a
-  // stale one.
+  // Nothing is signed, closed or withdrawn if the roster was known to be bad when the command
+  // arrived, or is at its turn.
   claim before saved_state.Database.change(_, _, _) {
     if submission.command.needs_good_roster() {
-      not submission.sender.is_from_stale_roster
+      not submission.sender.was_roster_bad
         and last LiveRoster.current returned latest
-        and not latest.is_stale
+        and not latest.is_bad
     }
   }
 
@@ -78,15 +79,15 @@ fn save(submission: Submission) -> Outcome {
   claim (saved_state.Database.change called)
     or (result == :refused(:bad_roster)
       and submission.command is :on_step(_, _, :sign(_)) | :close(_) | :withdraw(_)
-      and (submission.sender.is_from_stale_roster
-        or any LiveRoster.current returned latest { latest.is_stale }))
+      and (submission.sender.was_roster_bad
+        or any LiveRoster.current returned latest { latest.is_bad }))
 
   // A command is called saved only once the store has it on disk.
   claim (result is :saved) == (saved_state.Database.change returned _)
 
   Submission { command, sender } = submission
   roster = LiveRoster.current()
-  if command.needs_good_roster() and (roster.is_stale or sender.is_from_stale_roster) {
+  if command.needs_good_roster() and (roster.is_bad or sender.was_roster_bad) {
     return :refused(:bad_roster)
   }
 
@@ -98,7 +99,7 @@ fn save(submission: Submission) -> Outcome {
 
     // Full memory doesn't stop a CLOSE, so it mustn't stop the rejection that would hold that back.
     if command is :on_step(_, _, :reject(_)) { tx.allow_when_full() }
-    commands.run(edit state, command, sender.person, roster.people, tx.now)
+    commands.run(edit state, command, sender.person, roster.last_good.people, tx.now)
     if lacks_room { fail error.new(507, "memory is too full for another card") }
   }) catch e {
     return match e {

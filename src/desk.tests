@@ -15,12 +15,12 @@ with Fs, Disk, FileInfo, FileControl = FakeDisk.new()
 fn send(person: Person, line: Str) -> Outcome {
   :command(command) = (protocol.parse(line) catch _ { panic("the line is malformed") })
     else panic("the line isn't a command")
-  submit(command, Sender { person, is_from_stale_roster: false })
+  submit(command, Sender { person, was_roster_bad: false })
 }
 
-fn live_roster() -> roster.Latest {
+fn first_roster() -> live_roster.Latest {
   lines = shift.first_roles.map(((name, role)) => "{name} {role} the-secret-token-of-{name}\n")
-  roster.Latest(roster.parse("roster", lines.join("")))
+  live_roster.Latest(roster.parse("roster", lines.join("")))
 }
 
 fn spar_card() -> Card? {
@@ -56,7 +56,7 @@ fn try_everything(person: Person) {
 }
 
 fn race_to_close(crew: [Person]) {
-  with LiveRoster = live_roster(),
+  with LiveRoster = first_roster(),
       saved_state.Store = database.open_in("data"),
       Desk = mailbox.new() {
     tasks.cancel_when(
@@ -164,7 +164,7 @@ fn look_up(line: Str) -> Text {
 
 // `others` join the first round of the work.
 fn compare_race_with_model(others: [Routine]) {
-  with LiveRoster = live_roster(),
+  with LiveRoster = first_roster(),
       saved_state.Store = database.open_in("data"),
       Desk = mailbox.new() {
     tasks.cancel_when(

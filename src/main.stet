@@ -10,8 +10,9 @@ import server/mailbox
 import server/saved_state
 import ./commands
 import ./desk { Desk }
+import ./live_roster { LiveRoster }
 import ./reload
-import ./roster { LiveRoster }
+import ./roster
 import ./state { database }
 import ./talk
 
@@ -53,7 +54,7 @@ fn main() {
   data: Path = options.data?.path() else "data"
   roster_file = options.roster.path()
   roster_text = roster.read_text(roster_file)
-  with LiveRoster = roster.Latest(roster.parse(roster_file, roster_text)),
+  with LiveRoster = live_roster.Latest(roster.parse(roster_file, roster_text)),
       saved_state.Store = database.open_in(data),
       Desk = mailbox.new() {
     database.upkeep().run(() => {

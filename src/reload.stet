@@ -1,9 +1,10 @@
-// Keeps LiveRoster in step with the roster file, and marks it stale while that file is bad.
+// Keeps LiveRoster in step with the roster file, and marks it as bad while that file is.
 import error
 import io
 import net { Reload }
 import tasks
-import ./roster { LiveRoster }
+import ./live_roster { LiveRoster }
+import ./roster
 import ./settling { Watch }
 
 const read_timeout = 3s
@@ -41,24 +42,24 @@ pub fn follow(file: Path, first_text: Str) {
 
     match verdict {
       :no_news => {}
-      :new_text => if load_or_mark_stale(file, reading) {
+      :new_text => if load(file, reading) {
         warn_if_shrunk(replace(edit loaded_size, reading.text().size), loaded_size)
       }
-      :unsettled => mark_stale(roster.invalid("the file keeps changing"))
+      :unsettled => report_bad(roster.invalid("the file keeps changing"))
     }
   }
 }
 
 // Returns true if it loaded.
-fn load_or_mark_stale(file: Path, reading: Reading) -> Bool {
+fn load(file: Path, reading: Reading) -> Bool {
   claim result == (roster.parse returned _)
-  claim result == (LiveRoster.replace called) and result != (LiveRoster.mark_stale called)
+  claim result == (LiveRoster.replace called) and result != (LiveRoster.mark_bad called)
 
   loaded = match reading {
     :contents(text) => roster.parse(file, text)
     :unreadable(problem) => fail problem
   } catch problem {
-    mark_stale(problem)
+    report_bad(problem)
     return false
   }
 
@@ -67,8 +68,8 @@ fn load_or_mark_stale(file: Path, reading: Reading) -> Bool {
   true
 }
 
-fn mark_stale(problem: error.Error) {
-  LiveRoster.mark_stale()
+fn report_bad(problem: error.Error) {
+  LiveRoster.mark_bad()
   Log.line("reload: failed, so the last good value is kept: {problem}")
 }
 

@@ -42,32 +42,12 @@ pub fn Person.new(name: Name, role: Role) -> Person {
 // Everyone on the roster, by name.
 pub type People = Map<Text, Person>
 
-pub type Roster {
-  pub readonly tokens: config.Tokens,
-  pub readonly people: People,
-
-  // The file has been found bad since this was loaded, so it may list someone who was removed.
-  pub readonly is_stale: Bool = false,
-}
+pub type Roster { pub readonly tokens: config.Tokens, pub readonly people: People }
   // Each person is under their own name, and has a role that's listed with that name's token.
   claim every name, person in @people {
     person.name == name
       and any role in 0..=19 { person.has_role(role) and @tokens.names_with(role).has(name) }
   }
-
-pub shared port LiveRoster = Latest { current, replace, mark_stale }
-
-pub type Latest { roster: Frozen<Roster> }
-
-pub fn Latest.new(take roster: Roster) -> Latest { Latest { roster: Frozen.of(roster) } }
-pub fn Latest.current(self) -> Frozen<Roster> { @roster }
-pub fn Latest.replace(edit self, take roster: Roster) { @roster = Frozen.of(roster) }
-
-pub fn Latest.mark_stale(edit self) {
-  claim @roster.is_stale
-
-  @roster.edit_value(roster => roster.is_stale = true)
-}
 
 pub fn read_text(file: Path) -> Text {
   io.read_text(file) catch problem { fail invalid("{problem}") }

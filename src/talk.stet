@@ -3,10 +3,10 @@ import net
 import tasks
 import server/listener
 import ./desk { Sender }
+import ./live_roster { LiveRoster }
 import ./protocol
 import ./queries
 import ./refusal { Refusal }
-import ./roster { LiveRoster }
 import ./state { database }
 import ./tokens { Token }
 
@@ -65,19 +65,19 @@ fn identify(edit connection: listener.Connection, token: Token) -> Sender? {
   // The person is as the latest roster has them.
   claim if succeeds and result is some(sender) {
     last LiveRoster.current returned latest
-      and sender.is_from_stale_roster == latest.is_stale
+      and sender.was_roster_bad == latest.is_bad
       and any Token.verify(checked, _, listed) returned :valid(name) {
         checked == token
-          and identical(listed, latest.tokens)
-          and latest.people.get(name) == sender.person
+          and identical(listed, latest.last_good.tokens)
+          and latest.last_good.people.get(name) == sender.person
       }
   }
 
   roster = LiveRoster.current()
-  match token.verify(connection.socket, roster.tokens) {
+  match token.verify(connection.socket, roster.last_good.tokens) {
     :valid(name) => {
-      person = roster.people.get(name) else panic("every token has an owner")
-      return Sender { person, is_from_stale_roster: roster.is_stale }
+      person = roster.last_good.people.get(name) else panic("every token has an owner")
+      return Sender { person, was_roster_bad: roster.is_bad }
     }
     :invalid => connection.send(bad_token)
     :try_later => connection.send(busy)
@@ -96,8 +96,10 @@ fn respond(line: [u8], sender: Sender) -> Text {
   claim if succeeds and desk.submit called { (result == "OK\n") == (desk.submit returned :saved) }
 
   match protocol.parse(line) {
-    :query(query) =>
-      queries.run(database.state(), query, sender.person, LiveRoster.current().people.values())
+    :query(query) => {
+      people = LiveRoster.current().last_good.people.values()
+      queries.run(database.state(), query, sender.person, people)
+    }
     :command(command) => match desk.submit(command, sender) {
       :saved => "OK\n"
       :refused(refusal) => refused(refusal)
