@@ -6,4 +6,4 @@ limits src/main.stet
   may edit $--data, data
   may read $BACKUP_SENT, $--roster
   // Only the roster says who has what authority.
-  only src/roster may use src/roster.Person.new
+  only src/roster may use src/staff.Person.new

@@ -1,6 +1,6 @@
 // Why an open card hasn't closed.
 import ./cards { Card }
-import ./roster { Person }
+import ./staff { Person }
 import ./steps { Step }
 import ./values { Level, Name }
 

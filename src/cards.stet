@@ -3,7 +3,7 @@ must not panic
 
 import server/store
 import ./refusal { Refusal }
-import ./roster { People, Person }
+import ./staff { People, Person }
 import ./steps { Action, Mark, Step }
 import ./values { CardId, Description, Level, Name }
 

@@ -2,7 +2,7 @@
 import ./cards { Card }
 import ./protocol { Command }
 import ./refusal { Refusal }
-import ./roster { People, Person }
+import ./staff { People, Person }
 import ./state { State }
 import ./steps { Mark, Step }
 import ./values { CardId, Name }

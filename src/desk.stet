@@ -10,7 +10,7 @@ import ./commands
 import ./live_roster { LiveRoster }
 import ./protocol { Command }
 import ./refusal { Refusal }
-import ./roster { Person }
+import ./staff { Person }
 import ./state { database }
 
 // Who sent a request, and whether the roster was bad, as things stood when it arrived.

@@ -20,7 +20,7 @@ fn send(person: Person, line: Str) -> Outcome {
 
 fn first_roster() -> live_roster.Latest {
   lines = shift.first_roles.map(((name, role)) => "{name} {role} the-secret-token-of-{name}\n")
-  live_roster.Latest(roster.parse("roster", lines.join("")))
+  live_roster.Latest(roster.parse(lines.join("")))
 }
 
 fn spar_card() -> Card? {

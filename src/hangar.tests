@@ -2,7 +2,7 @@
 import ./commands
 import ./protocol
 import ./queries
-import ./roster { Person }
+import ./staff { Person }
 import ./state { State }
 
 pub const ann: Person = Person("ann", 0)

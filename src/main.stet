@@ -54,7 +54,7 @@ fn main() {
   data: Path = options.data?.path() else "data"
   roster_file = options.roster.path()
   roster_text = roster.read_text(roster_file)
-  with LiveRoster = live_roster.Latest(roster.parse(roster_file, roster_text)),
+  with LiveRoster = live_roster.Latest(roster.parse(roster_text)),
       saved_state.Store = database.open_in(data),
       Desk = mailbox.new() {
     database.upkeep().run(() => {

@@ -3,7 +3,7 @@ import ./blockers { Blocker }
 import ./cards { Card }
 import ./protocol { Query }
 import ./refusal { Refusal }
-import ./roster { Person }
+import ./staff { Person }
 import ./state { State }
 import ./steps { Mark, Step }
 import ./values { CardId }

@@ -42,7 +42,7 @@ pub fn follow(file: Path, first_text: Str) {
 
     match verdict {
       :no_news => {}
-      :new_text => if load(file, reading) {
+      :new_text => if load(reading) {
         warn_if_shrunk(replace(edit loaded_size, reading.text().size), loaded_size)
       }
       :unsettled => report_bad(roster.invalid("the file keeps changing"))
@@ -51,12 +51,12 @@ pub fn follow(file: Path, first_text: Str) {
 }
 
 // Returns true if it loaded.
-fn load(file: Path, reading: Reading) -> Bool {
+fn load(reading: Reading) -> Bool {
   claim result == (roster.parse returned _)
   claim result == (LiveRoster.replace called) and result != (LiveRoster.mark_bad called)
 
   loaded = match reading {
-    :contents(text) => roster.parse(file, text)
+    :contents(text) => roster.parse(text)
     :unreadable(problem) => fail problem
   } catch problem {
     report_bad(problem)

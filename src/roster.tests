@@ -26,7 +26,7 @@ fn lay_out(edit rng: random.Rng, lines: [Line]) -> Text {
 }
 
 fn try_loading(text: Str) -> Roster? {
-  parse("roster", text) catch _ { none }
+  parse(text) catch _ { none }
 }
 
 test "a roster loads exactly when every line has a known role, and its name has no other" {

@@ -2,7 +2,7 @@
 import random
 import ./hangar { Hangar }
 import ./model { Model, Plan, Request, Verb }
-import ./roster { Person, Role }
+import ./staff { Person, Role }
 
 // Ann and Bob are mechanics, Lee, Ida and Joe are inspectors, and Sue is a supervisor.
 pub const first_roles: List<(Text, Int)> = [

@@ -3,7 +3,7 @@ import server/saved_state
 import server/store
 import ./cards { Card, Plan }
 import ./refusal { Refusal }
-import ./roster { Person }
+import ./staff { Person }
 import ./steps { Step }
 import ./values { CardId }
 

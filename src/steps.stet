@@ -3,7 +3,7 @@ must not panic
 
 import server/store
 import ./refusal { Refusal }
-import ./roster { Person }
+import ./staff { Person }
 import ./values { Description, Name }
 
 // Who did something, and when.
