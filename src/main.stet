@@ -13,6 +13,7 @@ import ./desk { Desk }
 import ./live_roster { LiveRoster }
 import ./reload
 import ./roster
+import ./roster_file
 import ./state { database }
 import ./talk
 
@@ -33,7 +34,7 @@ data Options is cli.Cli {
   data: cli.File?,      // the folder that holds the cards (data by default)
 }
 
-fn serve_tablets(address: net.Address, roster_file: Path, roster_text: Str) {
+fn serve_tablets(address: net.Address, roster_path: Path, roster_text: Str) {
   has_listened = listener.serve(
     address.host,
     address.port,
@@ -41,7 +42,7 @@ fn serve_tablets(address: net.Address, roster_file: Path, roster_text: Str) {
     port => Console.line("listening on {address.line_with_port(port)}"),
     connection => talk.handle_connection(edit connection),
     talk.send_goodbye,
-    background: () => reload.follow(roster_file, roster_text),
+    background: () => reload.follow(roster_path, roster_text),
   )
   if not has_listened { tasks.quit(1) }
 }
@@ -52,13 +53,13 @@ fn main() {
   system.private_file_modes()  // so that this machine's other users can't read what it saves
   options = cli.read<Options>("signoff")
   data: Path = options.data?.path() else "data"
-  roster_file = options.roster.path()
-  roster_text = roster.read_text(roster_file)
+  roster_path = options.roster.path()
+  roster_text = roster_file.read_text(roster_path)
   with LiveRoster = live_roster.Latest(roster.parse(roster_text)),
       saved_state.Store = database.open_in(data),
       Desk = mailbox.new() {
     database.upkeep().run(() => {
-      tasks.cancel_when(() => serve_tablets(options.listen, roster_file, roster_text), desk.serve)
+      tasks.cancel_when(() => serve_tablets(options.listen, roster_path, roster_text), desk.serve)
     })
   }
 }

@@ -1,22 +1,21 @@
 // Parses the roster, which says who may sign in, and with what authority. README.md describes it.
 import error
-import io
 import server/config
 import ./listed_tokens
 import ./staff { People, Person, Role }
 import ./tokens { min_token_size }
 import ./values { Name }
 
-pub type Roster { pub readonly tokens: config.Tokens, pub readonly people: People }
+pub type Roster {
+  pub readonly tokens: config.Tokens,
+  pub readonly people: People,
+  pub readonly text_size: Size,
+}
   // Each person is under their own name, and has a role that's listed with that name's token.
   claim every name, person in @people {
     person.name == name
       and any role in 0..=19 { person.has_role(role) and @tokens.names_with(role).has(name) }
   }
-
-pub fn read_text(file: Path) -> Text {
-  io.read_text(file) catch problem { fail invalid("{problem}") }
-}
 
 pub fn parse(text: Str) -> Roster {
   claim never uses files
@@ -37,7 +36,7 @@ pub fn parse(text: Str) -> Roster {
     }
   }
 
-  Roster { tokens, people }
+  Roster { tokens, people, text_size: text.size }
 }
 
 // The library allows a billion roles, and can't say which of them its tokens have.

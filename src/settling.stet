@@ -39,6 +39,12 @@ pub fn Watch.pause(self) -> Duration {
   }
 }
 
+// Takes this text to be finished, and reports it even if it hasn't changed.
+pub fn Watch.settle_at_once(edit self, text: Str, now: MonotonicTime) -> Verdict {
+  self = Watch(text, now)
+  :new_text
+}
+
 // Takes in one read. `is_new_file` means that another file has just taken the roster's name.
 pub fn Watch.see(edit self, text: Str, is_new_file: Bool, now: MonotonicTime) -> Verdict {
   // The server only goes on under a text that it has read lately.
