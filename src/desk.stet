@@ -2,12 +2,12 @@
 // alone doesn't promise, so a step goes to whoever asked for it first.
 import error
 import tasks
-import server/config
 import server/mailbox
 import server/rules
 import server/saved_state
 import ./commands
 import ./live_roster { LiveRoster }
+import ./memory
 import ./protocol { Command }
 import ./refusal { Refusal }
 import ./staff { Person }
@@ -91,16 +91,14 @@ fn save(submission: Submission) -> Outcome {
     return :refused(:bad_roster)
   }
 
-  // New cards stop short of the store's own limit, which leaves too little to reject a large one.
-  lacks_room = command is :open(_, _, _) and not config.has_memory_for_growth()
+  allowance = memory.allowance_for(command)
   database.change(rules.no_caller(), (state, tx) => {
     claim before commands.run(_, _, _, _, now) { now == old tx.now }
-    claim succeeds == ((commands.run returned _) and not lacks_room)
+    claim succeeds == ((commands.run returned _) and allowance is not :no_room)
 
-    // Full memory doesn't stop a CLOSE, so it mustn't stop the rejection that would hold that back.
-    if command is :on_step(_, _, :reject(_)) { tx.allow_when_full() }
+    // The rules go first, so that nobody is told to try again with a command that they'd refuse.
     commands.run(edit state, command, sender.person, roster.last_good.people, tx.now)
-    if lacks_room { fail error.new(507, "memory is too full for another card") }
+    allowance.enforce(edit tx)
   }) catch e {
     return match e {
       Refusal(refusal) => :refused(refusal)

@@ -20,7 +20,8 @@ pub type Command =
   | close(id: CardId)
   | withdraw(id: CardId)
 
-// A rejection doesn't, since it's recorded, and only holds a card back.
+// A bad roster may list someone who was removed, and they mustn't sign, close or withdraw anything.
+// They may still reject work, since a rejection is recorded, and only holds a card back.
 pub fn Command.needs_good_roster(self) -> Bool {
   self is :on_step(_, _, :sign(_)) | :close(_) | :withdraw(_)
 }
