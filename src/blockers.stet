@@ -10,16 +10,16 @@ pub type Blocker =
   | held(step_number: Int, by: Name)
   | unsigned(step_number: Int)
   | no_first_inspector       // No step has a stamp, and none needs one.
-  | awaiting_second(Level)   // All that's missing is the second inspector's signature.
+  | awaiting_closer(Level)   // All that's missing is the closer's signature.
   | nobody_can_close(Level)  // Nobody on the roster could give that signature.
 
 pub fn find(card: Card, people: [Person]) -> List<Blocker> {
   // A supervisor is always given a reason.
   claim not result.is_empty()
 
-  // A card is said to await its second inspector exactly when someone could close it now.
+  // A card is said to await its closer exactly when someone could close it now.
   claim if card.closing is none {
-    result.has(:awaiting_second(card.level)) == people.any(person => card.allows_closing(person))
+    result.has(:awaiting_closer(card.level)) == people.any(person => card.allows_closing(person))
   }
 
   var found = List<Blocker>()
@@ -34,11 +34,11 @@ pub fn find(card: Card, people: [Person]) -> List<Blocker> {
   }
 
   // This is reported before the work is over, since finding another inspector takes time.
-  if not people.any(person => card.accepts_as_second_inspector(person)) {
+  if not people.any(person => card.accepts_as_closer(person)) {
     found.push(:nobody_can_close(card.level))
   }
 
-  if found.is_empty() { found.push(:awaiting_second(card.level)) }
+  if found.is_empty() { found.push(:awaiting_closer(card.level)) }
   found
 }
 
@@ -71,7 +71,7 @@ pub fn Blocker.word(self) -> Text {
     :held(number, holder) => "held:{number}:{holder}"
     :unsigned(number) => "unsigned:{number}"
     :no_first_inspector => "no-first-inspector"
-    :awaiting_second(level) => "awaiting-second-inspector:{level}"
+    :awaiting_closer(level) => "awaiting-second-inspector:{level}"
     :nobody_can_close(level) => "nobody-can-close:{level}"
   }
 }

@@ -1,4 +1,6 @@
 // One task card, and the rules for changing it. Other modules can't write its fields.
+//
+// A card's closer is SPEC.md's second inspector, whose signature closes it.
 must not panic
 
 import server/store
@@ -10,13 +12,13 @@ import ./values { CardId, Description, Level, Name }
 // This keeps a card's record to a size that one reply can hold.
 const max_rejections = 1_000
 
-pub data PlannedStep { description: Description, needs_stamp: Bool }
+pub data PlannedStep { description: Description, is_starred: Bool }
 
 // What a card asks for. `level` is the authority that it takes to close the card.
 pub data Plan { title: Description, level: Level, steps: List<PlannedStep> }
   where 1 <= steps.size <= values.max_steps
 
-// The second inspector's signature, with the authority that they held when they gave it.
+// The closer's signature, with the authority that they held when they gave it.
 pub data Closing { stamp: Mark, authority: Level }
 
 pub type Card {
@@ -72,7 +74,7 @@ pub spec fn Card.is_new(self, plan: Plan, corrects: CardId?, by: Person, now: Mo
         and step.workers.is_empty()
         and step.rejected.is_empty()
         and step.description == plan.steps[i].description
-        and step.is_starred == plan.steps[i].needs_stamp
+        and step.is_starred == plan.steps[i].is_starred
     }
 }
 
@@ -84,7 +86,7 @@ pub fn Card.new(plan: Plan, corrects: CardId?, supervisor: Person, now: Moment) 
     level: plan.level,
     opened: Mark { by: supervisor.name, at: now },
     corrects,
-    steps: plan.steps.map(step => Step(step.description, step.needs_stamp)),
+    steps: plan.steps.map(step => Step(step.description, step.is_starred)),
   }
 }
 
@@ -114,9 +116,9 @@ pub spec fn Card.would_lose_last_closer(
   people: People,
 ) -> Bool {
   action is :hold(false) | :sign(false)
-    and (any _, listed in people { @is_qualified_outsider(listed) })
+    and (any _, listed in people { @is_possible_closer(listed) })
     and every _, listed in people {
-      if @is_qualified_outsider(listed) { listed.name == person.name }
+      if @is_possible_closer(listed) { listed.name == person.name }
     }
 }
 
@@ -198,19 +200,20 @@ fn Card.rejection_count(self) -> i128 { @steps.sum(step => i128(step.rejected.si
 
 // This goes by the authority in `people`, which may have changed since the request arrived.
 fn Card.is_last_closer(self, name: Name, people: People) -> Bool {
-  people.any((_, listed) => listed.name == name and @accepts_as_second_inspector(listed))
-    and not people.any((_, listed) => listed.name != name and @accepts_as_second_inspector(listed))
+  people.any((_, listed) => listed.name == name and @accepts_as_closer(listed))
+    and not people.any((_, listed) => listed.name != name and @accepts_as_closer(listed))
 }
 
-// A finished card can always be closed by a qualified inspector who had no part in it.
+// A finished card can always be closed by any of its possible closers.
 pub spec fn Card.allows_closing(self, person: Person) -> Bool {
   is_finished =
     @steps.all(step => step.is_complete()) and @steps.any(step => step.signer() is not none)
 
-  @closing is none and is_finished and @is_qualified_outsider(person)
+  @closing is none and is_finished and @is_possible_closer(person)
 }
 
-pub spec fn Card.is_qualified_outsider(self, person: Person) -> Bool {
+// The person has the card's authority level, and has had no part in it.
+pub spec fn Card.is_possible_closer(self, person: Person) -> Bool {
   person.authority is some(level)
     and level >= @level
     and @steps.all(
@@ -227,7 +230,7 @@ pub spec fn Card.records_closing(self, was: Card, person: Person, now: Moment) -
     and @steps == was.steps
 }
 
-// Adds the second inspector's signature.
+// Adds the closer's signature.
 pub fn Card.close(edit self, person: Person, now: Moment) {
   claim never panics
   claim succeeds == (old self).allows_closing(person)
@@ -235,7 +238,7 @@ pub fn Card.close(edit self, person: Person, now: Moment) {
   claim if fails { self == old self }
 
   @check_open()
-  authority = @check_second_inspector(person)
+  authority = @check_closer(person)
   if @steps.find_where(step => not step.is_complete()) is some(index) {
     fail Refusal.incomplete(index + 1)
   }
@@ -276,16 +279,16 @@ pub fn Card.has_first_inspector(self) -> Bool { @steps.any(step => step.signer()
 
 pub fn Card.has_rework(self) -> Bool { @steps.any(step => step.sent_back() is not none) }
 
-pub fn Card.accepts_as_second_inspector(self, person: Person) -> Bool {
-  claim result == @is_qualified_outsider(person)
+pub fn Card.accepts_as_closer(self, person: Person) -> Bool {
+  claim result == @is_possible_closer(person)
 
-  _ = @check_second_inspector(person) catch _ { return false }
+  _ = @check_closer(person) catch _ { return false }
   true
 }
 
-// Returns the person's authority, if they may be this card's second inspector.
-fn Card.check_second_inspector(self, person: Person) -> Level {
-  authority = person.authority else fail Refusal.not_inspector
+// Returns the person's authority, if they may be this card's closer.
+fn Card.check_closer(self, person: Person) -> Level {
+  authority = person.authority else fail Refusal.not_inspector(:sign)
   if authority < @level { fail Refusal.low_authority(@level) }
   if @steps.any(step => step.workers.has(person.name)) { fail Refusal.own_work }
   if @steps.any(step => step.was_ever_signed_by(person.name)) { fail Refusal.same_inspector }

@@ -45,9 +45,11 @@ pub fn run(edit state: State, command: Command, person: Person, people: People, 
   // Whatever the command, a card that someone could close still has such a person, unless the
   // sender said ANYWAY or withdrew it.
   claim every id: CardId {
-    if (old state).saved(id) is some(was) and has_closer(was, people) and not says_anyway(command) {
+    if (old state).saved(id) is some(was)
+        and has_possible_closer(was, people)
+        and not says_anyway(command) {
       (succeeds and command == :withdraw(id))
-        or (state.saved(id) is some(card) and has_closer(card, people))
+        or (state.saved(id) is some(card) and has_possible_closer(card, people))
     }
   }
 
@@ -144,8 +146,8 @@ spec fn is_signing_early(state: State, command: Command, person: Person) -> Bool
     and step.progress is :free | :held(_)
 }
 
-spec fn has_closer(card: Card, people: People) -> Bool {
-  any _, listed in people { card.is_qualified_outsider(listed) }
+spec fn has_possible_closer(card: Card, people: People) -> Bool {
+  any _, listed in people { card.is_possible_closer(listed) }
 }
 
 spec fn says_anyway(command: Command) -> Bool {

@@ -118,7 +118,7 @@ fn parse_plan(text: Str) -> Plan {
 fn parse_planned_step(text: Str) -> PlannedStep {
   PlannedStep {
     description: parse_description(text.trim_prefix("*")),
-    needs_stamp: text.starts_with("*"),
+    is_starred: text.starts_with("*"),
   }
 }
 

@@ -5,8 +5,8 @@ test "a plan has a level, a title and steps, and a star marks those that need a 
     title: "Wing spar",
     level: 2,
     steps: [
-      PlannedStep { description: "Remove panel", needs_stamp: false },
-      PlannedStep { description: "Prüfen, 2*3 mm", needs_stamp: true },
+      PlannedStep { description: "Remove panel", is_starred: false },
+      PlannedStep { description: "Prüfen, 2*3 mm", is_starred: true },
     ],
   }
 

@@ -1,6 +1,12 @@
 // Why a request was refused. A refused request changes nothing.
 import ./values { Level, Name }
 
+// What only an inspector may do. Closing a card is signing it.
+pub table Duty | words: Str {
+  sign         | "sign"
+  reject       | "reject work"
+}
+
 pub type Refusal =
   | unknown_command
   | malformed(expected: Text)
@@ -11,7 +17,7 @@ pub type Refusal =
   | held(by: Name)
   | not_claimed
   | already_done(by: Name)
-  | not_inspector
+  | not_inspector(Duty)
   | not_done
   | already_signed(by: Name)
   | own_work
@@ -24,7 +30,6 @@ pub type Refusal =
   | too_many_corrections
   | bad_roster
   | last_closer
-  | may_not_reject
   | too_many_rejections
   | has_work(step_number: Int)
 
@@ -40,7 +45,7 @@ pub fn Refusal.explain(self) -> Text {
     :held(holder) => "held {holder} holds the step"
     :not_claimed => "not-claimed nobody holds the step"
     :already_done(worker) => "already-done {worker} has done the step"
-    :not_inspector => "not-inspector only an inspector may sign"
+    :not_inspector(duty) => "not-inspector only an inspector may {duty.words}"
     :not_done => "not-done the step isn't recorded as done"
     :already_signed(inspector) => "already-signed {inspector} has signed the step"
     :own_work => "own-work you can't sign for work that you took part in"
@@ -54,7 +59,6 @@ pub fn Refusal.explain(self) -> Text {
     :bad_roster =>
       "bad-roster nothing can be signed, closed or withdrawn until the roster is mended"
     :last_closer => "last-closer only you could still close the card, so add ANYWAY to go ahead"
-    :may_not_reject => "not-inspector only an inspector may reject work"
     :too_many_rejections => "too-many-rejections the card has as many rejections as it may"
     :has_work(number) => "has-work step {number} has work on record, which has to be kept"
   }

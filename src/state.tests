@@ -104,7 +104,7 @@ test "a correction can't be linked to a card that's open or missing" {
   plan = Plan {
     title: "Fix",
     level: 1,
-    steps: [cards.PlannedStep { description: "Step", needs_stamp: true }],
+    steps: [cards.PlannedStep { description: "Step", is_starred: true }],
   }
 
   original: CardId = each("AD-1", "AD-9")

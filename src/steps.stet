@@ -41,6 +41,7 @@ pub type Step {
     :signed(work, stamp) => @workers.has(work.by) and not @workers.has(stamp.by)
   }
 
+// Saved cards have the star under its first name.
 pub Step is store.Row { is_starred as "needs_stamp" }
 
 pub fn Step.new(description: Description, is_starred: Bool) -> Step {
@@ -192,7 +193,7 @@ fn Step.sign(edit self, person: Person, now: Moment) {
     fails Refusal.not_done
   }
 
-  if person.authority is none { fail Refusal.not_inspector }
+  if person.authority is none { fail Refusal.not_inspector(:sign) }
   work = match @progress {
     :free | :held(_) => fail Refusal.not_done
     :done(recorded) => recorded
@@ -204,7 +205,7 @@ fn Step.sign(edit self, person: Person, now: Moment) {
 }
 
 fn Step.reject(edit self, reason: Description, person: Person, now: Moment) {
-  if person.authority is none { fail Refusal.may_not_reject }
+  if person.authority is none { fail Refusal.not_inspector(:reject) }
   rejection = Mark { by: person.name, at: now }
   @rejected.push(match @progress {
     :free | :held(_) => fail Refusal.not_done
