@@ -171,23 +171,23 @@ pub fn Card.apply_to_step(
   @check_open()
   if number < 1 or number > @steps.size { fail Refusal.no_step }
 
-  if @objection(@steps[number - 1], action, person, people) is some(refusal) {
-    // The step's own refusals come first.
-    var trial = copy @steps[number - 1]
-    trial.apply(action, person, now)
-    fail refusal
-  }
-
+  // The step's own refusals come before the card's.
+  @steps[number - 1].check(action, person)
+  @check_action(@steps[number - 1], action, person, people)
   @steps[number - 1].apply(action, person, now)
 }
 
-// Returns a reason to refuse the action that the step can't see for itself.
-fn Card.objection(self, step: Step, action: Action, person: Person, people: People) -> Refusal? {
+// Fails with any reason to refuse the action that the step can't see for itself.
+fn Card.check_action(self, step: Step, action: Action, person: Person, people: People) {
   match action {
-    :hold(false) | :sign(false) if @is_last_closer(person.name, people) => :last_closer
-    :reject(_) if not @may_void_stamp(step, person) => :low_authority(@level)
-    :reject(_) if @rejection_count() >= max_rejections => :too_many_rejections
-    else => none
+    :hold(anyway) | :sign(anyway) => if not anyway and @is_last_closer(person.name, people) {
+      fail Refusal.last_closer
+    }
+    :reject(_) => {
+      if not @may_void_stamp(step, person) { fail Refusal.low_authority(@level) }
+      if @rejection_count() >= max_rejections { fail Refusal.too_many_rejections }
+    }
+    :release(_) | :record_done => {}
   }
 }
 

@@ -133,93 +133,70 @@ pub fn Step.apply(edit self, action: Action, person: Person, now: Moment) {
   claim if succeeds { @records(old self, action, person, now) }
   claim if fails { self == old self }
 
-  match action {
-    :hold(_) => @hold(person)
-    :release(named) => @release(named else person.name, person)
-    :record_done => @record_done(person, now)
-    :sign(_) => @sign(person, now)
-    :reject(reason) => @reject(reason, person, now)
-  }
-}
-
-// Its holder may claim a step again, so a tablet that missed the reply can repeat the request.
-fn Step.hold(edit self, person: Person) {
-  claim succeeds == (old @progress is :free or old @progress == :held(person.name))
-  claim if succeeds { @progress == :held(person.name) }
-
-  match @progress {
-    :free => {}
-    :held(holder) => if holder != person.name { fail Refusal.held(holder) }
-    :done(work) | :signed(work, _) => fail Refusal.already_done(work.by)
-  }
-
-  @workers.push_unique(person.name)
-  @progress = :held(person.name)
-}
-
-// A supervisor may release anyone's step, or one whose holder had gone home would be stuck. They
-// have to name the holder, so that a repeated request doesn't free whoever has claimed it since.
-fn Step.release(edit self, named: Name, person: Person) {
-  claim succeeds
-    == (old @progress == :held(named) and (named == person.name or person.is_supervisor))
-  claim if succeeds { @progress is :free }
-
-  holder = @holder()
-  may_release = holder == person.name or person.is_supervisor
-  if holder != named or not may_release { fail Refusal.held(holder) }
-  @progress = :free
-}
-
-fn Step.record_done(edit self, person: Person, now: Moment) {
-  claim succeeds == (old @progress == :held(person.name))
-  claim if succeeds { @progress == :done(Mark { by: person.name, at: now }) }
-
-  holder = @holder()
-  if holder != person.name { fail Refusal.held(holder) }
-  @progress = :done(Mark { by: holder, at: now })
-}
-
-fn Step.sign(edit self, person: Person, now: Moment) {
-  claim succeeds
-    == (old @progress is :done(_)
-      and person.authority is not none
-      and not (old @workers).has(person.name))
-  claim if succeeds {
-    old @progress is :done(work) and @progress == :signed(work, Mark { by: person.name, at: now })
-  }
-
   // An inspector who is too early is told so.
-  claim if person.authority is not none and old @progress is :free | :held(_) {
-    fails Refusal.not_done
+  claim if action is :sign(_) and person.authority is not none {
+    if old @progress is :free | :held(_) { fails Refusal.not_done }
   }
 
-  if person.authority is none { fail Refusal.not_inspector(:sign) }
-  work = match @progress {
-    :free | :held(_) => fail Refusal.not_done
-    :done(recorded) => recorded
-    :signed(_, stamp) => fail Refusal.already_signed(stamp.by)
+  @check(action, person)
+  mark = Mark { by: person.name, at: now }
+  match action {
+    :hold(_) => {
+      @workers.push_unique(person.name)
+      @progress = :held(person.name)
+    }
+    :release(_) => @progress = :free
+    :record_done => @progress = :done(mark)
+    :sign(_) => @progress = :signed(@work(), mark)
+    :reject(reason) => {
+      @rejected.push(Attempt { work: @work(), stamp: @stamp(), rejection: mark, reason })
+      @progress = :free
+    }
   }
-
-  if @workers.has(person.name) { fail Refusal.own_work }
-  @progress = :signed(work, Mark { by: person.name, at: now })
 }
 
-fn Step.reject(edit self, reason: Description, person: Person, now: Moment) {
-  if person.authority is none { fail Refusal.not_inspector(:reject) }
-  rejection = Mark { by: person.name, at: now }
-  @rejected.push(match @progress {
-    :free | :held(_) => fail Refusal.not_done
-    :done(work) => Attempt { work, stamp: none, rejection, reason }
-    :signed(work, stamp) => Attempt { work, stamp, rejection, reason }
-  })
+// Fails with the step's own reason to refuse the action, if it has one.
+pub fn Step.check(self, action: Action, person: Person) {
+  match action {
+    // Its holder may claim a step again, so a tablet that missed the reply can repeat the request.
+    :hold(_) => if @progress is not :free { @check_held_by(person.name) }
 
-  @progress = :free
+    // A supervisor may release anyone's step, or one whose holder had gone home would be stuck.
+    // They have to name the holder, so that a repeated request doesn't free the next holder.
+    :release(named) => {
+      @check_held_by(named else person.name)
+      if not person.is_supervisor { @check_held_by(person.name) }
+    }
+    :record_done => @check_held_by(person.name)
+    :sign(_) => {
+      if person.authority is none { fail Refusal.not_inspector(:sign) }
+      _ = @work()
+      if @signer() is some(signer) { fail Refusal.already_signed(signer) }
+      if @workers.has(person.name) { fail Refusal.own_work }
+    }
+    :reject(_) => {
+      if person.authority is none { fail Refusal.not_inspector(:reject) }
+      _ = @work()
+    }
+  }
 }
 
-fn Step.holder(self) -> Name {
+fn Step.check_held_by(self, name: Name) {
   match @progress {
     :free => fail Refusal.not_claimed
-    :held(holder) => holder
+    :held(holder) => if holder != name { fail Refusal.held(holder) }
     :done(work) | :signed(work, _) => fail Refusal.already_done(work.by)
   }
+}
+
+// Returns the record that the step is done, or fails if it isn't.
+fn Step.work(self) -> Mark {
+  match @progress {
+    :free | :held(_) => fail Refusal.not_done
+    :done(work) | :signed(work, _) => work
+  }
+}
+
+fn Step.stamp(self) -> Mark? {
+  if @progress is :signed(_, stamp) { stamp } else { none }
 }
