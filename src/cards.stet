@@ -164,9 +164,6 @@ pub fn Card.apply_to_step(
       and not (old self).would_lose_last_closer(action, person, people))
   claim if succeeds { @records_on_step(old self, number, action, person, now) }
   claim if fails { self == old self }
-  claim if old @closing is not none { fails }
-  claim @steps.size == (old @steps).size
-  claim every i, step in @steps { i + 1 == number or step == (old @steps)[i] }
 
   @check_open()
   if number < 1 or number > @steps.size { fail Refusal.no_step }

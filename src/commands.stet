@@ -7,6 +7,9 @@ import ./state { State }
 import ./steps { Mark, Step }
 import ./values { CardId, Name }
 
+// The first claims say exactly what a command does. The rest go by the rules in NOTES.md, and say
+// what no command may ever do, so that a slip in the first ones can't hide a harm. The claims on
+// Card and Step have more of rules 1 and 2, and State.rules has rule 7.
 pub fn run(edit state: State, command: Command, person: Person, people: People, now: Moment) {
   // A command is carried out exactly when the rules allow it to the person who sent it.
   claim succeeds == is_allowed(old state, command, person, people)
@@ -17,33 +20,24 @@ pub fn run(edit state: State, command: Command, person: Person, people: People, 
     if fails or id != card_of(command) { state.saved(id) == (old state).saved(id) }
   }
 
-  // Whatever the command, a card goes only if it's open, and a supervisor withdraws that very card.
+  // Rule 1, finished work: a step counts as done only by a DONE since its latest rejection.
   claim every id: CardId {
-    if (old state).saved(id) is some(was) and state.saved(id) is none {
-      person.is_supervisor and command == :withdraw(id) and was.closing is none
+    if (old state).saved(id) is some(was) and state.saved(id) is some(card) {
+      counts_only_new_work(was, card, command, person, now)
     }
   }
 
-  // An inspector who signs a step too early is told so.
-  claim if is_signing_early(old state, command, person) { fails Refusal.not_done }
-
-  // Whatever the command, nobody disturbs a step that I hold, unless a supervisor names me.
+  // Rule 2, two inspectors: someone who has held or signed a step never gets to close that card.
   claim every id: CardId {
-    if (old state).saved(id) is some(was) {
-      keeps_other_holders(was, state.saved(id), command, person)
+    if (old state).saved(id) is some(was) and state.saved(id) is some(card) {
+      every name: Name {
+        if has_had_part(was, name) { has_had_part(card, name) and card.closing?.stamp.by != name }
+      }
     }
   }
 
-  // Whatever the command, a card closes only in its sender's name, and within their authority.
-  claim every id: CardId {
-    if state.saved(id) is some(card) and card.closing is some(closing) {
-      (old state).saved(id) == card
-        or (closing.stamp.by == person.name and (person.authority else 0) >= card.level)
-    }
-  }
-
-  // Whatever the command, a card that someone could close still has such a person, unless the
-  // sender said ANYWAY or withdrew it.
+  // Rule 3, the last closer: a card that someone could close still has such a person, unless the
+  // sender said ANYWAY or withdrew it. The last one is told so, but only if nothing else is wrong.
   claim every id: CardId {
     if (old state).saved(id) is some(was)
         and has_possible_closer(was, people)
@@ -53,38 +47,46 @@ pub fn run(edit state: State, command: Command, person: Person, people: People, 
     }
   }
 
-  // The last one who could close a card is told so, but only if nothing else is wrong.
   claim (fails Refusal.last_closer) == is_last_closers_slip(old state, command, person, people)
 
-  // A command that a bad roster lets through signs nothing, closes nothing and removes no card.
+  // Rule 4, early signatures: an inspector who signs a step that isn't done is told so.
+  claim if is_signing_early(old state, command, person) { fails Refusal.not_done }
+
+  // Rule 5, held steps: nobody disturbs a step that I hold, unless a supervisor names me.
   claim every id: CardId {
-    if not command.needs_good_roster() {
-      match state.saved(id) {
-        some(card) => has_no_new_signature((old state).saved(id), card)
-        none => (old state).saved(id) is none
-      }
+    if (old state).saved(id) is some(was) {
+      keeps_other_holders(was, state.saved(id), command, person)
     }
   }
 
-  // Whatever the command, all the work, signatures and rejections on record stay there.
+  // Rule 6, records: all the work, signatures and rejections on record stay there.
   claim every id: CardId {
     if (old state).saved(id) is some(was) {
       if state.saved(id) is some(card) { keeps_records(was, card) } else { has_no_records(was) }
     }
   }
 
-  // Whatever the command, a step counts as done only by a DONE since its latest rejection.
+  // Rule 8, withdrawals: a card goes only if it's open, and a supervisor withdraws that very card.
   claim every id: CardId {
-    if (old state).saved(id) is some(was) and state.saved(id) is some(card) {
-      counts_only_new_work(was, card, command, person, now)
+    if (old state).saved(id) is some(was) and state.saved(id) is none {
+      person.is_supervisor and command == :withdraw(id) and was.closing is none
     }
   }
 
-  // Whatever the command, someone who has held or signed a step never gets to close that card.
+  // Rule 9, my name: a card closes only in its sender's name, and within their authority.
   claim every id: CardId {
-    if (old state).saved(id) is some(was) and state.saved(id) is some(card) {
-      every name: Name {
-        if has_had_part(was, name) { has_had_part(card, name) and card.closing?.stamp.by != name }
+    if state.saved(id) is some(card) and card.closing is some(closing) {
+      (old state).saved(id) == card
+        or (closing.stamp.by == person.name and (person.authority else 0) >= card.level)
+    }
+  }
+
+  // Rule 10, a bad roster: what it lets through signs nothing, closes nothing and removes no card.
+  claim every id: CardId {
+    if not command.needs_good_roster() {
+      match state.saved(id) {
+        some(card) => has_no_new_signature((old state).saved(id), card)
+        none => (old state).saved(id) is none
       }
     }
   }
@@ -128,13 +130,16 @@ spec fn is_recorded(
   person: Person,
   now: Moment,
 ) -> Bool {
-  card = after.saved(card_of(command)) else return command is :withdraw(_)
   match command {
-    :open(_, plan, corrects) => card.is_new(plan, corrects, person, now)
-    :on_step(id, number, action) =>
-      before.saved(id) is some(was) and card.records_on_step(was, number, action, person, now)
-    :close(id) => before.saved(id) is some(was) and card.records_closing(was, person, now)
-    :withdraw(_) => false
+    :open(id, plan, corrects) =>
+      after.saved(id) is some(card) and card.is_new(plan, corrects, person, now)
+    :on_step(id, number, action) => before.saved(id) is some(was)
+      and after.saved(id) is some(card)
+      and card.records_on_step(was, number, action, person, now)
+    :close(id) => before.saved(id) is some(was)
+      and after.saved(id) is some(card)
+      and card.records_closing(was, person, now)
+    :withdraw(id) => after.saved(id) is none
   }
 }
 
