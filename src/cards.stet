@@ -29,19 +29,19 @@ pub type Card {
   pub readonly steps: List<Step>,
   pub readonly closing: Closing? = none,
 }
-  // Every step of a closed card is done, and has a stamp if it needs one.
+  // Rule 1 in NOTES.md: every step of a closed card is done, and has a stamp if it needs one.
   claim if @closing is not none {
     @steps.all(
       step => step.progress is :signed(_, _) or (step.progress is :done(_) and not step.is_starred)
     )
   }
 
-  // The inspector who closed it had the authority, and took no part in the work.
+  // Rule 2: its closer had the authority, and took no part in the work.
   claim if @closing is some(closing) {
     closing.authority >= @level and @steps.all(step => not step.workers.has(closing.stamp.by))
   }
 
-  // It took two inspectors: at least one step is signed, and none by the one who closed it.
+  // Rule 2: at least one step is signed, and none by its closer.
   claim if @closing is some(closing) {
     @steps.any(step => step.progress is :signed(_, _))
       and @steps.all(
@@ -49,7 +49,7 @@ pub type Card {
       )
   }
 
-  // Each step that was ever rejected has a new stamp, and the closer gave none of the void ones.
+  // Rules 1 and 2: each rejected step has a new stamp, and its closer gave none of the void ones.
   claim if @closing is some(closing) {
     @steps.all(step => step.rejected.is_empty() or step.progress is :signed(_, _))
       and @steps.all(

@@ -100,11 +100,7 @@ pub fn run(edit state: State, command: Command, person: Person, people: People, 
   }
 }
 
-spec fn card_of(command: Command) -> CardId {
-  match command {
-    :open(id, _, _) | :on_step(id, _, _) | :close(id) | :withdraw(id) => id
-  }
-}
+// ## What a command does
 
 spec fn is_allowed(state: State, command: Command, person: Person, people: People) -> Bool {
   match command {
@@ -143,80 +139,13 @@ spec fn is_recorded(
   }
 }
 
-spec fn is_signing_early(state: State, command: Command, person: Person) -> Bool {
-  person.authority is not none
-    and command is :on_step(id, number, :sign(_))
-    and state.saved(id) is some(card)
-    and card.steps.get(number - 1) is some(step)
-    and step.progress is :free | :held(_)
-}
-
-spec fn has_possible_closer(card: Card, people: People) -> Bool {
-  any _, listed in people { card.is_possible_closer(listed) }
-}
-
-spec fn says_anyway(command: Command) -> Bool {
-  command is :on_step(_, _, :hold(true) | :sign(true))
-}
-
-spec fn is_last_closers_slip(
-  state: State,
-  command: Command,
-  person: Person,
-  people: People,
-) -> Bool {
-  command is :on_step(id, number, action)
-    and state.saved(id) is some(card)
-    and card.allows_on_step(number, action, person)
-    and card.would_lose_last_closer(action, person, people)
-}
-
-spec fn has_no_new_signature(before: Card?, card: Card) -> Bool {
-  card.closing == before?.closing and every i, step in card.steps {
-    if step.progress is :signed(_, _) { before is some(was) and was.steps.get(i) == step }
+spec fn card_of(command: Command) -> CardId {
+  match command {
+    :open(id, _, _) | :on_step(id, _, _) | :close(id) | :withdraw(id) => id
   }
 }
 
-spec fn keeps_other_holders(was: Card, after: Card?, command: Command, person: Person) -> Bool {
-  every i, step in was.steps {
-    if step.progress is :held(holder) and holder != person.name {
-      (after is some(card) and card.steps.get(i) == step)
-        or (person.is_supervisor
-          and command is :on_step(_, number, :release(some(named)))
-          and number == i + 1
-          and named == holder)
-    }
-  }
-}
-
-spec fn keeps_records(was: Card, card: Card) -> Bool {
-  card.steps.size == was.steps.size and every i, earlier in was.steps {
-    step = card.steps[i]
-    keeps_attempts = every n, attempt in earlier.rejected { step.rejected.get(n) == attempt }
-    keeps_attempts and match earlier.progress {
-      :free | :held(_) => true
-      :done(work) => shows_work(step, work)
-      :signed(work, stamp) => shows_work(step, work) and shows_stamp(step, stamp)
-    }
-  }
-}
-
-spec fn has_no_records(card: Card) -> Bool {
-  every step in card.steps {
-    step.progress is not :done(_) | :signed(_, _) and step.rejected.is_empty()
-  }
-}
-
-// A record is either the step's present one, or has just become its latest rejected attempt.
-spec fn shows_work(step: Step, work: Mark) -> Bool {
-  (step.progress is :done(present) | :signed(present, _) and present == work)
-    or step.rejected.last()?.work == work
-}
-
-spec fn shows_stamp(step: Step, stamp: Mark) -> Bool {
-  (step.progress is :signed(_, present) and present == stamp)
-    or step.rejected.last()?.stamp == stamp
-}
+// ## What no command may do, in the order of the claims
 
 spec fn counts_only_new_work(
   was: Card,
@@ -245,5 +174,80 @@ spec fn has_had_part(card: Card, name: Name) -> Bool {
     step.workers.has(name)
       or (step.progress is :signed(_, stamp) and stamp.by == name)
       or any attempt in step.rejected { attempt.stamp?.by == name }
+  }
+}
+
+spec fn has_possible_closer(card: Card, people: People) -> Bool {
+  any _, listed in people { card.is_possible_closer(listed) }
+}
+
+spec fn says_anyway(command: Command) -> Bool {
+  command is :on_step(_, _, :hold(true) | :sign(true))
+}
+
+spec fn is_last_closers_slip(
+  state: State,
+  command: Command,
+  person: Person,
+  people: People,
+) -> Bool {
+  command is :on_step(id, number, action)
+    and state.saved(id) is some(card)
+    and card.allows_on_step(number, action, person)
+    and card.would_lose_last_closer(action, person, people)
+}
+
+spec fn is_signing_early(state: State, command: Command, person: Person) -> Bool {
+  person.authority is not none
+    and command is :on_step(id, number, :sign(_))
+    and state.saved(id) is some(card)
+    and card.steps.get(number - 1) is some(step)
+    and step.progress is :free | :held(_)
+}
+
+spec fn keeps_other_holders(was: Card, after: Card?, command: Command, person: Person) -> Bool {
+  every i, step in was.steps {
+    if step.progress is :held(holder) and holder != person.name {
+      (after is some(card) and card.steps.get(i) == step)
+        or (person.is_supervisor
+          and command is :on_step(_, number, :release(some(named)))
+          and number == i + 1
+          and named == holder)
+    }
+  }
+}
+
+spec fn keeps_records(was: Card, card: Card) -> Bool {
+  card.steps.size == was.steps.size and every i, earlier in was.steps {
+    step = card.steps[i]
+    keeps_attempts = every n, attempt in earlier.rejected { step.rejected.get(n) == attempt }
+    keeps_attempts and match earlier.progress {
+      :free | :held(_) => true
+      :done(work) => shows_work(step, work)
+      :signed(work, stamp) => shows_work(step, work) and shows_stamp(step, stamp)
+    }
+  }
+}
+
+// A record is either the step's present one, or has just become its latest rejected attempt.
+spec fn shows_work(step: Step, work: Mark) -> Bool {
+  (step.progress is :done(present) | :signed(present, _) and present == work)
+    or step.rejected.last()?.work == work
+}
+
+spec fn shows_stamp(step: Step, stamp: Mark) -> Bool {
+  (step.progress is :signed(_, present) and present == stamp)
+    or step.rejected.last()?.stamp == stamp
+}
+
+spec fn has_no_records(card: Card) -> Bool {
+  every step in card.steps {
+    step.progress is not :done(_) | :signed(_, _) and step.rejected.is_empty()
+  }
+}
+
+spec fn has_no_new_signature(before: Card?, card: Card) -> Bool {
+  card.closing == before?.closing and every i, step in card.steps {
+    if step.progress is :signed(_, _) { before is some(was) and was.steps.get(i) == step }
   }
 }

@@ -37,7 +37,7 @@ pub type Step {
     :free => true
     :held(holder) => @workers.has(holder)
     :done(work) => @workers.has(work.by)
-    // Nobody signs a step that they worked on.
+    // Rule 2 in NOTES.md: nobody signs a step that they worked on.
     :signed(work, stamp) => @workers.has(work.by) and not @workers.has(stamp.by)
   }
 
@@ -133,7 +133,7 @@ pub fn Step.apply(edit self, action: Action, person: Person, now: Moment) {
   claim if succeeds { @records(old self, action, person, now) }
   claim if fails { self == old self }
 
-  // An inspector who is too early is told so.
+  // Rule 4: an inspector who is too early is told so.
   claim if action is :sign(_) and person.authority is not none {
     if old @progress is :free | :held(_) { fails Refusal.not_done }
   }
