@@ -4,7 +4,7 @@ import ./cards { Card }
 import ./protocol { Query }
 import ./refusal { Refusal }
 import ./staff { Person }
-import ./state { State }
+import ./state { Page, State }
 import ./steps { Mark, Step }
 import ./values { CardId }
 
@@ -17,9 +17,13 @@ pub fn run(state: State, query: Query, person: Person, people: [Person]) -> Text
     :card(id) => listing(record(state.card(id), state.corrections_of(id)))
     :blocked(after) => {
       if not person.is_supervisor { fail Refusal.not_supervisor }
-      page(state, state.open_ids(after, cards_per_page + 1), card => blockers.find(card, people))
+      page = state.page(:open, after, cards_per_page)
+      list_blockers(state, page, card => blockers.find(card, people))
     }
-    :rework(after) => page(state, state.rework_ids(after, cards_per_page + 1), blockers.find_rework)
+    :rework(after) => {
+      page = state.page(:rework, after, cards_per_page)
+      list_blockers(state, page, blockers.find_rework)
+    }
   }
 }
 
@@ -29,14 +33,13 @@ fn listing(lines: [Text], has_more: Bool = false) -> Text {
   reply
 }
 
-// `ids` has one more card than a page holds, if there are more.
-fn page(state: State, ids: [CardId], find_blockers: fn(Card) -> List<Blocker>) -> Text {
-  lines = ids.first_items(cards_per_page).map(id => {
+fn list_blockers(state: State, page: Page, find_blockers: fn(Card) -> List<Blocker>) -> Text {
+  lines = page.ids.map(id => {
     reasons = find_blockers(state.card(id)).map(blocker => blocker.word())
     "{id} {reasons.join(" ")}"
   })
 
-  listing(lines, has_more: ids.size > cards_per_page)
+  listing(lines, page.has_more)
 }
 
 fn remaining_steps(card: Card) -> List<Text> {

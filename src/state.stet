@@ -121,18 +121,24 @@ pub fn State.corrections_of(self, id: CardId) -> List<CardId> {
   @cards.all_with_key(it => it.corrects, id).keys()
 }
 
-// Returns the first ids of open cards that sort after `after`.
-pub fn State.open_ids(self, after: CardId?, limit: Size) -> List<CardId> {
-  var walk = @cards.all_by(it => it.open)
-  if after is some(id) { walk = walk.after(id) }
-  walk.limit(limit).keys()
-}
+pub type Selection =
+  | open
+  | rework  // It has a rejected step that isn't signed again, which no closed card does.
 
-// The same, for cards with a rejected step that isn't signed again. No closed card has one.
-pub fn State.rework_ids(self, after: CardId?, limit: Size) -> List<CardId> {
-  var walk = @cards.all_by(it => it.rework)
+pub data Page { ids: List<CardId>, has_more: Bool }
+
+// Returns the first `size` of the selected cards whose ids sort after `after`.
+pub fn State.page(self, selection: Selection, after: CardId?, size: Size) -> Page {
+  var walk = match selection {
+    :open => @cards.all_by(it => it.open)
+    :rework => @cards.all_by(it => it.rework)
+  }
+
   if after is some(id) { walk = walk.after(id) }
-  walk.limit(limit).keys()
+  var ids = walk.limit(size + 1).keys()
+  has_more = ids.size > size
+  ids.truncate(size)
+  Page { ids, has_more }
 }
 
 pub fn State.edit_card(edit self, id: CardId, make_edit: fn(edit Card) fails Refusal) {
