@@ -1,16 +1,126 @@
 # Task card signoff server
-A TCP server where hangar tablets claim and sign the steps of directive task cards. A mechanic claims
-a step and records it done, an inspector signs it, and the card closes once a second inspector with
-the required authority signs too. Every change is on disk before it's confirmed.
+This server keeps the task cards of an aircraft hangar, and sees that none is closed before its work has
+been done and inspected. A supervisor opens a card with numbered steps. A mechanic claims a step and
+records it done, and an inspector signs it. The card closes when a second inspector signs too. That
+person is the card's closer, and must have the authority that it requires and no part in its work.
+
+Tablets talk to the server over TCP, a line at a time. Every change is on disk before it's confirmed.
+
+## Try it
+This takes one card from opening to closing. Run the commands in one bash session, starting in this
+project's folder. First build the server, and move to an empty folder:
+
+```sh
+stet build
+signoff=$PWD/tmp/main
+cd "$(mktemp -d)"
+```
+
+The roster says who may sign in, with a name, a role and a secret token on each line. Here Sue is a
+supervisor, Ann is a mechanic, and Lee and Ida are inspectors at levels 1 and 2. Write it, and start the
+server:
+
+```bash
+for person in "sue 10" "ann 0" "lee 1" "ida 2"; do
+  echo "$person $(od -An -N16 -tx1 /dev/urandom | tr -d ' ')"
+done > roster
+"$signoff" --listen 127.0.0.1:7000 --roster roster --data data > log 2>&1 &
+server=$!
+until grep -qs listening log || ! kill -0 $server; do sleep 0.1; done
+```
+
+This function stands in for a tablet. It connects, signs in with a person's token, and sends their
+requests:
+
+```bash
+tablet() (
+  name=$1 token=$(grep "^$1 " roster | cut -d ' ' -f 3)
+  exec 3<> /dev/tcp/127.0.0.1/7000
+  for request in "LOGIN $token" "${@:2}"; do
+    echo "$name> ${request/$token/TOKEN}"
+    echo "$request" >&3
+    read -r reply <&3
+    echo "$reply"
+    if [[ $reply =~ ^OK\ ([1-9][0-9]*) ]]; then head -n "${BASH_REMATCH[1]}" <&3; fi
+  done
+)
+```
+
+Sue opens a card that takes level 2 to close. The star means that its second step needs an inspector's
+stamp. Lee is refused when he signs too early, but then the work is done, he signs, and Ida closes the card:
+
+```bash
+tablet sue "OPEN AD-1 2 Wing spar | Remove panel | *Inspect spar"
+tablet ann "CLAIM AD-1 1" "DONE AD-1 1" "CLAIM AD-1 2"
+tablet lee "SIGN AD-1 2" "STEPS AD-1"
+tablet ann "DONE AD-1 2"
+tablet lee "SIGN AD-1 2"
+tablet sue "BLOCKED"
+tablet ida "CLOSE AD-1" "CARD AD-1"
+kill $server
+```
+
+You'll see this, with your own times:
+
+```text
+sue> LOGIN TOKEN
+OK sue
+sue> OPEN AD-1 2 Wing spar | Remove panel | *Inspect spar
+OK
+ann> LOGIN TOKEN
+OK ann
+ann> CLAIM AD-1 1
+OK
+ann> DONE AD-1 1
+OK
+ann> CLAIM AD-1 2
+OK
+lee> LOGIN TOKEN
+OK lee
+lee> SIGN AD-1 2
+ERR not-done the step isn't recorded as done
+lee> STEPS AD-1
+OK 1
+2 held ann *Inspect spar
+ann> LOGIN TOKEN
+OK ann
+ann> DONE AD-1 2
+OK
+lee> LOGIN TOKEN
+OK lee
+lee> SIGN AD-1 2
+OK
+sue> LOGIN TOKEN
+OK sue
+sue> BLOCKED
+OK 1
+AD-1 awaiting-second-inspector:2
+ida> LOGIN TOKEN
+OK ida
+ida> CLOSE AD-1
+OK
+ida> CARD AD-1
+OK 11
+title Wing spar
+level 2
+opened sue 2027-01-07T09:00:00.010Z
+step 1 Remove panel
+workers 1 ann
+done 1 ann 2027-01-07T09:00:00.030Z
+step 2 *Inspect spar
+workers 2 ann
+done 2 ann 2027-01-07T09:00:00.060Z
+signed 2 lee 2027-01-07T09:00:00.080Z
+closed ida 2027-01-07T09:00:00.110Z 2
+```
 
 ## Running it
-Make a roster, with a name, a role and a random token on each line, and start the server:
+The server listens at the address in `--listen`, reads its roster from the file in `--roster`, and keeps
+its cards in the folder in `--data`, which is `data` by default. It logs to standard error. If it can't
+start, it exits with 2 for a bad setting or roster, 3 if its cards are in use by another server, 4 if
+they're damaged, and 1 for anything else. Read [the limits](#limits) before you rely on it.
 
-    for person in "sue 10" "ann 0" "lee 1" "ida 2"; do
-      echo "$person $(od -An -N16 -tx1 /dev/urandom | tr -d ' ')"
-    done > roster
-    stet build
-    tmp/main --listen 127.0.0.1:7000 --roster roster --data data
+Each line of the roster has a name, a role and a token, and a line that starts with `#` is a comment.
 
 | Role | Who |
 |-|-|
@@ -32,58 +142,9 @@ is empty, missing or unreadable, or keeps changing so that for 10 seconds the se
 text. Every `SIGN`, `CLOSE` and `WITHDRAW` then gets `bad-roster` until a good one loads. All else goes
 on under the last good roster, and the log says what to mend.
 
-Connections aren't encrypted, so keep the server on a trusted network or behind a TLS tunnel.
-
-If you run the server:
-- **Change the roster by renaming a new file over the old,** as in `mv roster.new roster`. Nobody can
-  tell a finished file from one whose writer has stalled. If a writer stops partway for 2.5 seconds, the
-  part that's written may load as a good roster. It may load at once if the writer removed the old file
-  first, or the server starts or gets SIGHUP just then. That locks out everyone below the cut, and a token
-  that's cut to 16 bytes or more signs in as it stands.
-- **Use hex tokens,** as above. With any other kind, a line whose name and token are swapped may load,
-  and let anyone sign in by the name.
-- **Set `DATA_THERE=1` after the first start.** The server then refuses to start if its cards are
-  missing. Otherwise a wrong `--data` starts it with none, and a closed card's id can be opened again.
-- **Closed cards stay in memory** for good. Once that's 70% full, `OPEN` and `CORRECT` get `not-saved`,
-  to leave room for rejections. With 100 MB, that takes about 335 of the largest cards, or fewer if they
-  have rejections. From 75%, even a `CLAIM` gets `not-saved`, but a `REJECT` still works.
-- **The room for rejections runs out too,** at about 77%. With 100 MB, it holds about 15,000 with the
-  longest reason, but claims and connected tablets use it as well. From 75%, a card that has hundreds of
-  rejections may already be too large to take another. A `REJECT` then gets `not-saved` or `unconfirmed`,
-  and **the card may still close,** so tell the other inspectors. Restart with more memory
-  (`STET_MEMORY`) as soon as `OPEN` is refused.
-- **A release from before `REJECT` won't start** on cards that have a rejection, as it would lose that.
-- **Only the ASCII `*` asks for a stamp,** at the start of a step. A look-alike such as `＊` is just text.
-
 ## The protocol
 A request is one line of UTF-8. The reply is `OK`, or `ERR code reason`, or for a listing `OK n` and
-then n lines. Here are four people's connections, each after its `LOGIN`:
-
-    sue> OPEN AD-1 2 Wing spar | Remove panel | *Inspect spar
-         OK
-    ann> CLAIM AD-1 2
-         OK
-    lee> SIGN AD-1 2
-         ERR not-done the step isn't recorded as done
-    lee> STEPS AD-1
-         OK 2
-         1 free - Remove panel
-         2 held ann *Inspect spar
-    ann> DONE AD-1 2
-         OK
-    sue> BLOCKED
-         OK 1
-         AD-1 unclaimed:1 unsigned:2
-    ann> CLAIM AD-1 1
-         OK
-    ann> DONE AD-1 1
-         OK
-    lee> SIGN AD-1 2
-         OK
-    ida> CLOSE AD-1
-         OK
-    sue> CORRECT AD-1 AD-1a 2 Wrong rivets | *Replace rivets
-         OK
+then n lines.
 
 | Request | Who | What it does |
 |-|-|-|
@@ -130,6 +191,30 @@ character.
 - `unconfirmed`: the change may have been saved. After this, or no reply, look at the card.
 - `login-first`, `bad-token`, `too-long` and `busy`, which close the connection. So do
   `unknown-command` and 30 minutes of silence.
+
+## Limits
+Connections aren't encrypted, so keep the server on a trusted network or behind a TLS tunnel.
+
+If you run the server:
+- **Change the roster by renaming a new file over the old,** as in `mv roster.new roster`. Nobody can
+  tell a finished file from one whose writer has stalled. If a writer stops partway for 2.5 seconds, the
+  part that's written may load as a good roster. It may load at once if the writer removed the old file
+  first, or the server starts or gets SIGHUP just then. That locks out everyone below the cut, and a token
+  that's cut to 16 bytes or more signs in as it stands.
+- **Use hex tokens,** as above. With any other kind, a line whose name and token are swapped may load,
+  and let anyone sign in by the name.
+- **Set `DATA_THERE=1` after the first start.** The server then refuses to start if its cards are
+  missing. Otherwise a wrong `--data` starts it with none, and a closed card's id can be opened again.
+- **Closed cards stay in memory** for good. Once that's 70% full, `OPEN` and `CORRECT` get `not-saved`,
+  to leave room for rejections. With 100 MB, that takes about 335 of the largest cards, or fewer if they
+  have rejections. From 75%, even a `CLAIM` gets `not-saved`, but a `REJECT` still works.
+- **The room for rejections runs out too,** at about 77%. With 100 MB, it holds about 15,000 with the
+  longest reason, but claims and connected tablets use it as well. From 75%, a card that has hundreds of
+  rejections may already be too large to take another. A `REJECT` then gets `not-saved` or `unconfirmed`,
+  and **the card may still close,** so tell the other inspectors. Restart with more memory
+  (`STET_MEMORY`) as soon as `OPEN` is refused.
+- **A release from before `REJECT` won't start** on cards that have a rejection, as it would lose that.
+- **Only the ASCII `*` asks for a stamp,** at the start of a step. A look-alike such as `＊` is just text.
 
 ## What's proved, and what's tested
 Proved, for every card and every change that's saved:
