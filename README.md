@@ -186,25 +186,39 @@ A card's id is 1 to 64 of `A-Z a-z 0-9 - . _ /`, and case matters. A card has up
 rejections and 1,000 corrections. A title, a step or a reason is up to 250 bytes, with no `|` or control
 character.
 
-[src/refusal.stet](src/refusal.stet) lists the refusals, which change nothing. There are also:
-- `not-saved`: the disk or memory is full or failing, and nothing changed.
-- `unconfirmed`: the change may have been saved. After this, or no reply, look at the card.
-- `login-first`, `bad-token`, `too-long` and `busy`, which close the connection. So do
-  `unknown-command` and 30 minutes of silence.
+[src/refusal.stet](src/refusal.stet) lists the refusals, which change nothing. A tablet can also
+get these errors:
+- `not-saved` means that the disk or memory is full or failing, and nothing changed.
+- `unconfirmed` means that the change may have been saved. After this, or no reply, look at the card.
+- `login-first`, `bad-token`, `too-long` and `busy` close the connection. So do `unknown-command` and
+  30 minutes of silence.
 
 ## Limits
-Connections aren't encrypted, so keep the server on a trusted network or behind a TLS tunnel.
-
-If you run the server:
+### The network and the roster
+- **Connections aren't encrypted,** so keep the server on a trusted network or behind a TLS tunnel.
 - **Change the roster by renaming a new file over the old,** as in `mv roster.new roster`. Nobody can
   tell a finished file from one whose writer has stalled. If a writer stops partway for 2.5 seconds, the
   part that's written may load as a good roster. It may load at once if the writer removed the old file
   first, or the server starts or gets SIGHUP just then. That locks out everyone below the cut, and a token
   that's cut to 16 bytes or more signs in as it stands.
-- **Use hex tokens,** as above. With any other kind, a line whose name and token are swapped may load,
-  and let anyone sign in by the name.
+- **Give `--roster` the file's own path.** A roster that's given as `/dev/stdin` doesn't follow a file
+  that's renamed over it, so somebody who was removed keeps their authority.
+- **Use hex tokens,** as the example does. With any other kind, a line whose name and token are swapped may
+  load, and let anyone sign in by the name.
+- **Never rename a person.** They then count as somebody new, and so can close their own work.
+- **The roster has to fit easily in the free memory.** With 100 MB, a 50 MB file in its place stopped all
+  requests until it was mended. So did one of 20 MB, once cards had filled the memory.
+
+### The disk
 - **Set `DATA_THERE=1` after the first start.** The server then refuses to start if its cards are
-  missing. Otherwise a wrong `--data` starts it with none, and a closed card's id can be opened again.
+  missing. Otherwise a wrong `--data` starts it with none, and only logs a warning. A closed card's id can
+  then be opened again.
+- **Copy the data folder in full.** If a data file loses its end after a kill, as in a partial copy, the
+  server starts without its last changes. A closed card can then be open again.
+- **While the disk keeps failing, looking at the card doesn't settle `unconfirmed`.** A change that isn't
+  shown may still be there after a restart, so look again once the disk is mended and the server restarted.
+
+### Memory
 - **Closed cards stay in memory** for good. Once that's 70% full, `OPEN` and `CORRECT` get `not-saved`,
   to leave room for rejections. With 100 MB, that takes about 335 of the largest cards, or fewer if they
   have rejections. From 75%, even a `CLAIM` gets `not-saved`, but a `REJECT` still works.
@@ -213,14 +227,23 @@ If you run the server:
   rejections may already be too large to take another. A `REJECT` then gets `not-saved` or `unconfirmed`,
   and **the card may still close,** so tell the other inspectors. Restart with more memory
   (`STET_MEMORY`) as soon as `OPEN` is refused.
-- **A release from before `REJECT` won't start** on cards that have a rejection, as it would lose that.
+
+### Stars and older releases
 - **Only the ASCII `*` asks for a stamp,** at the start of a step. A look-alike such as `＊` is just text.
+- **On cards from the first release, a star may ask for no stamp, and a name may be a token.** That release
+  missed a star that came after an invisible character, and loaded a roster line whose name and token were
+  swapped. `CARD` shows such a token to everyone, so give its owner a new one.
+- **A release from before `REJECT` won't start** on cards that have a rejection, as it would lose that.
 
 ## What's proved, and what's tested
-Proved, for every card and every change that's saved:
+Stet's prover shows that a rule holds for every input, while a test tries only some. `stet prove` checks
+the proofs, and `stet test --scripts` runs the tests.
+
+### What's proved
+These rules are proved for every card, and every change that's saved:
 - A closed card has every step done, and a stamp on each that needs one.
-- Closing it took two inspectors. The one who closed it had the card's authority level, and never held
-  or signed any of its steps, even in a rejected attempt. Somebody else signed at least one.
+- Closing it took two inspectors. Its closer had the card's authority level, and never held or
+  signed any of its steps, even in a rejected attempt. Somebody else signed at least one.
 - A step is signed only after it's done, and never by someone who has held it.
 - Rejected work never counts. Each rejected step of a closed card was done again, and signed, after
   its latest rejection.
@@ -231,8 +254,8 @@ Proved, for every card and every change that's saved:
 
 The store also checks those seven at run time, as it saves.
 
-A command is a request to change a card, so `LOGIN` and the listings aren't commands. Proved, for every
-command:
+A command is a request to change a card, so `LOGIN` and the listings aren't commands. These are proved
+for every command:
 - It comes from a whole line, and reaches the rules as it was parsed.
 - Its sender is the person whom the roster has for the token, with a role that's listed for their name.
 - While the roster is marked as bad, nothing is signed, closed or withdrawn, whether the mark was there
@@ -251,7 +274,7 @@ command:
   get stuck, if that person can't sign in or nobody else can sign its steps.
 - Its reply is `OK` only if the store said that it was saved.
 
-Also proved:
+These are proved too:
 - No token under 16 bytes signs in, and no line crashes the parser.
 - A reason is found for every open card that `BLOCKED` looks at. It's `awaiting-second-inspector`
   exactly when one of the people that it looks at could close the card now.
@@ -264,23 +287,22 @@ The proofs stop at the libraries. They take on trust that the store saves what i
 mailbox hands over each command and its own reply, and that a token is matched to the right name and
 role in the roster file.
 
-Only tested:
-- That a line is parsed into the request that it spells. That includes the token in `LOGIN`, which steps
-  need a stamp, whom a release names, `ANYWAY`, a rejection's reason, and the limits on ids, texts and
-  steps.
-- Which reason is given for any other refusal, and that each reply and reason reaches the tablet.
-- Finding and counting a card's corrections, which leaves out those that were withdrawn.
-- That only a supervisor may ask for `BLOCKED`.
-- What the listings say, including how `CARD` shows rejected attempts, which cards `REWORK` lists, and
-  which cards and people `BLOCKED` looks at. That no listing shows a withdrawn card.
-- That a change to the roster is noticed in time, however it's written, that a bad one is marked as bad,
-  and that a good one lifts the mark. Which lines are bad, including those with an unknown role.
-- That commands are taken in the order they arrive.
-- That work can be rejected when memory is too full for another card.
-- That confirmed changes, including withdrawals, survive a crash, a power failure or a failed write. Each
-  command is tried with a fault at each write. A data file that's cut short later can still lose them.
-- That tokens stay out of replies, the log and the disk. One that's typed as a card's id or text is
-  saved like any other.
+### What's only tested
+- A line is parsed into the request that it spells. That includes the token in `LOGIN`, which steps have
+  a star, whom a release names, `ANYWAY`, a rejection's reason, and the limits on ids, texts and steps.
+- Any other refusal gives the right reason, and each reply and reason reaches the tablet.
+- A card's corrections are all found and counted, apart from those that were withdrawn.
+- Only a supervisor may ask for `BLOCKED`.
+- The listings say what's described above, and none shows a withdrawn card. That includes how `CARD` shows
+  rejected attempts, which cards `REWORK` lists, and which cards and people `BLOCKED` looks at.
+- A change to the roster is noticed in time, however it's written. A bad one, such as one with an unknown
+  role, is marked as bad, and a good one lifts the mark.
+- Commands are taken in the order that they arrive.
+- Work can be rejected when memory is too full for another card.
+- Confirmed changes, including withdrawals, survive a crash, a power failure or a failed write. Each
+  command is tried with a fault at each write.
+- Tokens stay out of replies, the log and the disk. One that's typed as a card's id or text is saved like
+  any other.
 
 The tests include a comparison with a plain model over many cards, rejections, corrections, withdrawals
 and roster changes, simulated races, and the built server with 100 tablets, the largest cards and full
