@@ -4,11 +4,12 @@
 import system
 import server/config
 
-// No such file is opened, but its name still has to be within package.stet's limits.
-const stand_in_path: Path = "data/never-read"
+// The library needs a path, which is never opened. Any new one would count as something that the
+// program reaches, so this is one that's in package.stet already.
+const unopened_path: Path = "data"
 
 pub fn parse(text: Str) -> config.Tokens {
-  with Fs = AlreadyRead { text } { config.tokens_from_file(stand_in_path) }
+  with Fs = AlreadyRead { text } { config.tokens_from_file(unopened_path) }
 }
 
 // Answers every read with this text, whatever file it asks for.
