@@ -35,7 +35,7 @@ Steps:
 - Each attempt at a step has one signature at most.
 - A signature stands if its inspector later loses their authority or leaves the roster.
 - `last-closer` goes by the card and the last good roster as they are when the command takes its turn.
-  It counts the same people as `BLOCKED` does, signed in or not.
+  It counts the same people as `BLOCKED` does, signed in or not, and even one whose token is too short.
 
 Rejections:
 - Only a step's present stamp decides who may reject it, whoever signed an earlier attempt.
